@@ -1,0 +1,132 @@
+// Decides which edition of a document a customer may hold on a given day.
+import time { Date }
+
+// A run of days that includes both of its ends. An end that's none is open.
+pub data Period { first: Date?, last: Date? }
+
+pub fn Period.has(self, day: Date) -> Bool {
+  claim result == is_during(day, self)
+
+  not @starts_after(day) and not @ends_before(day)
+}
+
+pub fn Period.starts_after(self, day: Date) -> Bool { @first is some(first) and day < first }
+
+pub fn Period.ends_before(self, day: Date) -> Bool { @last is some(last) and last < day }
+
+// A lasting license keeps what was published while it was in force. A temporary one keeps nothing.
+pub type Terms = lasting | temporary
+
+pub data License { id: Text, package: Text, period: Period, terms: Terms }
+
+// A higher number is a newer edition. `file` is where its contents are in the catalog.
+pub data Edition { number: Int, published: Date, is_withdrawn: Bool, file: Text }
+
+// A time during which a document belongs to a package.
+pub data Listing { package: Text, period: Period }
+
+pub data Document { editions: List<Edition> = [], listings: List<Listing> = [] }
+
+// Returns whether the license is in force on that day, for a package that then has the document.
+pub fn License.covers(self, document: Document, day: Date) -> Bool {
+  claim result == is_paid_for(document, self, day)
+
+  @period.has(day)
+    and document.listings.any(listing => listing.package == @package and listing.period.has(day))
+}
+
+pub fn License.allows(self, document: Document, edition: Edition, today: Date) -> Bool {
+  claim result == gives_right(self, document, edition, today)
+
+  if edition.is_withdrawn or today < edition.published { return false }
+  @covers(document, today) or (@terms is :lasting and @covers(document, edition.published))
+}
+
+pub fn is_allowed(licenses: [License], document: Document, edition: Edition, today: Date) -> Bool {
+  claim result == any license in licenses { gives_right(license, document, edition, today) }
+
+  licenses.any(license => license.allows(document, edition, today))
+}
+
+// Returns the edition that a customer with these licenses should hold, if there is one.
+pub fn newest_allowed(licenses: [License], document: Document, today: Date) -> Edition? {
+  // It's one of the document's editions, and a license allows it.
+  claim if result is some(chosen) {
+    document.editions.has(chosen)
+      and any license in licenses { gives_right(license, document, chosen, today) }
+  }
+
+  // No license allows a newer one, and it's none only if no license allows any.
+  claim every edition in document.editions {
+    every license in licenses {
+      if gives_right(license, document, edition, today) {
+        result is some(chosen) and chosen.number >= edition.number
+      }
+    }
+  }
+
+  // Whatever the licenses say, nobody gets an edition that's withdrawn or not out yet.
+  claim if result is some(chosen) { not chosen.is_withdrawn and chosen.published <= today }
+
+  document.editions
+    .filter(edition => is_allowed(licenses, document, edition, today))
+    .max_by(edition => edition.number)
+}
+
+spec fn is_during(day: Date, period: Period) -> Bool {
+  (if period.first is some(first) { first <= day } else { true })
+    and (if period.last is some(last) { day <= last } else { true })
+}
+
+spec fn is_paid_for(document: Document, license: License, day: Date) -> Bool {
+  is_during(day, license.period) and any listing in document.listings {
+    listing.package == license.package and is_during(day, listing.period)
+  }
+}
+
+spec fn gives_right(license: License, document: Document, edition: Edition, today: Date) -> Bool {
+  is_available = not edition.is_withdrawn and edition.published <= today
+  is_kept = license.terms == :lasting and is_paid_for(document, license, edition.published)
+  is_available and (is_paid_for(document, license, today) or is_kept)
+}
+
+// Whatever becomes of a customer's other licenses, they hold at least what this one alone gives.
+pub proof fn other_licenses_take_nothing_away(
+  licenses: [License],
+  license: License,
+  document: Document,
+  today: Date,
+) {
+  require licenses.has(license)
+  claim if newest_allowed([license], document, today) is some(alone) {
+    newest_allowed(licenses, document, today) is some(held) and held.number >= alone.number
+  }
+}
+
+// An edition that came out under a lasting license is never lost, unless it's withdrawn.
+pub proof fn a_lasting_right_never_runs_out(
+  licenses: [License],
+  license: License,
+  document: Document,
+  edition: Edition,
+  later: Date,
+) {
+  require licenses.has(license), license.terms == :lasting
+  require document.editions.has(edition), not edition.is_withdrawn
+  require is_paid_for(document, license, edition.published), edition.published <= later
+  claim newest_allowed(licenses, document, later) is some(held) and held.number >= edition.number
+}
+
+// Once every license has ended, nothing is held but what came out during a lasting one.
+pub proof fn a_lapsed_customer_gets_nothing_unpaid(
+  licenses: [License],
+  document: Document,
+  today: Date,
+) {
+  require every license in licenses { license.period.last is some(last) and last < today }
+  claim if newest_allowed(licenses, document, today) is some(held) {
+    any license in licenses {
+      license.terms == :lasting and is_during(held.published, license.period)
+    }
+  }
+}
