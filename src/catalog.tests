@@ -1,0 +1,74 @@
+import ./samples { day, license }
+
+const edition_rows = "document,edition,published,status,file\ntax/vat,2,2022-03-01,withdrawn,v2\n"
+const package_rows = "package,document,start,end\nTax,tax/vat,,\n"
+const license_rows = "license,customer,package,start,end,terms\nA, acme ,Tax,2021-01-01,,lasting\n"
+
+// Returns why the tables are refused once these rows have been added to them.
+fn refusal(editions: Str = "", packages: Str = "", licenses: Str = "") -> Text {
+  _ = parse(edition_rows + editions, package_rows + packages, license_rows + licenses) catch e {
+    return e.message
+  }
+
+  "accepted"
+}
+
+test "the tables are joined" {
+  catalog = parse(edition_rows, package_rows, license_rows)
+  expect catalog.licenses_of("acme") == [license("A", "Tax", "2021-01-01", "", :lasting)]
+  expect catalog.licenses_of("nobody").is_empty()
+  expect catalog.documents["tax/vat"] == Document {
+    editions: [Edition { number: 2, published: day("2022-03-01"), is_withdrawn: true, file: "v2" }],
+    listings: [Listing { package: "Tax", period: Period { first: none, last: none } }],
+  }
+}
+
+test "a doubtful edition is refused" {
+  expect refusal("tax/vat,3,2022-03-01,valid,v3") == "accepted"
+  expect refusal("tax/vat,2,2023-03-01,valid,v3")
+    == "editions.csv: line 3: edition 2 is listed twice"
+  expect refusal("tax/vat,3,2021-03-01,valid,v3")
+    == "editions.csv: line 3: the dates of editions 2 and 3 are out of order"
+  expect refusal("tax/vat,1,2023-03-01,valid,v1")
+    == "editions.csv: line 3: the dates of editions 2 and 1 are out of order"
+  expect refusal("tax/vat,3,2023-03-01,valid,v2")
+    == "editions.csv: v2 is the file of a withdrawn edition and of a valid one"
+  expect refusal("tax,1,2023-03-01,valid,t") == "editions.csv: tax is both a document and a folder"
+  expect refusal("a,1,2023-03-01,{each("", "withdrawm")},a").contains("status")
+  expect refusal("a,1,2023-02-29,valid,a").contains("published")
+}
+
+test "a path can't leave its folder, or break a statement's line" {
+  path = each("../a", "/a", "a//b", "a/", "a/./b", "\"a\nb\"", "a\tb", "a\u{1b}b")
+  expect refusal("{path},1,2023-03-01,valid,a")
+    .starts_with("editions.csv: line 3: the document has")
+  expect refusal("a,1,2023-03-01,valid,{path}").starts_with("editions.csv: line 3: the file has")
+}
+
+test "a doubtful package or license is refused" {
+  expect refusal(packages: "Tax,tax/vta,,") == "packages.csv: line 3: tax/vta isn't in editions.csv"
+  expect refusal(licenses: "B,acme,Txa,2021-01-01,,lasting")
+    == "licenses.csv: line 3: Txa isn't in packages.csv"
+  expect refusal(licenses: "B,acme,Tax,2021-01-02,2021-01-01,lasting")
+    == "licenses.csv: line 3: the end is before the start"
+  expect refusal(licenses: "B,{each("..", "a/b")},Tax,2021-01-01,,lasting")
+    .contains("names a folder")
+  expect refusal(licenses: "B,acme,Tax,2021-01-01,,").contains("terms")
+}
+
+test "a lost header or column isn't taken for an empty one" {
+  expect parse(edition_rows, package_rows, "") fails Invalid { .. }
+  expect parse(edition_rows, package_rows, "license,custo") fails Invalid { .. }
+  expect parse(edition_rows, package_rows, license_rows.replace(",end,", ",ends,")) fails Invalid {
+    ..,
+  }
+}
+
+test "a damaged table is read or refused, with no panic" (position: u16, new_byte: u8?) {
+  var tables = [edition_rows, package_rows, license_rows].map(text => copy text.bytes)
+  edit damaged = tables[Int(position) % 3]
+  at = Int(position) / 3 % damaged.size
+  if new_byte is some(byte) { damaged[at] = byte } else { damaged.truncate(at) }
+  texts = tables.map(bytes => bytes.utf8_lossy())
+  _ = parse(texts[0], texts[1], texts[2]) catch _ { return }
+}
