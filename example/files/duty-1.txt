@@ -1,0 +1,1 @@
+Commentary on customs duty, edition 1

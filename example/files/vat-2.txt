@@ -1,0 +1,1 @@
+Commentary on VAT, edition 2

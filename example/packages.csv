@@ -1,0 +1,4 @@
+package,document,start,end
+Tax,tax/vat.txt,,
+Trade,tax/vat.txt,,
+Trade,trade/duty.txt,,

@@ -1,0 +1,45 @@
+// A small publisher, for the tests that run the program on a simulated machine.
+import server/scenarios { read_file, write_file }
+
+const editions = """
+  document,edition,published,status,file
+  tax/vat.txt,1,2021-03-01,valid,vat-1
+  tax/vat.txt,2,2022-03-01,valid,vat-2
+  tax/vat.txt,3,2023-03-01,valid,vat-3
+  trade/duty.txt,1,2021-03-01,valid,duty-1
+
+  """
+
+const packages = """
+  package,document,start,end
+  Tax,tax/vat.txt,,
+  Trade,tax/vat.txt,,
+  Trade,trade/duty.txt,,
+
+  """
+
+const licenses = """
+  license,customer,package,start,end,terms
+  A,acme,Tax,2021-01-01,2022-12-31,lasting
+  B,acme,Trade,2023-01-01,2023-12-31,temporary
+
+  """
+
+// Each edition's contents are the name of its file.
+pub fn write_catalog() {
+  write_file("catalog/editions.csv", editions)
+  write_file("catalog/packages.csv", packages)
+  write_file("catalog/licenses.csv", licenses)
+  for name in ["vat-1", "vat-2", "vat-3", "duty-1"] { write_file("catalog/{name}", name) }
+}
+
+pub fn add_row(name: Str, row: Str) { write_file("catalog/{name}", "{read_table(name)}{row}\n") }
+
+pub fn withdraw(file: Str) {
+  rows = read_table("editions.csv").replace("valid,{file}", "withdrawn,{file}")
+  write_file("catalog/editions.csv", rows)
+}
+
+fn read_table(name: Str) -> Text {
+  read_file("catalog/{name}") else panic("the catalog is written")
+}

@@ -1,0 +1,54 @@
+// Puts the decisions of the rights module into words that a customer can follow.
+import time { Date }
+import ./rights { Document, Edition, License }
+
+// Names the license that allows an edition. A license in force comes before one that has ended.
+pub fn why_allowed(licenses: [License], document: Document, edition: Edition, today: Date) -> Text {
+  allowing = licenses.filter(license => license.allows(document, edition, today))
+  if allowing.first_where(license => license.covers(document, today)) is some(current) {
+    return "Edition {edition.number} is the newest that you may hold: {title(current)} is in force."
+  }
+
+  keeper = allowing.first() else panic("only an allowed edition is explained")
+  "Edition {edition.number} is the newest that you may keep: it was published on "
+    + "{edition.published}, under your lasting {title(keeper)}."
+}
+
+// Says why an edition may no longer be held, or returns none if it may.
+pub fn why_not_allowed(licenses: [License], document: Document, number: Int, today: Date) -> Text? {
+  edition = document.editions.first_where(edition => edition.number == number)
+    else return "Edition {number} is no longer in the catalog."
+  if rights.is_allowed(licenses, document, edition, today) { return none }
+  if edition.is_withdrawn { return "Edition {number} was withdrawn by the publisher." }
+  if today < edition.published {
+    return "Edition {number} isn't out until {edition.published}."
+  }
+
+  lapses = licenses
+    .filter(license => document.listings.any(listing => listing.package == license.package))
+    .map(license => why_lapsed(license, today))
+  if lapses.is_empty() { return "None of your licenses covers this document." }
+  "Edition {number}, of {edition.published}, is no longer allowed: {lapses.join("; ")}."
+}
+
+// The license's package has had the document, but the license doesn't allow the edition.
+fn why_lapsed(license: License, today: Date) -> Text {
+  if license.period.first is some(first) and today < first {
+    return "{title(license)} doesn't begin until {first}"
+  }
+
+  lapse = if license.period.last is some(last) and last < today {
+    "ended on {last}"
+  } else {
+    "doesn't include this document now"
+  }
+
+  remainder = match license.terms {
+    :lasting => "keeps only what was published under it"
+    :temporary => "gives no lasting right"
+  }
+
+  "{title(license)} {lapse}, and {remainder}"
+}
+
+fn title(license: License) -> Text { "license {license.id} ({license.package})" }
