@@ -2,6 +2,7 @@
 // paid for them, so anything doubtful is refused.
 import csv
 import time { Date }
+import ./plan { clean_copy_mark }
 import ./rights { Document, Edition, License, Listing, Period, Terms }
 
 pub data Catalog {
@@ -79,6 +80,10 @@ fn each_row<Row: csv.Csv + Owned>(name: Str, text: Str, add: fn(Row) fails Inval
 fn Catalog.add_edition(edit self, row: EditionRow) {
   check_path("document", row.document)
   check_path("file", row.file)
+  if row.document.contains(clean_copy_mark) {
+    refuse("a document's path can't have {clean_copy_mark} in it")
+  }
+
   edit document = @documents.get_or_insert(row.document, Document {})
   for other in document.editions {
     if other.number == row.edition { refuse("edition {row.edition} is listed twice") }

@@ -35,6 +35,8 @@ test "a doubtful edition is refused" {
     == "editions.csv: v2 is the file of a withdrawn edition and of a valid one"
   expect refusal("tax,1,2023-03-01,valid,t") == "editions.csv: tax is both a document and a folder"
   expect refusal("a,1,2023-03-01,{each("", "withdrawm")},a").contains("status")
+  expect refusal("a.clean-copy-1,1,2023-03-01,valid,a")
+    == "editions.csv: line 3: a document's path can't have .clean-copy- in it"
   expect refusal("a,1,2023-02-29,valid,a").contains("published")
 }
 

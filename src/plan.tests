@@ -1,0 +1,24 @@
+fn edition(number: Int) -> Holding {
+  Holding {
+    document: "vat",
+    edition: number,
+    contents: Fingerprint { size: 1, sha256: "{number}" },
+  }
+}
+
+test "a document is added, replaced and removed at its own path" {
+  expect steps_for([:nothing], edition(1)) == [some(:add(edition(1)))]
+  expect steps_for([:delivered(edition(2))], edition(1)) == [some(:replace(edition(2), edition(1)))]
+  expect steps_for([:delivered(edition(1))], edition(1)) == [none]
+  expect steps_for([:delivered(edition(1))], none) == [some(:remove(edition(1)))]
+}
+
+test "a clean copy goes beside the customer's file, and moves back when that's gone" {
+  expect steps_for([:customers, :nothing], edition(1)) == [none, some(:add(edition(1)))]
+  expect steps_for([:nothing, :delivered(edition(1))], edition(1))
+    == [some(:add(edition(1))), some(:remove(edition(1)))]
+}
+
+expect path_for("tax/vat.pdf", 0) == "tax/vat.pdf"
+expect path_for("tax/vat.en.pdf", 2) == "tax/vat.en.clean-copy-2.pdf"
+expect path_for("tax.en/vat", 1) == "tax.en/vat.clean-copy-1"
