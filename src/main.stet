@@ -5,6 +5,9 @@ import system
 import time { Date }
 import zone
 import ./catalog { Catalog }
+import ./contents { Library }
+import ./customer { Job }
+import ./ledger
 import ./reasons
 import ./rights
 
@@ -13,6 +16,7 @@ data Options { command: Command }
 
 type Command =
   | rights(catalog: cli.File, Scope)  // list the editions that each customer may hold
+  | plan(catalog: cli.File, deliveries: cli.File, Scope)  // show what would change in the trees
 
 data Scope {
   on: Date?,        // the day to go by, in place of today
@@ -58,6 +62,38 @@ fn list_rights(catalog_path: Path, scope: Scope) -> u8 {
   0
 }
 
+fn start_job(catalog_path: Path, take deliveries: io.Folder, scope: Scope) -> Job {
+  source = io.Folder.open_to_read(catalog_path)
+  tables = read_catalog(source)
+  Job { catalog: tables, library: Library(source), deliveries, today: scope.today() }
+}
+
+// One customer's trouble doesn't hold up the others. Returns the exit code.
+fn for_each_customer(
+  edit job: Job,
+  scope: Scope,
+  serve: fn(edit Job, Str) fails io.Error | ledger.Damaged,
+) -> u8 {
+  var exit_code: u8 = 0
+  for name in scope.choose(job.customers()) {
+    serve(edit job, name) catch failure {
+      exit_code = report(1, match failure {
+        ledger.Damaged(e) => "{name}: {e.message}"
+        io.Error(e) => "{name}: {e.unquoted()}"
+      })
+    }
+  }
+
+  if job.has_trouble { 1 } else { exit_code }
+}
+
+fn show_plan(catalog_path: Path, deliveries_path: Path, scope: Scope) -> u8 {
+  deliveries = io.Folder.open_to_read(deliveries_path)
+  _lock = deliveries.lock(shared: true)
+  var job = start_job(catalog_path, deliveries, scope)
+  for_each_customer(edit job, scope, (edit running, name) => running.preview(name))
+}
+
 fn report(exit_code: u8, message: Str) -> u8 {
   io.report(exit_code, "holdings: {system.unquoted_line(message)}")
 }
@@ -67,6 +103,7 @@ fn main() -> u8 {
   {
     match options.command {
       :rights(source, scope) => list_rights(source.path(), scope)
+      :plan(source, deliveries, scope) => show_plan(source.path(), deliveries.path(), scope)
     }
   } catch failure {
     report(2, match failure {

@@ -1,0 +1,40 @@
+// Looks at files by their contents. Nothing here changes a file or follows a link.
+import codec
+import io
+import sha256
+import ./plan { Fingerprint }
+
+// Reads a file a piece at a time, and passes each piece on.
+pub fn fingerprint_with(file: io.File, pass_on: fn([u8]) fails io.Error) -> Fingerprint {
+  var hash = sha256.Sha256.new()
+  file.read_with(piece => {
+    hash.add(piece)
+    pass_on(piece)
+  })
+
+  Fingerprint { size: hash.size(), sha256: codec.hex(hash.digest()) }
+}
+
+pub fn fingerprint(folder: io.Folder, path: Str) -> Fingerprint {
+  fingerprint_with(folder.open(path), _ => {})
+}
+
+// Returns whether there's a regular file at the path, with exactly these contents.
+pub fn matches(folder: io.Folder, path: Str, contents: Fingerprint) -> Bool {
+  stat = folder.stat(path) else return false
+  stat.kind is :file and stat.size == contents.size and fingerprint(folder, path) == contents
+}
+
+pub fn exists(folder: io.Folder, path: Str) -> Bool { folder.stat(path) is not none }
+
+// The files of the catalog's editions. Each is fingerprinted once, however many customers hold it.
+pub type Library { pub readonly folder: io.Folder, known: Map<Text, Fingerprint> }
+
+pub fn Library.new(take folder: io.Folder) -> Library { Library { folder, known: Map() } }
+
+pub fn Library.fingerprint(edit self, file: Str) -> Fingerprint {
+  if @known.get(file) is some(contents) { return contents }
+  contents = fingerprint(@folder, file)
+  @known[file] = contents
+  contents
+}

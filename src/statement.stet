@@ -1,0 +1,28 @@
+// Lays out changes and their reasons, for a statement or a plan.
+import ./plan { Change, Problem, Step }
+
+pub fn text(heading: Str, changes: [Change], problems: [Problem]) -> Text {
+  var out = "{heading}\n"
+  for change in changes {
+    out.add("{change.path}: {describe(change.step)}\n")
+    for reason in change.reasons { out.add("  {reason}\n") }
+  }
+
+  for problem in problems {
+    out.add("{problem.path}: NEEDS ATTENTION\n  {problem.message}\n")
+  }
+
+  out
+}
+
+fn describe(step: Step) -> Text {
+  match step {
+    :add(wanted) => "added edition {wanted.edition}"
+    :remove(held) => "removed edition {held.edition}"
+    :replace(held, wanted) if wanted.edition > held.edition =>
+      "updated from edition {held.edition} to edition {wanted.edition}"
+    :replace(held, wanted) if wanted.edition < held.edition =>
+      "rolled back from edition {held.edition} to edition {wanted.edition}"
+    :replace(_, wanted) => "reissued edition {wanted.edition}"
+  }
+}
