@@ -1,11 +1,11 @@
-// Looks at files by their contents. Nothing here changes a file or follows a link.
+// Knows files by their contents. Nothing here follows a link.
 import codec
 import io
 import sha256
 import ./plan { Fingerprint }
 
 // Reads a file a piece at a time, and passes each piece on.
-pub fn fingerprint_with(file: io.File, pass_on: fn([u8]) fails io.Error) -> Fingerprint {
+fn fingerprint_with(file: io.File, pass_on: fn([u8]) fails io.Error) -> Fingerprint {
   var hash = sha256.Sha256.new()
   file.read_with(piece => {
     hash.add(piece)
@@ -15,7 +15,7 @@ pub fn fingerprint_with(file: io.File, pass_on: fn([u8]) fails io.Error) -> Fing
   Fingerprint { size: hash.size(), sha256: codec.hex(hash.digest()) }
 }
 
-pub fn fingerprint(folder: io.Folder, path: Str) -> Fingerprint {
+fn fingerprint(folder: io.Folder, path: Str) -> Fingerprint {
   fingerprint_with(folder.open(path), _ => {})
 }
 
@@ -28,13 +28,23 @@ pub fn matches(folder: io.Folder, path: Str, contents: Fingerprint) -> Bool {
 pub fn exists(folder: io.Folder, path: Str) -> Bool { folder.stat(path) is not none }
 
 // The files of the catalog's editions. Each is fingerprinted once, however many customers hold it.
-pub type Library { pub readonly folder: io.Folder, known: Map<Text, Fingerprint> }
+pub type Library { folder: io.Folder, known: Map<Text, Fingerprint>, files: Map<Fingerprint, Text> }
 
-pub fn Library.new(take folder: io.Folder) -> Library { Library { folder, known: Map() } }
+pub fn Library.new(take folder: io.Folder) -> Library {
+  Library { folder, known: Map(), files: Map() }
+}
 
 pub fn Library.fingerprint(edit self, file: Str) -> Fingerprint {
   if @known.get(file) is some(contents) { return contents }
   contents = fingerprint(@folder, file)
   @known[file] = contents
+  @files[contents] = file
   contents
+}
+
+// Fails if the edition's file has changed since it was fingerprinted.
+pub fn Library.copy_to(self, target: io.File, contents: Fingerprint) {
+  file = @files.get(contents) else panic("a planned edition has been fingerprinted")
+  copied = fingerprint_with(@folder.open(file), piece => target.add(piece))
+  if copied != contents { fail @folder.error(file, :changed) }
 }

@@ -4,10 +4,11 @@ import io
 import time { Date }
 import ./catalog { Catalog }
 import ./contents { Library }
-import ./ledger { Ledger }
-import ./plan { Change, Problem }
-import ./statement
-import ./survey { Survey }
+import ./delivery { Delivery }
+import ./ledger { Ledger, Run }
+import ./plan { Problem }
+import ./statement { Statement }
+import ./survey { Proposal, Survey }
 
 // What's the same for every customer in a run.
 pub type Job {
@@ -45,16 +46,44 @@ pub fn Job.preview(edit self, customer: Str) {
   home = open_if_there(@deliveries, customer)
   tree = open_if_there(@deliveries, "{customer}/tree")
   records = if home is some(folder) { ledger.load(folder) } else { Ledger { files: Map() } }
-  licenses = @catalog.licenses_of(customer)
-  proposal =
-    Survey { tree, ledger: records, licenses, today: @today }.propose(@catalog, edit @library)
-  @print("Plan for {customer}, {@today}", proposal.changes, proposal.problems)
+  heading = "Plan for {customer}, {@today}"
+  if records.unsettled is not none {
+    message = "A delivery was cut short. There's no plan until the next one has settled it."
+    problem = Problem { path: ledger.file_name, message }
+    return @print(Statement { heading, changes: [], problems: [problem] })
+  }
+
+  proposal = @propose(customer, tree, records)
+  @print(Statement { heading, changes: proposal.changes, problems: proposal.problems })
 }
 
-fn Job.print(edit self, heading: Str, changes: [Change], problems: [Problem]) {
-  if not problems.is_empty() { @has_trouble = true }
-  if changes.is_empty() and problems.is_empty() { return }
-  Console.print(statement.text(heading, changes, problems))
+pub fn Job.deliver(edit self, customer: Str) {
+  var delivery = Delivery.open(@deliveries, customer)
+  if delivery.settle([]) is some(interrupted) { @print(interrupted) }
+  delivery.clear_slots()
+
+  proposal = @propose(customer, delivery.tree, delivery.records)
+  var problems = proposal.problems
+  delivery.forget(proposal.gone)
+  if proposal.changes.is_empty() {
+    return @print(statement.unchanged(customer, @today, problems))
+  }
+
+  delivery.carry_out(Run { date: @today, changes: proposal.changes }, @library, edit problems)
+  if delivery.settle(problems) is some(finished) { @print(finished) }
+  delivery.clear_slots()
+}
+
+fn Job.propose(edit self, customer: Str, tree: read io.Folder?, records: Ledger) -> Proposal {
+  licenses = @catalog.licenses_of(customer)
+  Survey { tree, ledger: records, licenses, today: @today }.propose(@catalog, edit @library)
+}
+
+fn Job.print(edit self, report: Statement) {
+  if not report.problems.is_empty() { @has_trouble = true }
+  if not report.changes.is_empty() or not report.problems.is_empty() {
+    Console.print(report.text())
+  }
 }
 
 fn open_if_there(parent: io.Folder, path: Str) -> io.Folder? {

@@ -1,17 +1,31 @@
 // What the program remembers about a customer. It's kept beside the tree, out of their reach.
 import io
 import json { Json }
-import ./plan { Holding }
+import time { Date }
+import ./plan { Change, Holding }
 
 pub const file_name = "ledger.json"
 
 pub data Ledger {
   files: Map<Text, Holding>,  // what was delivered, by its path in the tree
+  statement_count: Int = 0,
+  unsettled: Run? = none,  // changes that may or may not have been made
 }
+
+pub data Run { date: Date, changes: List<Change> }
 
 pub Ledger is Json { is_saved = true }
 
 pub data Damaged { message: Text }
+
+pub fn Ledger.record(edit self, change: Change) {
+  match change.step.after() {
+    some(holding) => @files[change.path] = holding
+    none => _ = @files.swap_remove(change.path)
+  }
+}
+
+pub fn save(home: io.Folder, ledger: Ledger) { home.save(file_name, json.encode(ledger)) }
 
 // `home` is the customer's folder, which holds the tree.
 pub fn load(home: io.Folder) -> Ledger {

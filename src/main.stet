@@ -17,6 +17,8 @@ data Options { command: Command }
 type Command =
   | rights(catalog: cli.File, Scope)  // list the editions that each customer may hold
   | plan(catalog: cli.File, deliveries: cli.File, Scope)  // show what would change in the trees
+  // change the trees, and write statements
+  | deliver(catalog: cli.File, deliveries: cli.File, Scope)
 
 data Scope {
   on: Date?,        // the day to go by, in place of today
@@ -94,6 +96,15 @@ fn show_plan(catalog_path: Path, deliveries_path: Path, scope: Scope) -> u8 {
   for_each_customer(edit job, scope, (edit running, name) => running.preview(name))
 }
 
+fn deliver(catalog_path: Path, deliveries_path: Path, scope: Scope) -> u8 {
+  deliveries = io.Folder.open_to_edit(deliveries_path)
+
+  // The lock comes first, so that a run that had to wait doesn't go by a stale catalog or date.
+  _lock = deliveries.lock()
+  var job = start_job(catalog_path, deliveries, scope)
+  for_each_customer(edit job, scope, (edit running, name) => running.deliver(name))
+}
+
 fn report(exit_code: u8, message: Str) -> u8 {
   io.report(exit_code, "holdings: {system.unquoted_line(message)}")
 }
@@ -104,6 +115,7 @@ fn main() -> u8 {
     match options.command {
       :rights(source, scope) => list_rights(source.path(), scope)
       :plan(source, deliveries, scope) => show_plan(source.path(), deliveries.path(), scope)
+      :deliver(source, deliveries, scope) => deliver(source.path(), deliveries.path(), scope)
     }
   } catch failure {
     report(2, match failure {

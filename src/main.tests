@@ -1,6 +1,8 @@
 // These tests run the real main on a simulated machine.
-import server/scenarios { CommandResult, read_file, remove_file, run_command, write_file }
-import ./publisher { add_row, withdraw, write_catalog }
+import server/scenarios {
+  CommandResult, main_host, read_file, remove_file, run_command, write_file,
+}
+import ./publisher { add_row, files_in, withdraw, write_catalog }
 
 fn with_tool(scene: fn()) {
   scenarios.run(main, autostart: false, () => {
@@ -83,5 +85,75 @@ test "a missing edition or a damaged ledger holds up nothing else" with scenario
 
 
       """
+  })
+}
+
+fn deliver_on(date: Str) -> CommandResult { run_command("deliver catalog out --on {date}") }
+
+fn tree() -> List<Text> { files_in("out/acme/tree") }
+
+test "a tree follows its licenses, and a statement explains each change" with scenarios {
+  with_tool(() => {
+    expect deliver_on("2022-06-01").exit_code == 0
+    expect tree() == ["tax/vat.txt=vat-2"]
+    write_file("out/acme/tree/tax/notes.txt", "mine")
+
+    expect deliver_on("2023-06-01").stdout.contains("updated from edition 2 to edition 3")
+    expect tree() == ["tax/notes.txt=mine", "tax/vat.txt=vat-3", "trade/duty.txt=duty-1"]
+    expect deliver_on("2023-12-31") == CommandResult {}
+
+    expected = """
+      Statement 3 for acme, 2024-01-01
+      tax/vat.txt: rolled back from edition 3 to edition 2
+        Edition 3, of 2023-03-01, is no longer allowed: license A (Tax) ended on 2022-12-31, and keeps only what was published under it; license B (Trade) ended on 2023-12-31, and gives no lasting right.
+        Edition 2 is the newest that you may keep: it was published on 2022-03-01, under your lasting license A (Tax).
+      trade/duty.txt: removed edition 1
+        Edition 1, of 2021-03-01, is no longer allowed: license B (Trade) ended on 2023-12-31, and gives no lasting right.
+
+      """
+    expect deliver_on("2024-01-01") == CommandResult { stdout: "{expected}\n" }
+    expect read_file("out/acme/statements/0003-2024-01-01.txt") == expected
+    expect tree() == ["tax/notes.txt=mine", "tax/vat.txt=vat-2"]
+    expect not main_host().edit_disk(disk => disk.is_folder("out/acme/tree/trade"))
+    expect files_in("out/acme/work").is_empty()
+
+    withdraw("vat-2")
+    expect deliver_on("2024-01-02").stdout.contains("Edition 2 was withdrawn by the publisher.")
+    expect tree() == ["tax/notes.txt=mine", "tax/vat.txt=vat-1"]
+  })
+}
+
+test "a file that the customer has written in stays, with a clean copy beside it" with scenarios {
+  with_tool(() => {
+    expect deliver_on("2023-06-01").exit_code == 0
+    write_file("out/acme/tree/tax/vat.txt", "VAT-3")
+    expect deliver_on("2023-06-02").exit_code == 0
+    expect tree()
+      == ["tax/vat.clean-copy-1.txt=vat-3", "tax/vat.txt=VAT-3", "trade/duty.txt=duty-1"]
+
+    withdraw("vat-3")
+    for _ in 0..2 {
+      result = deliver_on("2024-01-01")
+      expect result.exit_code == 1
+      expect result.stdout.contains("withdrawn by the publisher. You've changed this file")
+      expect tree() == ["tax/vat.clean-copy-1.txt=vat-2", "tax/vat.txt=VAT-3"]
+    }
+
+    remove_file("out/acme/tree/tax/vat.txt")
+    expect deliver_on("2024-01-02").exit_code == 0
+    expect tree() == ["tax/vat.txt=vat-2"]
+  })
+}
+
+test "a corrected file is reissued, and a customer who's been dropped loses all" with scenarios {
+  with_tool(() => {
+    expect deliver_on("2022-06-01").exit_code == 0
+    write_file("catalog/vat-2", "corrected")
+    expect deliver_on("2022-06-01").stdout.contains("reissued edition 2")
+    expect tree() == ["tax/vat.txt=corrected"]
+
+    write_file("catalog/licenses.csv", "license,customer,package,start,end,terms\n")
+    expect deliver_on("2022-06-01").stdout.contains("None of your licenses covers this document.")
+    expect tree().is_empty()
   })
 }

@@ -18,6 +18,12 @@ pub data Change { path: Text, step: Step, reasons: List<Text> }
 // Something that a person has to look at.
 pub data Problem { path: Text, message: Text }
 
+pub fn Step.document(self) -> Str {
+  match self {
+    :add(holding) | :replace(holding, _) | :remove(holding) => holding.document
+  }
+}
+
 pub fn Step.before(self) -> Holding? {
   match self {
     :add(_) => none

@@ -1,5 +1,5 @@
 // A small publisher, for the tests that run the program on a simulated machine.
-import server/scenarios { read_file, write_file }
+import server/scenarios { main_host, read_file, write_file }
 
 const editions = """
   document,edition,published,status,file
@@ -38,6 +38,17 @@ pub fn add_row(name: Str, row: Str) { write_file("catalog/{name}", "{read_table(
 pub fn withdraw(file: Str) {
   rows = read_table("editions.csv").replace("valid,{file}", "withdrawn,{file}")
   write_file("catalog/editions.csv", rows)
+}
+
+// Returns "path=contents" for each file below a folder, in order.
+pub fn files_in(folder: Str) -> List<Text> {
+  main_host()
+    .edit_disk(disk => {
+      disk.files.filter_map(
+        (path, bytes) => "{try path.strip_prefix("{folder}/")}={bytes.utf8_lossy()}"
+      )
+    })
+    .sorted()
 }
 
 fn read_table(name: Str) -> Text {

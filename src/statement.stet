@@ -1,18 +1,32 @@
 // Lays out changes and their reasons, for a statement or a plan.
+import time { Date }
 import ./plan { Change, Problem, Step }
 
-pub fn text(heading: Str, changes: [Change], problems: [Problem]) -> Text {
-  var out = "{heading}\n"
-  for change in changes {
+pub data Statement { heading: Text, changes: List<Change>, problems: List<Problem> }
+
+pub fn Statement.text(self) -> Text {
+  var out = "{@heading}\n"
+  for change in @changes {
     out.add("{change.path}: {describe(change.step)}\n")
     for reason in change.reasons { out.add("  {reason}\n") }
   }
 
-  for problem in problems {
+  for problem in @problems {
     out.add("{problem.path}: NEEDS ATTENTION\n  {problem.message}\n")
   }
 
   out
+}
+
+pub fn unchanged(customer: Str, date: Date, take problems: List<Problem>) -> Statement {
+  Statement { heading: "No changes for {customer}, {date}", changes: [], problems }
+}
+
+pub fn not_done(change: Change, cause: Str) -> Problem {
+  Problem {
+    path: change.path,
+    message: "Should have {describe(change.step)}, but couldn't: {cause}",
+  }
 }
 
 fn describe(step: Step) -> Text {
