@@ -2,16 +2,16 @@
 // change without its statement.
 //
 // Each change has a numbered slot in a private work folder, and is one rename between that slot
-// and the tree. The changes are listed in the ledger before any is made, so afterward the slots
-// show which were. A run that was cut short is never carried on, since its editions may have been
-// withdrawn by then. It's only settled, and the next run plans afresh.
+// and the tree. The changes are listed in the ledger before any is made, so afterward the tree
+// and the slots show which were. A run that was cut short is never carried on, since its editions
+// may have been withdrawn by then. It's only settled, and the next run plans afresh.
 import file_changes
 import io
 import time { Date }
 import ./catalog { folders_above }
 import ./contents { Library }
 import ./ledger { Ledger, Run }
-import ./plan { Change, Problem, Step }
+import ./plan { Change, Holding, Problem, Step }
 import ./statement { Statement }
 
 // A customer's folder, open for a delivery.
@@ -84,22 +84,27 @@ fn Delivery.stage(self, step: Step, slot: Str, library: Library) {
 
 fn Delivery.apply(self, change: Change, slot: Str) {
   path = change.path
-  if change.step.before() is some(held) and not contents.matches(@tree, path, held.contents) {
-    fail @tree.error(path, :changed)
+  if change.step.before() is some(held) {
+    if @tree.is_open_for_writing(path) == true { fail @tree.error(path, :busy) }
+    if not contents.matches(@tree, path, held.contents) { fail @tree.error(path, :changed) }
   }
 
   match change.step {
     :add(_) => {
-      if path.cut_last('/') is (folder, some(_)) { @tree.make_folders(folder, durable: false) }
+      @make_parent(path, durable: false)
       @work.rename_new(slot, path, durable: false, into: @tree)
     }
-    :replace(_, _) => @swap(slot, path)
+    :replace(_, _) => @swap(slot, path, durable: false)
     :remove(_) => @tree.rename_new(path, slot, durable: false, into: @work)
   }
 }
 
-fn Delivery.swap(self, slot: Str, path: Str) {
-  if not @home.swap("work/{slot}", "tree/{path}", durable: false) {
+fn Delivery.make_parent(self, path: Str, durable: Bool) {
+  if path.cut_last('/') is (folder, some(_)) { @tree.make_folders(folder, durable: durable) }
+}
+
+fn Delivery.swap(self, slot: Str, path: Str, durable: Bool) {
+  if not @home.swap("work/{slot}", "tree/{path}", durable: durable) {
     fail @tree.error(path, :unsupported)
   }
 }
@@ -112,7 +117,8 @@ pub fn Delivery.settle(edit self, take problems: List<Problem>) -> Statement? {
 
   var made = List<Change>()
   for slot, change in run.changes {
-    if @was_made(change.step, "{slot}") { made.push(change) }
+    @rescue(change, "{slot}", edit problems)
+    if @was_made(change, "{slot}") { made.push(change) }
   }
 
   @remove_emptied_folders(made, edit problems)
@@ -154,12 +160,76 @@ fn Delivery.sync_renames(self, changes: [Change]) {
   file_changes.sync_reachable(@home, folders.keys() + ["work"])
 }
 
-fn Delivery.was_made(self, step: Step, slot: Str) -> Bool {
-  match step {
-    :add(_) => not contents.exists(@work, slot)
-    :replace(held, _) => contents.matches(@work, slot, held.contents)
-    :remove(_) => contents.exists(@work, slot)
+// The tree is asked first, since a power cut can leave half of a rename between two folders. The
+// slot decides if the customer has changed the file since.
+fn Delivery.was_made(self, change: Change, slot: Str) -> Bool {
+  path = change.path
+  match change.step {
+    :add(wanted) => is_intact(@tree, path, wanted) or not contents.exists(@work, slot)
+    :replace(held, wanted) => is_intact(@tree, path, wanted)
+      or (is_intact(@work, slot, held) and not is_intact(@tree, path, held))
+    :remove(held) =>
+      is_vacant(@tree, path) or (contents.exists(@work, slot) and not is_intact(@tree, path, held))
   }
+}
+
+// The customer may have saved their file in the instant before it left the tree, or have it open
+// still. It then goes back, so that the slot has nothing of theirs.
+fn Delivery.rescue(self, change: Change, slot: Str, edit problems: List<Problem>) {
+  if not @has_customers_file(change.step, slot) { return }
+
+  path = change.path
+  if change.step.after() is some(wanted) and is_disposable(@tree, path, wanted) {
+    @swap(slot, path, durable: true)
+  }
+
+  name = if @has_customers_file(change.step, slot) { @put_back(slot, path) } else { path }
+  message = "You were changing this file during the delivery. Your version is at {name}."
+  problems.push(Problem { path, message })
+}
+
+fn Delivery.has_customers_file(self, step: Step, slot: Str) -> Bool {
+  held = step.before() else return false
+  if not contents.exists(@work, slot) or is_disposable(@work, slot, held) { return false }
+  not (step.after() is some(wanted) and is_disposable(@work, slot, wanted))
+}
+
+// Moves a file from a slot to its path, or beside it if that has been taken, and returns where.
+fn Delivery.put_back(self, slot: Str, path: Str) -> Text {
+  @make_parent(path, durable: true)
+  var name = copy path, attempt = 0
+  loop {
+    @work.rename_new(slot, name, into: @tree) catch io.Error { reason: :exists, .. } {
+      attempt += 1
+      name = plan.beside(path, ".yours-{attempt}")
+      continue
+    }
+
+    return name
+  }
+}
+
+// These three are false for a path that the customer has shut off, so that doing so can't keep a
+// run unsettled, and hold up every later one.
+fn is_intact(folder: io.Folder, path: Str, holding: Holding) -> Bool {
+  contents.matches(folder, path, holding.contents) catch io.Error { reason: :denied | :link, .. } {
+    false
+  }
+}
+
+fn is_disposable(folder: io.Folder, path: Str, holding: Holding) -> Bool {
+  is_open = folder.is_open_for_writing(path) catch io.Error {
+    reason: :denied | :link | :not_folder,
+    ..,
+  } {
+    return false
+  }
+
+  is_open != true and is_intact(folder, path, holding)
+}
+
+fn is_vacant(folder: io.Folder, path: Str) -> Bool {
+  (not contents.exists(folder, path)) catch io.Error { reason: :denied | :link, .. } { false }
 }
 
 fn Delivery.remove_emptied_folders(self, made: [Change], edit problems: List<Problem>) {

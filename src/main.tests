@@ -1,6 +1,8 @@
 // These tests run the real main on a simulated machine.
+import sim
 import server/scenarios {
-  CommandResult, main_host, read_file, remove_file, run_command, write_file,
+  check_concurrent, power_loss, CommandResult, main_host, read_file, remove_file, run_command,
+  write_file,
 }
 import ./publisher { add_row, files_in, withdraw, write_catalog }
 
@@ -155,5 +157,86 @@ test "a corrected file is reissued, and a customer who's been dropped loses all"
     write_file("catalog/licenses.csv", "license,customer,package,start,end,terms\n")
     expect deliver_on("2022-06-01").stdout.contains("None of your licenses covers this document.")
     expect tree().is_empty()
+  })
+}
+
+const lapse = "deliver catalog out --on 2024-01-01"
+
+// Leaves a tree in which `lapse` has one file to add, one to roll back and one to remove.
+fn before_lapse(scene: fn()) {
+  with_tool(() => {
+    add_row("editions.csv", "wills/trusts.txt,1,2021-03-01,valid,trusts-1")
+    add_row("packages.csv", "Wills,wills/trusts.txt,,")
+    add_row("licenses.csv", "C,acme,Wills,2024-01-01,,temporary")
+    write_file("catalog/trusts-1", "trusts-1")
+    write_file("out/acme/tree/tax/notes.txt", "mine")
+    expect deliver_on("2023-06-01").exit_code == 0
+    scene()
+  })
+}
+
+fn times_stated(line: Str) -> Int { files_in("out/acme/statements").join("").count(line) }
+
+test "whatever fails, files stay whole and each change is stated once" with scenarios {
+  before_lapse(() => {
+    first = simulate(() => run_command(lapse))
+    power_loss()
+    after: List<Text> = ["tax/notes.txt=mine", "tax/vat.txt=vat-2", "wills/trusts.txt=trusts-1"]
+    if first.exit_code == 0 { expect tree() == after }
+    expect read_file("out/acme/tree/tax/vat.txt") is some("vat-2" | "vat-3")
+    expect read_file("out/acme/tree/wills/trusts.txt") is none | some("trusts-1")
+
+    expect run_command(lapse).exit_code == 0
+    power_loss()
+    expect tree() == after
+    expect times_stated("tax/vat.txt: rolled back") == 1
+    expect times_stated("trade/duty.txt: removed") == 1
+    expect times_stated("wills/trusts.txt: added") == 1
+  })
+}
+
+test "an edition that's withdrawn after a run was cut short isn't delivered" with scenarios {
+  before_lapse(() => {
+    _ = simulate(() => run_command(lapse))
+    had_arrived = read_file("out/acme/tree/wills/trusts.txt") is not none
+    withdraw("trusts-1")
+    withdraw("vat-2")
+    expect run_command(lapse).exit_code == 0
+    power_loss()
+    expect tree() == ["tax/notes.txt=mine", "tax/vat.txt=vat-1"]
+    expect times_stated("wills/trusts.txt: added") == if had_arrived { 1 } else { 0 }
+    expect times_stated("wills/trusts.txt: removed") == if had_arrived { 1 } else { 0 }
+  })
+}
+
+const max_operations = 400
+
+test "a note that's saved at any point in a run is kept" with scenarios {
+  set_time_limit(120s)
+  before_lapse(() => {
+    path = each("tax/vat.txt", "trade/duty.txt", "wills/trusts.txt")
+    operation = each(1..=max_operations)
+    (_, saved) = sim.pause_at_file_operation(
+      operation,
+      1m,
+      () => run_command(lapse),
+      _ => write_file("out/acme/tree/{path}", "notes"),
+    )
+
+    if operation == max_operations { expect saved is none }  // So no operation was left out.
+    if saved is none { return }
+    expect read_file("out/acme/tree/{path}") == "notes"
+
+    _ = run_command(lapse)
+    expect read_file("out/acme/tree/{path}") == "notes"
+    expect tree().map(file => file.cut('=').1 else "").sorted()
+      == ["mine", "notes", "trusts-1", "vat-2"]
+  })
+}
+
+test "two runs at once act as if one came after the other" with scenarios {
+  set_time_limit(120s)
+  before_lapse(() => {
+    check_concurrent(lapse, each(lapse, "plan catalog out --on 2024-01-01"))
   })
 }
