@@ -178,7 +178,13 @@ fn Delivery.was_made(self, change: Change, slot: Str) -> Bool {
 fn Delivery.rescue(self, change: Change, slot: Str, edit problems: List<Problem>) {
   if not @has_customers_file(change.step, slot) { return }
 
+  // A power cut can leave a file in the tree and in its slot too.
   path = change.path
+  in_tree = @tree.stat(path) catch io.Error { reason: :denied | :link, .. } { none }
+  if in_tree is some(there) and @work.stat(slot) is some(taken) and there.is_same_file(taken) {
+    return
+  }
+
   if change.step.after() is some(wanted) and is_disposable(@tree, path, wanted) {
     @swap(slot, path, durable: true)
   }
