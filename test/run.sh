@@ -1,5 +1,5 @@
 #!/bin/sh
-# Tests the output and exit codes of the built program, $PROGRAM. It runs in an empty folder.
+# Tries the built program, $PROGRAM, on what only a real disk shows: links, pipes and open files.
 set -eu
 
 # Runs a command, saves what it prints in the files out and err, and checks its exit code.
@@ -28,3 +28,49 @@ expect_text err 'no such file or folder'
 
 expect_exit 0 "$PROGRAM" --help
 expect_text out usage
+
+mkdir deliveries
+tree=deliveries/acme/tree
+deliver() { expect_exit "$1" "$PROGRAM" deliver catalog deliveries --on "$2"; }
+
+deliver 0 2026-06-01
+cmp $tree/tax/vat.txt catalog/files/vat-3.txt
+cmp deliveries/baker/tree/tax/vat.txt catalog/files/vat-3.txt
+
+# A file that's open for writing waits for a later run, and holds up no other.
+exec 7>> $tree/trade/duty.txt
+deliver 1 2027-01-01
+exec 7>&-
+expect_text out "Should have removed edition 1, but couldn't"
+cmp $tree/tax/vat.txt catalog/files/vat-2.txt
+deliver 0 2027-01-01
+test ! -e $tree/trade
+
+# A link in place of a folder isn't followed.
+mkdir outside
+ln -s "$PWD/outside" $tree/trade
+deliver 1 2026-06-01
+expect_text out 'trade/duty.txt: NEEDS ATTENTION'
+test -z "$(ls outside)"
+rm $tree/trade
+
+# Nor is one in place of a document, and a pipe isn't opened.
+mv $tree/tax/vat.txt outside/vat.txt
+ln -s "$PWD/outside/vat.txt" $tree/tax/vat.txt
+mkfifo $tree/tax/vat.clean-copy-1.txt
+deliver 1 2027-01-01
+test -L $tree/tax/vat.txt
+test -p $tree/tax/vat.clean-copy-1.txt
+cmp outside/vat.txt catalog/files/vat-3.txt
+cmp $tree/tax/vat.clean-copy-2.txt catalog/files/vat-2.txt
+
+# A file in place of a folder is left alone.
+echo mine > $tree/trade
+deliver 1 2026-06-01
+expect_text out "Should have added edition 1, but couldn't"
+expect_text $tree/trade mine
+
+# A document that the customer has deleted comes back, and the statement says so.
+rm $tree/trade deliveries/baker/tree/tax/vat.txt
+deliver 0 2026-06-01
+expect_text deliveries/baker/statements/0002-2026-06-01.txt 'The file was missing from your tree.'

@@ -1,0 +1,42 @@
+#!/bin/sh
+# Delivers 5,000 documents, and rolls them back in runs that are killed at different times.
+set -eu
+
+count=5000
+mkdir -p catalog/files deliveries
+awk -v count=$count 'BEGIN {
+  print "document,edition,published,status,file" > "catalog/editions.csv"
+  print "package,document,start,end" > "catalog/packages.csv"
+  for (n = 0; n < count; n++) {
+    document = "volume-" n % 50 "/" n ".txt"
+    print "Tax," document ",," > "catalog/packages.csv"
+    for (edition = 1; edition <= 2; edition++) {
+      file = "files/" n "-" edition
+      print document "," edition ",202" edition "-03-01,valid," file > "catalog/editions.csv"
+      print "edition " edition > ("catalog/" file)
+      close("catalog/" file)
+    }
+  }
+}'
+cat > catalog/licenses.csv <<END
+license,customer,package,start,end,terms
+A,acme,Tax,2021-01-01,2021-12-31,lasting
+B,acme,Tax,2022-01-01,2022-12-31,temporary
+END
+
+count_holding() { cat deliveries/acme/tree/*/* | grep -c "$1"; }
+
+"$PROGRAM" deliver catalog deliveries --on 2022-06-01 > out
+test "$(count_holding 'edition 2')" = $count
+
+for seconds in 0.1 0.2 0.3 0.4 0.5 0.6 0.8; do
+  code=0
+  timeout -s KILL $seconds "$PROGRAM" deliver catalog deliveries --on 2023-01-01 > out || code=$?
+  test $code = 0 || test $code = 137
+  test "$(count_holding 'edition [12]')" = $count
+done
+
+"$PROGRAM" deliver catalog deliveries --on 2023-01-01 > out
+test "$(count_holding 'edition 1')" = $count
+test "$(cat deliveries/acme/statements/* | grep -c 'rolled back')" = $count
+test -z "$(ls deliveries/acme/work)"
