@@ -48,6 +48,9 @@ pub fn Delivery.forget(edit self, paths: [Text]) {
 pub fn Delivery.carry_out(edit self, run: Run, library: Library, edit problems: List<Problem>) {
   require @records.unsettled is none
 
+  // The tree isn't touched until the new files and the list of changes are safely on the disk.
+  claim before Delivery.apply(_, _, _) { io.Folder.sync_tree returned _ and ledger.save returned _ }
+
   var staged = List<Change>()
   try_each(run.changes, edit problems, (_, change) => {
     @stage(change.step, "{staged.size}", library)
@@ -56,7 +59,17 @@ pub fn Delivery.carry_out(edit self, run: Run, library: Library, edit problems: 
 
   @work.sync_tree()
   @records.unsettled = Run { ..run, changes: staged }
-  ledger.save(@home, @records)
+  ledger.save(@home, @records) catch e {
+    // Give the space back, or the other customers would find the disk full too. After another
+    // kind of failure the ledger may have been saved, and then it needs the slots.
+    if e.reason is :full {
+      @records.unsettled = none
+      @clear_slots()
+    }
+
+    fail e
+  }
+
   try_each(staged, edit problems, (slot, change) => @apply(change, "{slot}"))
 }
 

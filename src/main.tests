@@ -214,6 +214,16 @@ test "an edition that's withdrawn after a run was cut short isn't delivered" wit
   })
 }
 
+test "a full disk leaves the tree as it was, and no space taken" with scenarios {
+  before_lapse(() => {
+    before = tree()
+    main_host().edit_disk(disk => disk.free_bytes = 100)
+    expect run_command(lapse).exit_code == 1
+    expect tree() == before
+    expect files_in("out/acme/work").is_empty()
+  })
+}
+
 const max_operations = 400
 
 test "a note that's saved at any point in a run is kept" with scenarios {
