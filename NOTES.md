@@ -17,3 +17,24 @@
 4. My own notes are never changed or lost, even those that I wrote in a delivered file.
 5. Every change to my tree is explained in exactly one statement, even if a run is cut short.
 6. Nothing that I put in my tree can make the program touch a file outside it.
+
+## Other rules
+- One doubtful row refuses the whole catalog, and no tree changes. That covers an unknown package or
+  document, a repeated edition, numbers and dates that disagree, an end before a start, a file that a
+  withdrawn and a valid edition share, a path that leaves its folder, and `.clean-copy-` in a
+  document's path.
+- The deliveries folder has to exist, so that a typo or an unmounted disk doesn't start new trees.
+- A customer with a ledger and no row in licenses.csv loses all that was delivered. So does everyone
+  for a document that's no longer in editions.csv.
+- If the file of the right edition can't be read, the document stays as it is, even at a withdrawn
+  edition, and every run reports it.
+- If an edition's file changes in the catalog, it's reissued to all who hold that edition.
+- A document that the customer deletes is delivered again. One that they move or copy is theirs, and
+  isn't tracked. So is every file that's there before the first run, or after a ledger is lost.
+- A file that's open for writing waits for a later run. Linux only tells this to root and to the
+  file's owner.
+- A file that the customer saves just as it leaves the tree is put back, as `vat.yours-1.txt` if its
+  name has been taken. If it can't be, it stays in work/, and that customer's runs fail until it can.
+- A folder is removed when the removal of a document leaves it empty.
+- A run that changes nothing saves no statement. It only prints what needs attention.
+- Delivered files get the mode that the umask gives, and not that of the file they replace.
