@@ -193,7 +193,11 @@ fn Delivery.rescue(self, change: Change, slot: Str, edit problems: List<Problem>
 
   // A power cut can leave a file in the tree and in its slot too.
   path = change.path
-  in_tree = @tree.stat(path) catch io.Error { reason: :denied | :link, .. } { none }
+  in_tree = @tree.stat(path) catch e {
+    pass_over_unreachable(e)
+    none
+  }
+
   if in_tree is some(there) and @work.stat(slot) is some(taken) and there.is_same_file(taken) {
     return
   }
@@ -228,34 +232,39 @@ fn Delivery.put_back(self, slot: Str, path: Str) -> Text {
   }
 }
 
-// These three are false for a path that the customer has shut off, so that doing so can't keep a
-// run unsettled, and hold up every later one.
+// A path that the customer has shut off, or that's too long, stays so however often it's tried. It
+// mustn't keep a run unsettled, and hold up every later one, so the questions below answer no.
+fn pass_over_unreachable(failure: io.Error) {
+  if failure.reason is not :denied | :link | :not_folder | :invalid { fail failure }
+}
+
 fn is_intact(folder: io.Folder, path: Str, holding: Holding) -> Bool {
-  contents.matches(folder, path, holding.contents) catch io.Error { reason: :denied | :link, .. } {
+  contents.matches(folder, path, holding.contents) catch e {
+    pass_over_unreachable(e)
     false
   }
 }
 
 fn is_disposable(folder: io.Folder, path: Str, holding: Holding) -> Bool {
-  is_open = folder.is_open_for_writing(path) catch io.Error {
-    reason: :denied | :link | :not_folder,
-    ..,
-  } {
-    return false
+  is_closed = (folder.is_open_for_writing(path) != true) catch e {
+    pass_over_unreachable(e)
+    false
   }
 
-  is_open != true and is_intact(folder, path, holding)
+  is_closed and is_intact(folder, path, holding)
 }
 
 fn is_vacant(folder: io.Folder, path: Str) -> Bool {
-  (not contents.exists(folder, path)) catch io.Error { reason: :denied | :link, .. } { false }
+  (not contents.exists(folder, path)) catch e {
+    pass_over_unreachable(e)
+    false
+  }
 }
 
 fn Delivery.remove_emptied_folders(self, made: [Change], edit problems: List<Problem>) {
   removals = made.filter(change => change.step is :remove(_))
-  for folder in reverse Set.of(removals.flat_map(change => folders_above(change.path)))
-      .keys()
-      .sorted() {
+  folders = Set.of(removals.flat_map(change => folders_above(change.path)))
+  for folder in reverse folders.keys().sorted() {
     _ = @tree.remove_folder_if_empty(folder) catch e {
       problems.push(Problem { path: folder, message: "It couldn't be tidied: {e.unquoted()}" })
     }

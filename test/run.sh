@@ -74,3 +74,13 @@ expect_text $tree/trade mine
 rm $tree/trade deliveries/baker/tree/tax/vat.txt
 deliver 0 2026-06-01
 expect_text deliveries/baker/statements/0002-2026-06-01.txt 'The file was missing from your tree.'
+
+# A name that's too long for the disk is reported, and doesn't hold up the customer's later runs.
+long=new/$(printf '%0300d' 0)
+echo "$long,1,2024-01-01,valid,files/duty-1.txt" >> catalog/editions.csv
+echo "Trade,$long,," >> catalog/packages.csv
+deliver 1 2026-06-01
+expect_text out "$long: NEEDS ATTENTION"
+deliver 1 2027-01-01
+test ! -s err
+test ! -e $tree/trade
