@@ -9,15 +9,8 @@ import server/scenarios {
 }
 import ./plan { Change, Fingerprint, Holding, Step }
 import ./samples { day }
-import ./publisher { add_row, files_in, withdraw, write_catalog }
-
-fn with_tool(scene: fn()) {
-  scenarios.run(main, autostart: false, () => {
-    write_catalog()
-    write_file("out/about", "The deliveries' folder has to be there already.")
-    scene()
-  })
-}
+import ./publisher { add_row, files_in, withdraw }
+import ./scenes { before_lapse, deliver_on, lapse, times_stated, tree, with_tool }
 
 test "rights lists what each customer may hold, and why" with scenarios {
   with_tool(() => {
@@ -95,10 +88,6 @@ test "a missing edition or a damaged ledger holds up nothing else" with scenario
   })
 }
 
-fn deliver_on(date: Str) -> CommandResult { run_command("deliver catalog out --on {date}") }
-
-fn tree() -> List<Text> { files_in("out/acme/tree") }
-
 test "a tree follows its licenses, and a statement explains each change" with scenarios {
   with_tool(() => {
     expect deliver_on("2022-06-01").exit_code == 0
@@ -164,23 +153,6 @@ test "a corrected file is reissued, and a customer who's been dropped loses all"
     expect tree().is_empty()
   })
 }
-
-const lapse = "deliver catalog out --on 2024-01-01"
-
-// Leaves a tree in which `lapse` has one file to add, one to roll back and one to remove.
-fn before_lapse(scene: fn()) {
-  with_tool(() => {
-    add_row("editions.csv", "wills/trusts.txt,1,2021-03-01,valid,trusts-1")
-    add_row("packages.csv", "Wills,wills/trusts.txt,,")
-    add_row("licenses.csv", "C,acme,Wills,2024-01-01,,temporary")
-    write_file("catalog/trusts-1", "trusts-1")
-    write_file("out/acme/tree/tax/notes.txt", "mine")
-    expect deliver_on("2023-06-01").exit_code == 0
-    scene()
-  })
-}
-
-fn times_stated(line: Str) -> Int { files_in("out/acme/statements").join("").count(line) }
 
 test "whatever fails, files stay whole and each change is stated once" with scenarios {
   before_lapse(() => {
