@@ -16,6 +16,7 @@
 3. I'm never sent a withdrawn edition.
 4. My own notes are never changed or lost, even those that I wrote in a delivered file.
 5. Every change to my tree is explained in exactly one statement, even if a run is cut short.
+   A saved statement is never replaced, and states no change that wasn't made.
 6. Nothing that I put in my tree can make the program touch a file outside it.
 
 ## Other rules
@@ -36,5 +37,7 @@
 - A file that the customer saves just as it leaves the tree is put back, as `vat.yours-1.txt` if its
   name has been taken. If it can't be, it stays in work/, and that customer's runs fail until it can.
 - A folder is removed when the removal of a document leaves it empty.
+- A statement's number comes after both the ledger's count and every statement in statements/, so
+  losing or restoring a ledger doesn't use a number again.
 - A run that changes nothing saves no statement. It only prints what needs attention.
 - Delivered files get the mode that the umask gives, and not that of the file they replace.

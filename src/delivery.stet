@@ -51,6 +51,11 @@ pub fn Delivery.carry_out(edit self, run: Run, library: Library, edit problems: 
   // The tree isn't touched until the new files and the list of changes are safely on the disk.
   claim before Delivery.apply(_, _, _) { io.Folder.sync_tree returned _ and ledger.save returned _ }
 
+  // The ledger may have been lost or restored. The count is put right before the run is recorded,
+  // so that a statement with the next number can only be this run's.
+  last_saved = @home.list_names("statements").filter_map(name => statement.number_in(name)).max()
+  @records.statement_count = max(@records.statement_count, last_saved else 0)
+
   var staged = List<Change>()
   try_each(run.changes, edit problems, (_, change) => {
     @stage(change.step, "{staged.size}", library)
@@ -123,7 +128,7 @@ fn Delivery.swap(self, slot: Str, path: Str, durable: Bool) {
 }
 
 // Works out which of the unsettled changes were made, and saves their statement and the ledger.
-// If it's cut short, it gives the same answer the next time.
+// If it's cut short, it can be called again.
 pub fn Delivery.settle(edit self, take problems: List<Problem>) -> Statement? {
   run = copy @records.unsettled else return none
   @sync_renames(run.changes)
@@ -157,7 +162,12 @@ fn Delivery.save_statement(
   @records.statement_count += 1
   number = @records.statement_count
   result = Statement { heading: "Statement {number} for {@customer}, {date}", changes, problems }
-  @home.save("statements/{number.zero_pad(4)}-{date}.txt", result.text())
+  path = "statements/{statement.file_name(number, date)}"
+  @home.save_new(path, result.text()) catch io.Error { reason: :exists, .. } {
+    // It was saved just before a cut, and may have been read since.
+    @home.sync("statements")
+  }
+
   result
 }
 

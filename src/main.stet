@@ -11,6 +11,9 @@ import ./ledger
 import ./reasons
 import ./rights
 
+// The ledger is the only file that's ever saved over, so a statement never is.
+claim never uses io.Folder.save except [ledger.save]
+
 // Keeps each customer's delivery tree at the newest editions that their licenses allow.
 data Options { command: Command }
 

@@ -18,6 +18,14 @@ pub fn Statement.text(self) -> Text {
   out
 }
 
+pub fn file_name(number: Int, date: Date) -> Text { "{number.zero_pad(4)}-{date}.txt" }
+
+// Returns a statement's number from its file's name, or none if it's some other file.
+pub fn number_in(name: Str) -> Int? {
+  (digits, rest) = (try name.strip_suffix(".txt")).cut('-')
+  if Date.parse(try rest) is none { none } else { digits.to_int() }
+}
+
 pub fn unchanged(customer: Str, date: Date, take problems: List<Problem>) -> Statement {
   Statement { heading: "No changes for {customer}, {date}", changes: [], problems }
 }

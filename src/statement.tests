@@ -1,0 +1,65 @@
+import server/scenarios { power_loss, read_file, remove_file, run_command, write_file }
+import ./publisher { add_row, files_in }
+import ./scenes { before_lapse, deliver_on, lapse, times_stated, with_tool }
+
+fn statements() -> List<Text> { files_in("out/acme/statements") }
+
+test "a saved statement outlasts a lost ledger" with scenarios {
+  with_tool(() => {
+    expect deliver_on("2023-06-01").exit_code == 0
+    first = statements()[0]
+    remove_file("out/acme/ledger.json")
+
+    _ = simulate(() => deliver_on("2023-06-01"))
+    expect deliver_on("2023-06-01").exit_code == 0
+    power_loss()
+    expect statements()[0] == first
+    expect statements()[1].starts_with("0002-2023-06-01.txt=Statement 2 for acme")
+    expect times_stated("trade/duty.clean-copy-1.txt: added") == 1
+    expect times_stated("tax/vat.clean-copy-1.txt: added") == 1
+  })
+}
+
+test "a saved statement outlasts a ledger that's restored from a backup" with scenarios {
+  with_tool(() => {
+    expect deliver_on("2022-06-01").exit_code == 0
+    backup = read_file("out/acme/ledger.json") else panic("it's saved")
+    expect deliver_on("2023-06-01").exit_code == 0
+    before = statements()
+
+    write_file("out/acme/ledger.json", backup)
+    expect deliver_on("2023-06-01").stdout.starts_with("Statement 3 for acme")
+    expect statements().size == 3 and statements()[..2] == before
+  })
+}
+
+test "a number isn't used again after its statement has been archived" with scenarios {
+  with_tool(() => {
+    expect deliver_on("2022-06-01").exit_code == 0
+    remove_file("out/acme/statements/0001-2022-06-01.txt")
+    write_file("out/acme/statements/2022-archive.zip", "")
+    expect deliver_on("2023-06-01").stdout.starts_with("Statement 2 for acme")
+  })
+}
+
+test "a statement that a run saved before it was cut short stays as it is" with scenarios {
+  before_lapse(() => {
+    // Only the run that met this problem knows of it, so its statement can't be written again.
+    add_row("editions.csv", "wills/lost.txt,1,2021-03-01,valid,lost-1")
+    add_row("packages.csv", "Wills,wills/lost.txt,,")
+
+    _ = simulate(() => run_command(lapse))
+    saved = read_file("out/acme/statements/0002-2024-01-01.txt")
+    expect run_command(lapse).exit_code == 1
+    power_loss()
+    if saved is not none {
+      expect read_file("out/acme/statements/0002-2024-01-01.txt") == saved
+    }
+
+    expect times_stated("tax/vat.txt: rolled back") == 1
+  })
+}
+
+expect number_in("0012-2024-01-01.txt") == 12
+expect number_in("12345-2024-01-01.txt") == 12345
+expect number_in("2024-01-01.txt") is none
