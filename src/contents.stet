@@ -28,13 +28,36 @@ pub fn matches(folder: io.Folder, path: Str, contents: Fingerprint) -> Bool {
 pub fn exists(folder: io.Folder, path: Str) -> Bool { folder.stat(path) is not none }
 
 // The files of the catalog's editions. Each is fingerprinted once, however many customers hold it.
-pub type Library { folder: io.Folder, known: Map<Text, Fingerprint>, files: Map<Fingerprint, Text> }
+pub type Library {
+  folder: io.Folder,
+  pub readonly known: Map<Text, Fingerprint>,  // by file
+  files: Map<Fingerprint, Text>,
+}
+  // A copy is made from a file that had the contents asked for.
+  claim every contents, file in @files { @known.get(file) == contents }
+
+// Whether no file that had been fingerprinted has since been forgotten, or given other contents.
+pub spec fn Library.still_knows(self, earlier: Map<Text, Fingerprint>) -> Bool {
+  every file, contents in earlier { @known.get(file) == contents }
+}
 
 pub fn Library.new(take folder: io.Folder) -> Library {
   Library { folder, known: Map(), files: Map() }
 }
 
 pub fn Library.fingerprint(edit self, file: Str) -> Fingerprint {
+  claim @still_knows(old @known)
+  claim if succeeds { @known.get(file) == result }
+
+  // Nothing is remembered but what was read from this very file.
+  claim every other: Text {
+    other == file or @known.get(other) == (old @known).get(other)
+  }
+
+  claim if @known.get(file) is some(contents) and not (old @known).has(file) {
+    any fingerprint(_, path) returned read { path == file and read == contents }
+  }
+
   if @known.get(file) is some(contents) { return contents }
   contents = fingerprint(@folder, file)
   @known[file] = contents
@@ -44,6 +67,9 @@ pub fn Library.fingerprint(edit self, file: Str) -> Fingerprint {
 
 // Fails if the edition's file has changed since it was fingerprinted.
 pub fn Library.copy_to(self, target: io.File, contents: Fingerprint) {
+  claim before io.Folder.open(_, file) { @known.get(file) == contents }
+  claim if succeeds { fingerprint_with returned contents }
+
   file = @files.get(contents) else panic("a planned edition has been fingerprinted")
   copied = fingerprint_with(@folder.open(file), piece => target.add(piece))
   if copied != contents { fail @folder.error(file, :changed) }

@@ -58,6 +58,13 @@ pub fn Job.preview(edit self, customer: Str) {
 }
 
 pub fn Job.deliver(edit self, customer: Str) {
+  // It opens only this customer's folder, and sends only what their own licenses give today.
+  claim before Delivery.open(_, name) { name == customer }
+  claim before Delivery.carry_out(_, run, library, _) {
+    licenses = (old @catalog).licenses.get(customer) else []
+    survey.sends_what_is_due(run.changes, licenses, old @catalog, old @today, library.known)
+  }
+
   var delivery = Delivery.open(@deliveries, customer)
   if delivery.settle([]) is some(interrupted) { @print(interrupted) }
   delivery.clear_slots()

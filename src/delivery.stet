@@ -51,6 +51,9 @@ pub fn Delivery.carry_out(edit self, run: Run, library: Library, edit problems: 
   // The tree isn't touched until the new files and the list of changes are safely on the disk.
   claim before Delivery.apply(_, _, _) { io.Folder.sync_tree returned _ and ledger.save returned _ }
 
+  // No change is made but those that were asked for.
+  claim before Delivery.apply(_, change, _) { run.changes.has(change) }
+
   // The ledger may have been lost or restored. The count is put right before the run is recorded,
   // so that a statement with the next number can only be this run's.
   last_saved = @home.list_names("statements").filter_map(name => statement.number_in(name)).max()
@@ -92,6 +95,8 @@ fn try_each(changes: [Change], edit problems: List<Problem>, act: fn(Int, Change
 }
 
 fn Delivery.stage(self, step: Step, slot: Str, library: Library) {
+  claim before Library.copy_to(_, _, copied) { step.after()?.contents == copied }
+
   // A failed change may have left part of a file in the slot.
   @work.remove(slot, durable: false)
   wanted = step.after() else return

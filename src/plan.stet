@@ -76,7 +76,7 @@ fn step_for(found: Found, wanted: Holding?) -> Step? {
   }
 }
 
-spec fn fits(step: Step, found: Found) -> Bool {
+pub spec fn fits(step: Step, found: Found) -> Bool {
   match step {
     :add(_) => found is :nothing
     :replace(held, _) | :remove(held) => found is :delivered(there) and there == held

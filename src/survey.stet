@@ -4,7 +4,7 @@ import time { Date }
 import ./catalog { Catalog }
 import ./contents { Library }
 import ./ledger { Ledger }
-import ./plan { Change, Found, Holding, Problem, Step }
+import ./plan { Change, Fingerprint, Found, Holding, Problem, Step }
 import ./reasons
 import ./rights { Document, Edition, License }
 
@@ -19,37 +19,92 @@ pub data Survey { tree: read io.Folder?, ledger: read Ledger, licenses: [License
 
 data Place { path: Text, found: Found }
 
+// Whether this is the edition that the licenses give of its document, with that edition's file.
+pub spec fn is_due(
+  holding: Holding,
+  licenses: [License],
+  catalog: Catalog,
+  today: Date,
+  known: Map<Text, Fingerprint>,
+) -> Bool {
+  catalog.documents.get(holding.document) is some(document)
+    and is_chosen(holding, rights.newest_allowed(licenses, document, today), known)
+}
+
+spec fn is_chosen(holding: Holding, edition: Edition?, known: Map<Text, Fingerprint>) -> Bool {
+  edition is some(chosen)
+    and holding.edition == chosen.number
+    and known.get(chosen.file) == holding.contents
+}
+
+pub spec fn sends_what_is_due(
+  changes: [Change],
+  licenses: [License],
+  catalog: Catalog,
+  today: Date,
+  known: Map<Text, Fingerprint>,
+) -> Bool {
+  every change in changes {
+    if change.step.after() is some(sent) { is_due(sent, licenses, catalog, today, known) }
+  }
+}
+
+spec fn takes_what_was_delivered(changes: [Change], ledger: Ledger) -> Bool {
+  every change in changes {
+    if change.step.before() is some(taken) { ledger.files.get(change.path) == taken }
+  }
+}
+
 pub fn Survey.propose(self, catalog: Catalog, edit library: Library) -> Proposal {
+  claim sends_what_is_due(result.changes, @licenses, catalog, @today, library.known)
+  claim takes_what_was_delivered(result.changes, @ledger)
+
   // The ledger may have documents that the catalog has dropped.
   var delivered = Map.of(catalog.documents.keys(), name => (name, List<Text>()))
   for path, held in @ledger.files { delivered.get_or_insert(held.document, []).push(path) }
 
   var proposal = Proposal {}
   for name in delivered.keys().sorted() {
+    invariant sends_what_is_due(proposal.changes, @licenses, catalog, @today, library.known)
+    invariant takes_what_was_delivered(proposal.changes, @ledger)
+
     document = catalog.documents.get(name) else Document {}
 
     // Trouble with one document mustn't hold up another's withdrawal.
-    @add_document(edit proposal, name, document, delivered[name], edit library) catch e {
-      proposal.problems.push(Problem {
-        path: name,
-        message: "It couldn't be checked: {e.unquoted()}",
-      })
+    part = @propose_document(name, document, delivered[name], edit library) catch e {
+      problem = Problem { path: name, message: "It couldn't be checked: {e.unquoted()}" }
+      Proposal { problems: [problem] }
     }
+
+    proposal.changes += part.changes
+    proposal.problems += part.problems
+    proposal.gone += part.gone
   }
 
   proposal
 }
 
-fn Survey.add_document(
+fn Survey.propose_document(
   self,
-  edit proposal: Proposal,
   name: Str,
   document: Document,
   delivered_paths: [Text],
   edit library: Library,
-) {
+) -> Proposal {
+  claim library.still_knows(old library.known)
+  claim if succeeds {
+    every change in result.changes {
+      if change.step.after() is some(sent) {
+        sent.document == name
+          and is_chosen(sent, rights.newest_allowed(@licenses, document, @today), library.known)
+      }
+    }
+  }
+
+  claim if succeeds { takes_what_was_delivered(result.changes, @ledger) }
+
   edition = rights.newest_allowed(@licenses, document, @today)
-  if edition is none and delivered_paths.is_empty() { return }
+  if edition is none and delivered_paths.is_empty() { return Proposal {} }
 
   wanted: Holding? = if edition is some(chosen) {
     Holding { document: name, edition: chosen.number, contents: library.fingerprint(chosen.file) }
@@ -58,13 +113,8 @@ fn Survey.add_document(
   }
 
   places = @places(name, delivered_paths)
-  steps = plan.steps_for(places.map(place => place.found), wanted)
-  for at, place in places {
-    if steps[at] is some(step) {
-      reasons = @explain(place.path, step, document, edition)
-      proposal.changes.push(Change { path: place.path, step, reasons })
-    }
-
+  var proposal = Proposal { changes: @changes_for(places, wanted, document, edition) }
+  for place in places {
     held = @ledger.files.get(place.path) else continue
     if place.found is :nothing { proposal.gone.push(place.path) }
     if place.found is :customers and @why_lost(document, held) is some(why) {
@@ -72,11 +122,47 @@ fn Survey.add_document(
       proposal.problems.push(Problem { path: place.path, message })
     }
   }
+
+  proposal
+}
+
+fn Survey.changes_for(
+  self,
+  places: [Place],
+  wanted: Holding?,
+  document: Document,
+  edition: Edition?,
+) -> List<Change> {
+  claim every change in result { change.step.after() is none or change.step.after() == wanted }
+  claim every change in result {
+    any place in places {
+      place.path == change.path and plan.fits(change.step, place.found)
+    }
+  }
+
+  steps = plan.steps_for(places.map(place => place.found), wanted)
+  var changes = List<Change>()
+  for at, place in places {
+    step = steps[at] else continue
+    changes.push(Change {
+      path: place.path,
+      step,
+      reasons: @explain(place.path, step, document, edition),
+    })
+  }
+
+  changes
 }
 
 // Looks at a document's paths as far as the first that isn't the customer's, and then at any
 // others where it has been delivered.
 fn Survey.places(self, name: Str, delivered_paths: [Text]) -> List<Place> {
+  claim if succeeds {
+    every place in result {
+      if place.found is :delivered(held) { @ledger.files.get(place.path) == held }
+    }
+  }
+
   var places = List<Place>()
   while places.all(place => place.found is :customers) {
     places.push(@inspect(plan.path_for(name, places.size)))
