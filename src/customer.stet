@@ -65,6 +65,20 @@ pub fn Job.deliver(edit self, customer: Str) {
     survey.sends_what_is_due(run.changes, licenses, old @catalog, old @today, library.known)
   }
 
+  // The survey goes by those licenses too, and none of its changes is dropped.
+  claim before Survey.propose(basis, catalog, _) {
+    basis.licenses == ((old @catalog).licenses.get(customer) else [])
+      and basis.today == old @today
+      and identical(catalog, old @catalog)
+  }
+
+  claim if succeeds {
+    any Survey.propose returned proposal {
+      proposal.changes.is_empty()
+        or any Delivery.carry_out(_, run, _, _) returned _ { run.changes == proposal.changes }
+    }
+  }
+
   var delivery = Delivery.open(@deliveries, customer)
   if delivery.settle([]) is some(interrupted) { @print(interrupted) }
   delivery.clear_slots()

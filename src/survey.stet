@@ -1,4 +1,6 @@
 // Compares a customer's tree with their rights, and proposes the changes. It only reads.
+part survey_terms
+
 import io
 import time { Date }
 import ./catalog { Catalog }
@@ -19,54 +21,48 @@ pub data Survey { tree: read io.Folder?, ledger: read Ledger, licenses: [License
 
 data Place { path: Text, found: Found }
 
-// Whether this is the edition that the licenses give of its document, with that edition's file.
-pub spec fn is_due(
-  holding: Holding,
-  licenses: [License],
-  catalog: Catalog,
-  today: Date,
-  known: Map<Text, Fingerprint>,
-) -> Bool {
-  catalog.documents.get(holding.document) is some(document)
-    and is_chosen(holding, rights.newest_allowed(licenses, document, today), known)
-}
-
-spec fn is_chosen(holding: Holding, edition: Edition?, known: Map<Text, Fingerprint>) -> Bool {
-  edition is some(chosen)
-    and holding.edition == chosen.number
-    and known.get(chosen.file) == holding.contents
-}
-
-pub spec fn sends_what_is_due(
-  changes: [Change],
-  licenses: [License],
-  catalog: Catalog,
-  today: Date,
-  known: Map<Text, Fingerprint>,
-) -> Bool {
-  every change in changes {
-    if change.step.after() is some(sent) { is_due(sent, licenses, catalog, today, known) }
-  }
-}
-
-spec fn takes_what_was_delivered(changes: [Change], ledger: Ledger) -> Bool {
-  every change in changes {
-    if change.step.before() is some(taken) { ledger.files.get(change.path) == taken }
-  }
-}
-
 pub fn Survey.propose(self, catalog: Catalog, edit library: Library) -> Proposal {
   claim sends_what_is_due(result.changes, @licenses, catalog, @today, library.known)
   claim takes_what_was_delivered(result.changes, @ledger)
 
-  // The ledger may have documents that the catalog has dropped.
-  var delivered = Map.of(catalog.documents.keys(), name => (name, List<Text>()))
-  for path, held in @ledger.files { delivered.get_or_insert(held.document, []).push(path) }
+  // Nothing that's paid for is left out or lost.
+  claim every name, document in catalog.documents {
+    edition = rights.newest_allowed(@licenses, document, @today)
+    provides(result.changes, @ledger, name, edition, library.known) or could_not_check(name)
+  }
 
+  // Nothing else that was delivered stays, unless the customer has changed it.
+  claim every path, held in @ledger.files {
+    is_due(held, @licenses, catalog, @today, library.known)
+      or takes_out(result.changes, path)
+      or was_found_changed(path)
+      or could_not_check(held.document)
+  }
+
+  delivered = @paths_by_document(catalog)
+  names = delivered.keys().sorted()
   var proposal = Proposal {}
-  for name in delivered.keys().sorted() {
+  for at, name in names {
     invariant sends_what_is_due(proposal.changes, @licenses, catalog, @today, library.known)
     invariant takes_what_was_delivered(proposal.changes, @ledger)
+    invariant every change in proposal.changes {
+      if change.step.before() is some(taken) { names[..at].has(taken.document) }
+    }
+
+    invariant every done in names[..at] {
+      if catalog.documents.get(done) is some(document) {
+        edition = rights.newest_allowed(@licenses, document, @today)
+        provides(proposal.changes, @ledger, done, edition, library.known) or could_not_check(done)
+      }
+    }
+
+    invariant every path, held in @ledger.files {
+      not names[..at].has(held.document)
+        or is_due(held, @licenses, catalog, @today, library.known)
+        or takes_out(proposal.changes, path)
+        or was_found_changed(path)
+        or could_not_check(held.document)
+    }
 
     document = catalog.documents.get(name) else Document {}
 
@@ -74,6 +70,13 @@ pub fn Survey.propose(self, catalog: Catalog, edit library: Library) -> Proposal
     part = @propose_document(name, document, delivered[name], edit library) catch e {
       problem = Problem { path: name, message: "It couldn't be checked: {e.unquoted()}" }
       Proposal { problems: [problem] }
+    }
+
+    prove not names[..at].has(name)
+
+    // One document's changes never take out another's file.
+    prove every path, held in @ledger.files {
+      not takes_out(if held.document == name { proposal.changes } else { part.changes }, path)
     }
 
     proposal.changes += part.changes
@@ -84,6 +87,18 @@ pub fn Survey.propose(self, catalog: Catalog, edit library: Library) -> Proposal
   proposal
 }
 
+// The ledger may have documents that the catalog has dropped.
+fn Survey.paths_by_document(self, catalog: Catalog) -> Map<Text, List<Text>> {
+  claim every name, _ in catalog.documents { result.has(name) }
+  claim every path, held in @ledger.files {
+    result.get(held.document) is some(paths) and paths.has(path)
+  }
+
+  var delivered = Map.of(catalog.documents.keys(), name => (name, List<Text>()))
+  for path, held in @ledger.files { delivered.get_or_insert(held.document, []).push(path) }
+  delivered
+}
+
 fn Survey.propose_document(
   self,
   name: Str,
@@ -91,17 +106,31 @@ fn Survey.propose_document(
   delivered_paths: [Text],
   edit library: Library,
 ) -> Proposal {
+  spec due = rights.newest_allowed(@licenses, document, @today)
   claim library.still_knows(old library.known)
   claim if succeeds {
     every change in result.changes {
       if change.step.after() is some(sent) {
-        sent.document == name
-          and is_chosen(sent, rights.newest_allowed(@licenses, document, @today), library.known)
+        sent.document == name and is_chosen(sent, due, library.known)
       }
     }
   }
 
+  claim if succeeds {
+    every change in result.changes {
+      if change.step.before() is some(taken) { taken.document == name }
+    }
+  }
+
   claim if succeeds { takes_what_was_delivered(result.changes, @ledger) }
+  claim if succeeds { provides(result.changes, @ledger, name, due, library.known) }
+  claim if succeeds {
+    every path in delivered_paths {
+      (@ledger.files.get(path) is some(held) and is_chosen(held, due, library.known))
+        or takes_out(result.changes, path)
+        or was_found_changed(path)
+    }
+  }
 
   edition = rights.newest_allowed(@licenses, document, @today)
   if edition is none and delivered_paths.is_empty() { return Proposal {} }
@@ -140,6 +169,16 @@ fn Survey.changes_for(
     }
   }
 
+  claim every place in places {
+    if place.found is :delivered(held) { held == wanted or takes_out(result, place.path) }
+  }
+
+  claim if wanted is some(holding) and has_room_and_no_repeats(places) {
+    sends(result, holding.document) or any place in places {
+      place.found is :delivered(held) and held == holding and not takes_out(result, place.path)
+    }
+  }
+
   steps = plan.steps_for(places.map(place => place.found), wanted)
   var changes = List<Change>()
   for at, place in places {
@@ -159,25 +198,40 @@ fn Survey.changes_for(
 fn Survey.places(self, name: Str, delivered_paths: [Text]) -> List<Place> {
   claim if succeeds {
     every place in result {
-      if place.found is :delivered(held) { @ledger.files.get(place.path) == held }
+      if place.found is :delivered(held) {
+        @ledger.files.get(place.path) == held
+          and held.document == name
+          and was_found_intact(place.path)
+      } else {
+        was_found_changed(place.path)
+      }
+    }
+  }
+
+  claim if succeeds { has_room_and_no_repeats(result) }
+  claim if succeeds {
+    every path in delivered_paths {
+      any place in result { place.path == path }
     }
   }
 
   var places = List<Place>()
   while places.all(place => place.found is :customers) {
-    places.push(@inspect(plan.path_for(name, places.size)))
+    places.push(@inspect(name, plan.path_for(name, places.size)))
   }
 
   for path in delivered_paths {
-    if not places.any(place => place.path == path) { places.push(@inspect(path)) }
+    if not places.any(place => place.path == path) { places.push(@inspect(name, path)) }
   }
 
   places
 }
 
-fn Survey.inspect(self, path: Str) -> Place {
+fn Survey.inspect(self, name: Str, path: Str) -> Place {
   tree = @tree else return Place { path, found: :nothing }
-  if @ledger.files.get(path) is some(held) and contents.matches(tree, path, held.contents) {
+  if @ledger.files.get(path) is some(held)
+      and held.document == name
+      and contents.matches(tree, path, held.contents) {
     return Place { path, found: :delivered(held) }
   }
 
