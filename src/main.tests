@@ -273,99 +273,3 @@ test "notes whose name has been taken meanwhile go back beside it" with scenario
     expect read_file("out/acme/tree/tax/vat.yours-1.txt") == "vat notes"
   })
 }
-
-type Month = Int where 1 <= it <= 9
-type Name = a | b
-data ModelLicense { package: Name, one_end: Month, other_end: Month, is_lasting: Bool }
-data ModelEdition { document: Name, month: Month, is_withdrawn: Bool }
-type Event = run_in(Month) | withdraw(u8) | annotate(Name) | delete(Name)
-
-// The spec, in the plainest way. Package a has document a, and package b has both.
-fn expected_edition(
-  licenses: [ModelLicense],
-  editions: [ModelEdition],
-  name: Name,
-  now: Month,
-) -> Int? {
-  var newest: Int? = none
-  for number, edition in editions {
-    if edition.document != name or edition.is_withdrawn or edition.month > now { continue }
-    for license in licenses {
-      if license.package is :a and name is :b { continue }
-      (first, last) =
-        (min(license.one_end, license.other_end), max(license.one_end, license.other_end))
-      if first <= now <= last or (license.is_lasting and first <= edition.month <= last) {
-        newest = number
-      }
-    }
-  }
-
-  newest
-}
-
-fn write_model(licenses: [ModelLicense], editions: [ModelEdition]) {
-  var rows = "document,edition,published,status,file\n"
-  for number, edition in editions {
-    status = if edition.is_withdrawn { "withdrawn" } else { "valid" }
-    rows.add("{edition.document.name},{number},2021-0{edition.month}-01,{status},e{number}\n")
-    write_file("catalog/e{number}", "edition {number}")
-  }
-
-  write_file("catalog/editions.csv", rows)
-  write_file("catalog/packages.csv", "package,document,start,end\na,a,,\nb,a,,\nb,b,,\n")
-  write_file("catalog/licenses.csv", "license,customer,package,start,end,terms\n")
-  for license in licenses {
-    (first, last) =
-      (min(license.one_end, license.other_end), max(license.one_end, license.other_end))
-    terms = if license.is_lasting { "lasting" } else { "temporary" }
-    add_row(
-      "licenses.csv",
-      "L,acme,{license.package.name},2021-0{first}-01,2021-0{last}-01,{terms}",
-    )
-  }
-}
-
-test "any history leaves the tree that a simple model gives" (
-  licenses: [ModelLicense; 3],
-  revisions: [ModelEdition; 4],
-  events: [Event; 8],
-) with scenarios {
-  originals = Name.all.map(document => ModelEdition { document, month: 1, is_withdrawn: false })
-  var editions = List<ModelEdition>(), notes = Set<Name>()
-  editions.extend(originals)
-  editions.extend(revisions.sorted_by(edition => edition.month))
-  with_tool(
-    () => for event in events {
-      match event {
-        :withdraw(number) => editions[Int(number) % editions.size].is_withdrawn = true
-        :annotate(name) => {
-          write_file("out/acme/tree/{name.name}", "notes")
-          notes.add(name)
-        }
-        :delete(name) => if read_file("out/acme/tree/{name.name}") is not none {
-          remove_file("out/acme/tree/{name.name}")
-          notes.retain(other => other != name)
-        }
-        :run_in(month) => {
-          var expected = notes.map(name => "{name.name}=notes")
-          for name in Name.all {
-            number = expected_edition(licenses, editions, name, month) else continue
-            mark = if notes.has(name) { ".clean-copy-1" } else { "" }
-            expected.push("{name.name}{mark}=edition {number}")
-          }
-
-          write_model(licenses, editions)
-          before = tree()
-          result = deliver_on("2021-0{month}-01")
-          expect result.stderr == ""
-          expect tree() == expected.sorted()
-          for file in Set.of(before + tree()) {
-            if before.has(file) != tree().has(file) {
-              expect result.stdout.contains("\n{file.cut('=').0}: ")
-            }
-          }
-        }
-      }
-    }
-  )
-}

@@ -1,0 +1,126 @@
+// Runs generated histories on the program and on the model, and compares them after each run.
+import server/scenarios { remove_file, run_command, write_file }
+import ./model { Customer, Day, Document, Edition, License, Listing, Publisher, Span, Tree, date }
+import ./publisher { files_in }
+import ./scenes { with_tool }
+
+type Rank = Int where 0 <= it <= 1
+
+type Event =
+  | withdraw(edition: u8)
+  | correct(edition: u8)
+  | end_license(license: u8, Day)
+  | annotate(Customer, Document, Rank)
+  | delete(Customer, Document, Rank)
+  | lose_ledger(Customer)
+
+// Some events, and then a run, which may be for just one customer.
+data Turn { events: [Event?; 2], today: Day, only: Customer? }
+data Revision { document: Document, day: Day, is_withdrawn: Bool }
+
+data World { publisher: Publisher, trees: [Tree; 2] }
+
+fn World.play(edit self, event: Event) {
+  count = @publisher.editions.size
+  match event {
+    :withdraw(at) => @publisher.editions[Int(at) % count].is_withdrawn = true
+    :correct(at) => @publisher.editions[Int(at) % count].corrections += 1
+    :end_license(at, day) => {
+      edit span = @publisher.licenses[Int(at) % @publisher.licenses.size].span
+      span = Span { one: span.first(), other: day, has_no_end: false }
+    }
+    :annotate(customer, document, rank) => {
+      write_file("out/{customer.name}/tree/{document.path(rank)}", "notes")
+      @trees[Int(customer)].alter(document.path(rank), "notes")
+    }
+    :delete(customer, document, rank) => {
+      remove_file("out/{customer.name}/tree/{document.path(rank)}")
+      @trees[Int(customer)].alter(document.path(rank), none)
+    }
+    :lose_ledger(customer) => {
+      remove_file("out/{customer.name}/ledger.json")
+      @trees[Int(customer)].lose_ledger()
+    }
+  }
+}
+
+fn World.run(edit self, today: Day, only: Customer?) {
+  @publisher.write_catalog()
+  scope = if only is some(customer) { " --customer {customer.name}" } else { "" }
+  folders = Customer.all.map(customer => files_in("out/{customer.name}"))
+  result = run_command("deliver catalog out --on {date(today)}{scope}")
+  expect result.stderr == ""
+
+  var needs_attention = false
+  for at, customer in Customer.all {
+    home = "out/{customer.name}"
+    if only is some(other) and other != customer {
+      expect files_in(home) == folders[at]
+      continue
+    }
+
+    before = copy @trees[at]
+    after = @publisher.deliver(customer, before, today)
+    expect files_in("{home}/tree") == after.files()
+    expect files_in("{home}/work").is_empty()
+    for file in Set.of(before.files() + after.files()) {
+      if before.files().has(file) != after.files().has(file) {
+        expect result.stdout.contains("\n{file.cut('=').0}: ")
+      }
+    }
+
+    if after.altered.any((_, file) => not @publisher.allows(customer, file.number, today)) {
+      needs_attention = true
+    }
+
+    @trees[at] = after
+  }
+
+  expect result.exit_code == if needs_attention { 1 } else { 0 }
+}
+
+// Tax has vat, and trade has both documents, each for a time or always. One more row may repeat
+// one.
+fn listings_for(spans: [Span?; 3], extra: Listing) -> List<Listing> {
+  pairs: [(model.Package, Document); 3] = [(:tax, :vat), (:trade, :vat), (:trade, :duty)]
+  var listings: List<Listing> = [extra]
+  for at, (package, document) in pairs {
+    span = spans[at] else Span { one: 0, other: 0, has_no_end: true }
+    listings.push(Listing { package, document, span, has_no_start: spans[at] is none })
+  }
+
+  listings
+}
+
+test "any history leaves the trees that a simple model gives" (
+  licenses: [License; 6],
+  spans: [Span?; 3],
+  extra: Listing,
+  revisions: [Revision; 4],
+  turns: [Turn; 8],
+) with scenarios {
+  set_time_limit(120s)
+  originals = Document.all.map(document => Revision { document, day: 0, is_withdrawn: false })
+  editions = (originals + revisions.sorted_by(revision => revision.day)).map(revision => {
+    Edition { document: revision.document, day: revision.day, is_withdrawn: revision.is_withdrawn }
+  })
+
+  var world = World {
+    publisher: Publisher {
+      editions,
+      listings: listings_for(spans, extra),
+      licenses: copy licenses[..],
+    },
+    trees: [Tree {}, Tree {}],
+  }
+
+  with_tool(
+    () => for turn in turns {
+      for event in turn.events {
+        if event is some(happening) { world.play(happening) }
+      }
+
+      world.run(turn.today, turn.only)
+    }
+  )
+}

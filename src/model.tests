@@ -1,0 +1,153 @@
+// The spec, in the plainest way, for a small publisher. It shares no code with the program.
+import server/scenarios { write_file }
+
+// The days are in a row, so runs often fall on a period's edge or next to it.
+pub type Day = Int where 0 <= it <= 8
+
+pub fn date(day: Day) -> Text {
+  if day < 4 { "2023-12-{28 + day}" } else { "2024-01-0{day - 3}" }
+}
+
+pub type Customer = acme | baker
+pub type Package = tax | trade
+
+pub table Document | stem: Str {
+  vat              | "vat"
+  duty             | "trade/duty"
+}
+
+// Rank 0 is the document's own path, and the others are its clean copies'.
+pub fn Document.path(self, rank: Int = 0) -> Text {
+  if rank == 0 { "{@stem}.txt" } else { "{@stem}.clean-copy-{rank}.txt" }
+}
+
+// The two days may be in either order. An open end leaves out the day at that end.
+pub data Span { one: Day, other: Day, has_no_end: Bool }
+
+pub fn Span.first(self) -> Day { min(@one, @other) }
+
+pub fn Span.last(self) -> Day? {
+  if @has_no_end { none } else { max(@one, @other) }
+}
+
+fn Span.end_cell(self) -> Text {
+  if @last() is some(day) { date(day) } else { "" }
+}
+
+pub data License { package: Package, span: Span, is_lasting: Bool }
+pub data Listing { package: Package, document: Document, span: Span, has_no_start: Bool }
+pub data Edition { document: Document, day: Day, is_withdrawn: Bool, corrections: Int = 0 }
+
+// An edition's number is its position. The licenses belong to acme and baker in turn.
+pub data Publisher { editions: List<Edition>, listings: List<Listing>, licenses: List<License> }
+
+pub fn Publisher.text_of(self, number: Int) -> Text {
+  "edition {number}, with {@editions[number].corrections} corrections"
+}
+
+// Returns each of the customer's licenses, with its id.
+pub fn Publisher.licenses_of(self, customer: Customer) -> List<(Text, License)> {
+  var own = List<(Text, License)>()
+  for at, license in @licenses {
+    if Customer.all[at % 2] == customer { own.push(("L{at}", license)) }
+  }
+
+  own
+}
+
+pub fn Publisher.pays_for(self, license: License, document: Document, day: Day) -> Bool {
+  license.span.first() <= day <= (license.span.last() else day) and @listings.any(listing => {
+    listing.package == license.package
+      and listing.document == document
+      and (listing.has_no_start or listing.span.first() <= day)
+      and day <= (listing.span.last() else day)
+  })
+}
+
+pub fn Publisher.allows(self, customer: Customer, number: Int, today: Day) -> Bool {
+  edition = @editions[number]
+  if edition.is_withdrawn or edition.day > today { return false }
+  @licenses_of(customer).any(((_, license)) => {
+    @pays_for(license, edition.document, today)
+      or (license.is_lasting and @pays_for(license, edition.document, edition.day))
+  })
+}
+
+pub fn Publisher.newest(self, customer: Customer, document: Document, today: Day) -> Int? {
+  for number, edition in reverse @editions {
+    if edition.document == document and @allows(customer, number, today) { return number }
+  }
+
+  none
+}
+
+pub fn Publisher.write_catalog(self) {
+  var rows = "document,edition,published,status,file\n"
+  for number, edition in @editions {
+    status = if edition.is_withdrawn { "withdrawn" } else { "valid" }
+    rows.add("{edition.document.path()},{number},{date(edition.day)},{status},e{number}\n")
+    write_file("catalog/e{number}", @text_of(number))
+  }
+
+  write_file("catalog/editions.csv", rows)
+
+  rows = "package,document,start,end\n"
+  for listing in @listings {
+    start = if listing.has_no_start { "" } else { date(listing.span.first()) }
+    rows.add("{listing.package.name},{listing.document.path()},{start},{listing.span.end_cell()}\n")
+  }
+
+  write_file("catalog/packages.csv", rows)
+
+  rows = "license,customer,package,start,end,terms\n"
+  for customer in Customer.all {
+    for (id, license) in @licenses_of(customer) {
+      period = "{date(license.span.first())},{license.span.end_cell()}"
+      terms = if license.is_lasting { "lasting" } else { "temporary" }
+      rows.add("{id},{customer.name},{license.package.name},{period},{terms}\n")
+    }
+  }
+
+  write_file("catalog/licenses.csv", rows)
+}
+
+pub data Delivered { number: Int, text: Text }
+
+// One customer's files, by their paths.
+pub data Tree {
+  own: Map<Text, Text> = Map(),
+  intact: Map<Text, Delivered> = Map(),
+  altered: Map<Text, Delivered> = Map(),  // what was delivered where they've written or deleted
+}
+
+// The customer saves a file, or deletes it if the text is none.
+pub fn Tree.alter(edit self, path: Str, text: Text?) {
+  if @intact.swap_remove(path) is some(was) { @altered[path] = was }
+  if text is some(saved) { @own[path] = saved } else { _ = @own.swap_remove(path) }
+}
+
+pub fn Tree.lose_ledger(edit self) {
+  for path, file in @intact { @own[path] = file.text }
+  @intact = Map()
+  @altered = Map()
+}
+
+// Returns "path=contents" for each file, in order.
+pub fn Tree.files(self) -> List<Text> {
+  delivered = @intact.map((path, file) => "{path}={file.text}")
+  (@own.map((path, text) => "{path}={text}") + delivered).sorted()
+}
+
+// Returns the tree as a delivery should leave it.
+pub fn Publisher.deliver(self, customer: Customer, before: Tree, today: Day) -> Tree {
+  var after = Tree { own: before.own, altered: before.altered }
+  after.altered.retain((path, _) => before.own.has(path))
+  for document in Document.all {
+    number = @newest(customer, document, today) else continue
+    var rank = 0
+    while before.own.has(document.path(rank)) { rank += 1 }
+    after.intact[document.path(rank)] = Delivered { number, text: @text_of(number) }
+  }
+
+  after
+}
