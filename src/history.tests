@@ -1,5 +1,6 @@
 // Runs generated histories on the program and on the model, and compares them after each run.
-import server/scenarios { remove_file, run_command, write_file }
+import server/scenarios { CommandResult, remove_file, run_command, write_file }
+import ./audit { Audit }
 import ./model { Customer, Day, Document, Edition, License, Listing, Publisher, Span, Tree, date }
 import ./publisher { files_in }
 import ./scenes { with_tool }
@@ -48,10 +49,12 @@ fn World.run(edit self, today: Day, only: Customer?) {
   @publisher.write_catalog()
   scope = if only is some(customer) { " --customer {customer.name}" } else { "" }
   folders = Customer.all.map(customer => files_in("out/{customer.name}"))
+  statements = Customer.all.map(customer => files_in("out/{customer.name}/statements"))
+  planned = run_command("plan catalog out --on {date(today)}{scope}")
+  expect Customer.all.map(customer => files_in("out/{customer.name}")) == folders
   result = run_command("deliver catalog out --on {date(today)}{scope}")
-  expect result.stderr == ""
 
-  var needs_attention = false
+  var plan = "", report = "", exit_code = 0
   for at, customer in Customer.all {
     home = "out/{customer.name}"
     if only is some(other) and other != customer {
@@ -59,24 +62,39 @@ fn World.run(edit self, today: Day, only: Customer?) {
       continue
     }
 
-    before = copy @trees[at]
-    after = @publisher.deliver(customer, before, today)
+    after = @publisher.deliver(customer, @trees[at], today)
     expect files_in("{home}/tree") == after.files()
     expect files_in("{home}/work").is_empty()
-    for file in Set.of(before.files() + after.files()) {
-      if before.files().has(file) != after.files().has(file) {
-        expect result.stdout.contains("\n{file.cut('=').0}: ")
-      }
+
+    audit = Audit { publisher: @publisher, customer, today, before: @trees[at], after }
+    title = "for {customer.name}, {date(today)}\n"
+    body = section(result.stdout, title)
+    audit.check(body)
+    if not audit.troubled_paths().is_empty() { exit_code = 1 }
+
+    // What's printed is saved just if something changed, and the earlier statements stay.
+    var saved = copy statements[at]
+    if audit.has_changes() {
+      number = saved.size + 1
+      saved.push("{number.zero_pad(4)}-{date(today)}.txt=Statement {number} {title}{body}")
+      report.add("Statement {number} {title}{body}\n")
+    } else if not body.is_empty() {
+      report.add("No changes {title}{body}\n")
     }
 
-    if after.altered.any((_, file) => not @publisher.allows(customer, file.number, today)) {
-      needs_attention = true
-    }
-
+    expect files_in("{home}/statements") == saved
+    if not body.is_empty() { plan.add("Plan {title}{body}\n") }
     @trees[at] = after
   }
 
-  expect result.exit_code == if needs_attention { 1 } else { 0 }
+  expect result == CommandResult { exit_code, stdout: report }
+  expect planned == CommandResult { exit_code, stdout: plan }
+}
+
+// Returns the lines from a heading to the next blank one, or "" if there's no such heading.
+fn section(output: Str, title: Str) -> Text {
+  rest = output.cut_text(title).1 else return ""
+  "{rest.cut_text("\n\n").0}\n"
 }
 
 // Tax has vat, and trade has both documents, each for a time or always. One more row may repeat
@@ -92,7 +110,7 @@ fn listings_for(spans: [Span?; 3], extra: Listing) -> List<Listing> {
   listings
 }
 
-test "any history leaves the trees that a simple model gives" (
+test "any history leaves the trees and statements that a simple model gives" (
   licenses: [License; 6],
   spans: [Span?; 3],
   extra: Listing,
