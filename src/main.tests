@@ -4,8 +4,8 @@ import json
 import sha256
 import sim
 import server/scenarios {
-  check_concurrent, power_loss, CommandResult, main_host, read_file, remove_file, run_command,
-  write_file,
+  check_concurrent, power_loss, CommandResult, main_host, move_clock, start_command, wait,
+  read_file, remove_file, run_command, write_file,
 }
 import ./plan { Change, Fingerprint, Holding, Step }
 import ./samples { day }
@@ -151,6 +151,70 @@ test "a corrected file is reissued, and a customer who's been dropped loses all"
     write_file("catalog/licenses.csv", "license,customer,package,start,end,terms\n")
     expect deliver_on("2022-06-01").stdout.contains("None of your licenses covers this document.")
     expect tree().is_empty()
+  })
+}
+
+test "a run for one customer leaves the others alone, even if they're due a change" with scenarios {
+  with_tool(() => {
+    add_row("licenses.csv", "C,acme-east,Trade,2023-01-01,2023-12-31,temporary")
+    expect deliver_on("2023-06-01").exit_code == 0
+    add_row("licenses.csv", "D,baker,Trade,2024-01-01,,temporary")
+    before = files_in("out/acme-east")
+
+    expect run_command("{lapse} --customer acme").exit_code == 0
+    expect tree() == ["tax/vat.txt=vat-2"]
+    expect files_in("out/acme-east") == before
+    expect not main_host().edit_disk(disk => disk.is_folder("out/baker"))
+
+    expect run_command("{lapse} --customer {each("acm", "../out/acme")}").exit_code == 2
+    expect files_in("out/acme-east") == before
+  })
+}
+
+// Sets the clock to 30 s before the end of 1 March 2027, in a zone that's this far ahead of UTC.
+fn approach_midnight(offset: Duration) {
+  move_clock(day("2027-03-02").start_of_day() - offset - 30s - Clock.now())
+}
+
+const last_day = "C,acme,Trade,2027-01-01,2027-03-01,temporary"
+
+test "without --on, a license runs until local midnight" with scenarios {
+  (rule, offset) = each(("UTC", 0h), ("JST-9", 9h), ("PST8", -8h), ("IST-5:30", 330m))
+  with_tool(() => {
+    add_row("licenses.csv", last_day)
+    approach_midnight(offset)
+    command = "TZ={rule} deliver catalog out"
+    expect run_command(command).stdout.starts_with("Statement 1 for acme, 2027-03-01\n")
+    expect tree() == ["tax/vat.txt=vat-3", "trade/duty.txt=duty-1"]
+
+    wait(1m)
+    expect run_command(command).stdout.starts_with("Statement 2 for acme, 2027-03-02\n")
+    expect tree() == ["tax/vat.txt=vat-2"]
+  })
+}
+
+test "a run that waits for its turn goes by the date and the catalog as they are then"
+    with scenarios {
+  with_tool(() => {
+    add_row("licenses.csv", last_day)
+    approach_midnight(0h)
+    waiting = main_host().run_function(() => {
+      _lock = io.Folder.open_to_edit("out").lock()
+      process = start_command("deliver catalog out")
+      wait(1m)
+      withdraw("vat-2")
+      process
+    })
+
+    expect waiting.wait_for_exit(1m) == 0
+    expect tree() == ["tax/vat.txt=vat-1"]
+  })
+}
+
+test "an unknown time zone changes nothing" with scenarios {
+  with_tool(() => {
+    expect run_command("TZ=Europe/Atlantis deliver catalog out").exit_code == 2
+    expect files_in("out/acme").is_empty()
   })
 }
 

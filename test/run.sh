@@ -30,6 +30,15 @@ expect_exit 0 "$PROGRAM" --help
 expect_text out usage
 
 mkdir deliveries
+
+# These zones are 25 hours apart, so at any time one of them has another date than UTC.
+for zone in Pacific/Kiritimati Pacific/Pago_Pago; do
+  test -f /usr/share/zoneinfo/$zone || continue
+  date_before=$(TZ=$zone date +%F)
+  expect_exit 0 env TZ=$zone "$PROGRAM" plan catalog deliveries --customer baker
+  grep -q "baker, $date_before" out || expect_text out "baker, $(TZ=$zone date +%F)"
+done
+
 tree=deliveries/acme/tree
 deliver() { expect_exit "$1" "$PROGRAM" deliver catalog deliveries --on "$2"; }
 
