@@ -22,7 +22,13 @@ fn fingerprint(folder: io.Folder, path: Str) -> Fingerprint {
 // Returns whether there's a regular file at the path, with exactly these contents.
 pub fn matches(folder: io.Folder, path: Str, contents: Fingerprint) -> Bool {
   stat = folder.stat(path) else return false
-  stat.kind is :file and stat.size == contents.size and fingerprint(folder, path) == contents
+  if stat.kind is not :file or stat.size != contents.size { return false }
+
+  // The file may have gone or been swapped since that look.
+  (fingerprint(folder, path) == contents) catch e {
+    if e.reason is not :missing | :is_folder | :not_file { fail e }
+    false
+  }
 }
 
 pub fn exists(folder: io.Folder, path: Str) -> Bool { folder.stat(path) is not none }

@@ -1,0 +1,116 @@
+// A customer meddles with their tree in the middle of a run, before each file operation in turn.
+import file_details
+import io
+import sim
+import server/scenarios { CommandResult, main_host, read_file, run_command, write_file }
+import ./publisher { files_in }
+import ./scenes { before_lapse, lapse, times_stated, tree }
+
+const max_operations = 400
+const documents: List<Text> = ["tax/vat.txt", "trade/duty.txt", "wills/trusts.txt"]
+const folders: List<Text> = ["tax", "trade", "wills"]
+
+const after_lapse: List<Text> = [
+  "tax/notes.txt=mine", "tax/vat.txt=vat-2", "wills/trusts.txt=trusts-1",
+]
+
+// Runs `lapse`, and calls `meddle` with the tree partway. Returns none if the run ended first.
+fn during_lapse(meddle: concurrent fn(io.Folder) fails io.Error) -> CommandResult? {
+  operation = each(1..=max_operations)
+  (result, meddled) =
+    sim.pause_at_file_operation(operation, 1m, () => run_command(lapse), _ => in_tree(meddle))
+  if operation == max_operations { expect meddled is none }  // So no operation was left out.
+  if meddled is none { none } else { result }
+}
+
+fn in_tree(act: fn(io.Folder) fails io.Error) {
+  main_host().run_function(() => {
+    act(io.Folder.open_to_edit("out/acme/tree")) catch e { panic("the customer can do this: {e}") }
+  })
+}
+
+fn expect_lapse_stated_once() {
+  expect times_stated("tax/vat.txt: rolled back") == 1
+  expect times_stated("trade/duty.txt: removed") == 1
+  expect times_stated("wills/trusts.txt: added") == 1
+}
+
+// The bait has the delivered bytes, so that a run which followed a link would take it for its own.
+// It's among the deliveries, where the program's limits don't protect it.
+fn lay_bait() -> List<Text> {
+  write_file("out/bait/tax/vat.txt", "vat-3")
+  write_file("out/bait/trade/duty.txt", "duty-1")
+  write_file("out/bait/wills/other.txt", "other")
+  files_in("out/bait")
+}
+
+fn link_to_bait(path: Str) {
+  target = "{"../".repeat(2 + path.count("/"))}bait/{path}"
+  file_details.make_symlink_below(io.Folder.open_to_edit("out"), "acme/tree/{path}", target)
+}
+
+test "a folder that's swapped for a link at any point leads nowhere" with scenarios {
+  set_time_limit(120s)
+  before_lapse(() => {
+    bait = lay_bait()
+    result = during_lapse(
+      top => for folder in folders {
+        if top.exists(folder) { top.rename(folder, "{folder}.moved") }
+        link_to_bait(folder)
+      }
+    ) else return
+
+    expect result.stderr == ""
+    expect run_command(lapse).exit_code == 1
+    expect files_in("out/bait") == bait
+
+    in_tree(
+      top => for folder in folders {
+        expect top.stat(folder)?.kind == :link
+        top.remove(folder)
+        if top.exists("{folder}.moved") { top.rename("{folder}.moved", folder) }
+      }
+    )
+
+    expect run_command(lapse).exit_code == 0
+    expect tree() == after_lapse
+    expect_lapse_stated_once()
+  })
+}
+
+type Stranger = link | pipe | folder
+
+test "a link, pipe or folder that takes a file's place at any point stays there" with scenarios {
+  set_time_limit(120s)
+  before_lapse(() => {
+    bait = lay_bait()
+    stranger = each(Stranger.all)
+    result = during_lapse(
+      top => for at, path in documents {
+        top.make_folders(folders[at])
+        top.remove(path)
+        match stranger {
+          :link => link_to_bait(path)
+          :pipe =>
+            file_details.make_pipe("out/acme/tree/{folders[at]}/{path.cut('/').1 else ""}", 0o600)
+          :folder => write_file("out/acme/tree/{path}/notes", "notes")
+        }
+      }
+    ) else return
+
+    expect result.stderr == ""
+    expect run_command(lapse).stderr == ""
+    expect files_in("out/bait") == bait
+    expect read_file("out/acme/tree/tax/vat.clean-copy-1.txt") == "vat-2"
+    expect read_file("out/acme/tree/wills/trusts.clean-copy-1.txt") == "trusts-1"
+    in_tree(
+      top => for path in documents {
+        match stranger {
+          :link => expect top.stat(path)?.kind == :link
+          :pipe => expect top.stat(path)?.kind == :pipe
+          :folder => expect top.read_text("{path}/notes") == "notes"
+        }
+      }
+    )
+  })
+}
