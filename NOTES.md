@@ -37,6 +37,8 @@
 - A file that the customer saves just as it leaves the tree is put back, as `vat.yours-1.txt` if its
   name has been taken. If it can't be, it stays in work/, and that customer's runs fail until it can.
 - A folder is removed when the removal of a document leaves it empty.
+- After a run is cut short, its statement is worked out from the files. So if the customer has by
+  then done the very thing that it planned, such as deleting a lapsed file, that's stated as made.
 - A statement's number comes after both the ledger's count and every statement in statements/, so
   losing or restoring a ledger doesn't use a number again.
 - A run that changes nothing saves no statement. It only prints what needs attention.

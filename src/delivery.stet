@@ -21,6 +21,7 @@ pub type Delivery {
   work: io.Folder,
   pub readonly tree: io.Folder,
   pub readonly records: Ledger,
+  untouched: Set<Int> = Set(),  // the slots of changes that this run knows it didn't make
 }
 
 pub fn Delivery.open(deliveries: io.Folder, customer: Str) -> Delivery {
@@ -51,8 +52,11 @@ pub fn Delivery.carry_out(edit self, run: Run, library: Library, edit problems: 
   // The tree isn't touched until the new files and the list of changes are safely on the disk.
   claim before Delivery.apply(_, _, _) { io.Folder.sync_tree returned _ and ledger.save returned _ }
 
-  // No change is made but those that were asked for.
+  // No change is made but those that were asked for, each just after its file was checked again.
   claim before Delivery.apply(_, change, _) { run.changes.has(change) }
+  claim before Delivery.apply(_, change, _) {
+    last Delivery.check_unchanged(_, checked) returned _ and checked == change
+  }
 
   // The ledger may have been lost or restored. The count is put right before the run is recorded,
   // so that a statement with the next number can only be this run's.
@@ -61,6 +65,8 @@ pub fn Delivery.carry_out(edit self, run: Run, library: Library, edit problems: 
 
   var staged = List<Change>()
   try_each(run.changes, edit problems, (_, change) => {
+    invariant every listed in staged { run.changes.has(listed) }
+
     @stage(change.step, "{staged.size}", library)
     staged.push(change)
   })
@@ -78,7 +84,19 @@ pub fn Delivery.carry_out(edit self, run: Run, library: Library, edit problems: 
     fail e
   }
 
-  try_each(staged, edit problems, (slot, change) => @apply(change, "{slot}"))
+  // Settling would otherwise take the customer's own deletion, or copy, for one of these changes.
+  var untouched = Set.of(List.filled_by(staged.size, slot => slot))
+  try_each(staged, edit problems, (slot, change) => {
+    @check_unchanged(change)
+    _ = untouched.swap_remove(slot)
+    @apply(change, "{slot}") catch e {
+      // After any other failure, the rename may have been made all the same.
+      if e.reason is :exists | :missing | :denied | :link | :not_folder { untouched.add(slot) }
+      fail e
+    }
+  })
+
+  @untouched = untouched
 }
 
 // After a failure, the document's other changes are skipped. Otherwise a spare copy could be
@@ -105,13 +123,19 @@ fn Delivery.stage(self, step: Step, slot: Str, library: Library) {
   file.close()
 }
 
-fn Delivery.apply(self, change: Change, slot: Str) {
-  path = change.path
-  if change.step.before() is some(held) {
-    if @tree.is_open_for_writing(path) == true { fail @tree.error(path, :busy) }
-    if not contents.matches(@tree, path, held.contents) { fail @tree.error(path, :changed) }
+fn Delivery.check_unchanged(self, change: Change) {
+  claim if succeeds and change.step.before() is some(held) {
+    contents.matches(_, change.path, held.contents) returned true
   }
 
+  held = change.step.before() else return
+  path = change.path
+  if @tree.is_open_for_writing(path) == true { fail @tree.error(path, :busy) }
+  if not contents.matches(@tree, path, held.contents) { fail @tree.error(path, :changed) }
+}
+
+fn Delivery.apply(self, change: Change, slot: Str) {
+  path = change.path
   match change.step {
     :add(_) => {
       @make_parent(path, durable: false)
@@ -140,6 +164,7 @@ pub fn Delivery.settle(edit self, take problems: List<Problem>) -> Statement? {
 
   var made = List<Change>()
   for slot, change in run.changes {
+    if @untouched.has(slot) { continue }
     @rescue(change, "{slot}", edit problems)
     if @was_made(change, "{slot}") { made.push(change) }
   }

@@ -14,13 +14,29 @@ const after_lapse: List<Text> = [
   "tax/notes.txt=mine", "tax/vat.txt=vat-2", "wills/trusts.txt=trusts-1",
 ]
 
+// `seen` has the files that were in the tree just before the customer acted.
+data Meddled { result: CommandResult, seen: List<Text> }
+
 // Runs `lapse`, and calls `meddle` with the tree partway. Returns none if the run ended first.
-fn during_lapse(meddle: concurrent fn(io.Folder) fails io.Error) -> CommandResult? {
+fn during_lapse(meddle: concurrent fn(io.Folder) fails io.Error) -> Meddled? {
   operation = each(1..=max_operations)
-  (result, meddled) =
-    sim.pause_at_file_operation(operation, 1m, () => run_command(lapse), _ => in_tree(meddle))
-  if operation == max_operations { expect meddled is none }  // So no operation was left out.
-  if meddled is none { none } else { result }
+  (result, seen) = sim.pause_at_file_operation(
+    operation,
+    1m,
+    () => run_command(lapse),
+    _ => {
+      files = tree()
+      in_tree(meddle)
+      files
+    },
+  )
+
+  if operation == max_operations { expect seen is none }  // So no operation was left out.
+  Meddled { result, seen: try seen }
+}
+
+fn expect_stated(line: Str, has_happened: Bool) {
+  expect times_stated(line) == if has_happened { 1 } else { 0 }
 }
 
 fn in_tree(act: fn(io.Folder) fails io.Error) {
@@ -53,14 +69,14 @@ test "a folder that's swapped for a link at any point leads nowhere" with scenar
   set_time_limit(120s)
   before_lapse(() => {
     bait = lay_bait()
-    result = during_lapse(
+    run = during_lapse(
       top => for folder in folders {
         if top.exists(folder) { top.rename(folder, "{folder}.moved") }
         link_to_bait(folder)
       }
     ) else return
 
-    expect result.stderr == ""
+    expect run.result.stderr == ""
     expect run_command(lapse).exit_code == 1
     expect files_in("out/bait") == bait
 
@@ -85,7 +101,7 @@ test "a link, pipe or folder that takes a file's place at any point stays there"
   before_lapse(() => {
     bait = lay_bait()
     stranger = each(Stranger.all)
-    result = during_lapse(
+    run = during_lapse(
       top => for at, path in documents {
         top.make_folders(folders[at])
         top.remove(path)
@@ -98,7 +114,7 @@ test "a link, pipe or folder that takes a file's place at any point stays there"
       }
     ) else return
 
-    expect result.stderr == ""
+    expect run.result.stderr == ""
     expect run_command(lapse).stderr == ""
     expect files_in("out/bait") == bait
     expect read_file("out/acme/tree/tax/vat.clean-copy-1.txt") == "vat-2"
@@ -112,5 +128,45 @@ test "a link, pipe or folder that takes a file's place at any point stays there"
         }
       }
     )
+  })
+}
+
+test "a file that the customer deletes during a run isn't stated as the run's change"
+    with scenarios {
+  set_time_limit(120s)
+  before_lapse(() => {
+    run = during_lapse(top => {
+      for path in documents {
+        if top.exists(path) { top.remove(path) }
+      }
+    }) else return
+
+    expect run.result.stderr == ""
+    expect run_command(lapse).exit_code == 0
+    expect tree() == after_lapse
+    expect_stated("trade/duty.txt: removed", not run.seen.has("trade/duty.txt=duty-1"))
+    expect_stated("tax/vat.txt: rolled back", run.seen.has("tax/vat.txt=vat-2"))
+    expect times_stated("tax/vat.txt: added edition 2") == 1
+    expect times_stated("wills/trusts.txt: added")
+      == if run.seen.has("wills/trusts.txt=trusts-1") { 2 } else { 1 }
+  })
+}
+
+// Saving over the file keeps its inode, and a delivery's rename doesn't.
+fn vat_inode() -> Int? {
+  main_host().run_function(() => io.stat("out/acme/tree/tax/vat.txt")?.inode)
+}
+
+test "the customer's own copy of the next edition isn't stated as delivered" with scenarios {
+  set_time_limit(120s)
+  before_lapse(() => {
+    first_inode = vat_inode()
+    run = during_lapse(_ => {
+      write_file("out/acme/tree/tax/vat.txt", "vat-2")
+      write_file("out/acme/tree/wills/trusts.txt", "trusts-1")
+    }) else return
+
+    expect_stated("wills/trusts.txt: added", run.seen.has("wills/trusts.txt=trusts-1"))
+    expect_stated("tax/vat.txt: rolled back", vat_inode() != first_inode)
   })
 }
