@@ -1,5 +1,6 @@
 // These tests run the real main on a simulated machine.
 import codec
+import file_details
 import json
 import sha256
 import sim
@@ -325,6 +326,71 @@ test "notes that a killed run took out go back, whatever else fails" with scenar
       "trade/duty.txt=duty notes",
       "wills/trusts.txt=trusts-1",
     ]
+  })
+}
+
+fn set_mode(path: Str, mode: Int) {
+  main_host().edit_disk(disk => disk.ignores_modes = false)
+  main_host().run_function(() => {
+    file_details.set_metadata(io.Folder.open_to_edit("out"), path, mode: mode)
+  })
+}
+
+test "notes that can't go back are kept until they can, and hold up no other customer"
+    with scenarios {
+  before_lapse(() => {
+    cut_short_with_notes_in_slots()
+    add_row("licenses.csv", "D,baker,Wills,2024-01-01,,temporary")
+    set_mode("acme/tree/trade", each(0, 0o555))
+    for _ in 0..2 {
+      result = run_command(lapse)
+      expect result.exit_code == 1 and result.stderr.contains("access is denied")
+      expect read_file("out/acme/work/1") == "duty notes"
+      expect files_in("out/baker/tree") == ["wills/trusts.txt=trusts-1"]
+    }
+
+    set_mode("acme/tree/trade", 0o755)
+    expect run_command(lapse).stderr == ""
+    expect read_file("out/acme/tree/tax/vat.txt") == "vat notes"
+    expect read_file("out/acme/tree/trade/duty.txt") == "duty notes"
+  })
+}
+
+test "a run that was cut short is settled, though the customer has shut its folders since"
+    with scenarios {
+  before_lapse(() => {
+    _ = simulate(only: [:crash], () => run_command(lapse))
+    had_rolled_back = read_file("out/acme/tree/tax/vat.txt") == "vat-2"
+    set_mode("acme/tree/tax", 0)
+    result = run_command(lapse)
+    expect result.exit_code == 1 and result.stderr == ""
+    expect result.stdout.contains("tax/vat.txt: NEEDS ATTENTION\n  It couldn't be checked")
+    expect times_stated("tax/vat.txt: rolled back") == if had_rolled_back { 1 } else { 0 }
+    expect times_stated("trade/duty.txt: removed") == 1
+
+    set_mode("acme/tree/tax", 0o755)
+    expect run_command(lapse).exit_code == 0
+    expect times_stated("tax/vat.txt: rolled back") == 1
+  })
+}
+
+test "a spare copy stays if the document can't go back to its own path" with scenarios {
+  with_tool(() => {
+    write_file("out/acme/tree/tax/vat.txt", "notes")
+    expect deliver_on("2022-06-01").exit_code == 0
+    remove_file("out/acme/tree/tax/vat.txt")
+
+    main_host().edit_disk(disk => disk.denied = ["out/acme/work/0"])
+    expect deliver_on("2022-06-01").stdout.contains("Should have added edition 2, but couldn't")
+    expect tree() == ["tax/vat.clean-copy-1.txt=vat-2"]
+  })
+}
+
+test "a closed folder among the deliveries is passed over" with scenarios {
+  with_tool(() => {
+    write_file("out/lost+found/12", "")
+    set_mode("lost+found", 0)
+    expect deliver_on("2022-06-01").exit_code == 0
   })
 }
 

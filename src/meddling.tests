@@ -3,7 +3,7 @@ import file_details
 import io
 import sim
 import server/scenarios { CommandResult, main_host, read_file, run_command, write_file }
-import ./publisher { files_in }
+import ./publisher { add_row, files_in }
 import ./scenes { before_lapse, lapse, times_stated, tree }
 
 const max_operations = 400
@@ -168,5 +168,42 @@ test "the customer's own copy of the next edition isn't stated as delivered" wit
 
     expect_stated("wills/trusts.txt: added", run.seen.has("wills/trusts.txt=trusts-1"))
     expect_stated("tax/vat.txt: rolled back", vat_inode() != first_inode)
+  })
+}
+
+// These mean that the program can't open a file, can't enter a folder, or can't change one.
+table Denial        | mode: Int | usual_mode: Int {
+  closed_files      | 0         | 0o644
+  closed_folders    | 0         | 0o755
+  read_only_folders | 0o555     | 0o755
+}
+
+fn Denial.set_modes(self, top: io.Folder, mode: Int) {
+  for path in if self is :closed_files { documents } else { folders } {
+    if top.exists(path) { file_details.set_metadata(top, path, mode: mode) }
+  }
+}
+
+test "files and folders that are shut off at any point hold up nothing else" with scenarios {
+  set_time_limit(120s)
+  before_lapse(() => {
+    main_host().edit_disk(disk => disk.ignores_modes = false)
+    denial = each(Denial.all)
+    run = during_lapse(top => denial.set_modes(top, denial.mode)) else return
+    expect run.result.stderr == ""
+    if run.result.exit_code == 0 { expect tree() == after_lapse }
+    expect_stated("trade/duty.txt: removed", not tree().has("trade/duty.txt=duty-1"))
+    expect_stated("wills/trusts.txt: added", tree().has("wills/trusts.txt=trusts-1"))
+    expect_stated("tax/vat.txt: rolled back", tree().has("tax/vat.txt=vat-2"))
+
+    add_row("editions.csv", "news.txt,1,2021-03-01,valid,vat-1")
+    add_row("packages.csv", "Wills,news.txt,,")
+    expect run_command(lapse).stderr == ""
+    expect read_file("out/acme/tree/news.txt") == "vat-1"
+
+    in_tree(top => denial.set_modes(top, denial.usual_mode))
+    expect run_command(lapse).exit_code == 0
+    expect tree() == ["news.txt=vat-1"] + after_lapse
+    expect_lapse_stated_once()
   })
 }
