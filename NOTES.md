@@ -36,6 +36,9 @@
   file's owner.
 - A file that the customer saves just as it leaves the tree is put back, as `vat.yours-1.txt` if its
   name has been taken. If it can't be, it stays in work/, and that customer's runs fail until it can.
+  The new name is given in a statement, unless that run too is cut short.
+- If a ledger is missing and work/ isn't empty, that customer's runs fail until a person has emptied
+  it. Restoring an older ledger isn't noticed in that way, so look in work/ first.
 - A folder is removed when the removal of a document leaves it empty.
 - After a run is cut short, its statement is worked out from the files. So if the customer has by
   then done the very thing that it planned, such as deleting a lapsed file, that's stated as made.

@@ -33,8 +33,23 @@ pub fn Delivery.open(deliveries: io.Folder, customer: Str) -> Delivery {
 
   // This also covers a ledger that a killed run had saved but not yet synced.
   home.sync()
+  work = home.subfolder("work")
+  if not contents.exists(home, ledger.file_name) { start_ledger(home, work) }
   records = ledger.load(home)
-  Delivery { customer, work: home.subfolder("work"), tree: home.subfolder("tree"), home, records }
+  Delivery { customer, work, tree: home.subfolder("tree"), home, records }
+}
+
+// A ledger is saved before any slot is used. So slots with no ledger are from a run whose ledger
+// was lost, and nothing says any longer which of them hold the customer's notes.
+fn start_ledger(home: io.Folder, work: io.Folder) {
+  if not work.list_names().is_empty() {
+    fail ledger.Damaged {
+      message: "{home.name_of(ledger.file_name)} is missing, and {work.name} has files that may be "
+        + "the customer's. Move them out first.",
+    }
+  }
+
+  ledger.save(home, Ledger { files: Map() })
 }
 
 // Drops the paths from the ledger, so that whatever the customer puts there later is their own.
@@ -162,16 +177,21 @@ pub fn Delivery.settle(edit self, take problems: List<Problem>) -> Statement? {
   run = copy @records.unsettled else return none
   @sync_renames(run.changes)
 
-  var made = List<Change>()
+  var made = List<Change>(), has_renamed_notes = false
   for slot, change in run.changes {
     if @untouched.has(slot) { continue }
-    @rescue(change, "{slot}", edit problems)
+    if @rescue(change, "{slot}") is some(name) {
+      message = "You were changing this file during the delivery. Your version is at {name}."
+      problems.push(Problem { path: change.path, message })
+      if name != change.path { has_renamed_notes = true }
+    }
+
     if @was_made(change, "{slot}") { made.push(change) }
   }
 
   @remove_emptied_folders(made, edit problems)
 
-  result = if made.is_empty() {
+  result = if made.is_empty() and not has_renamed_notes {
     statement.unchanged(@customer, run.date, problems)
   } else {
     @save_statement(run.date, made, problems)
@@ -227,9 +247,9 @@ fn Delivery.was_made(self, change: Change, slot: Str) -> Bool {
 }
 
 // The customer may have saved their file in the instant before it left the tree, or have it open
-// still. It then goes back, so that the slot has nothing of theirs.
-fn Delivery.rescue(self, change: Change, slot: Str, edit problems: List<Problem>) {
-  if not @has_customers_file(change.step, slot) { return }
+// still. It then goes back, so that the slot has nothing of theirs. Returns where it went.
+fn Delivery.rescue(self, change: Change, slot: Str) -> Text? {
+  if not @has_customers_file(change.step, slot) { return none }
 
   // A power cut can leave a file in the tree and in its slot too.
   path = change.path
@@ -239,16 +259,14 @@ fn Delivery.rescue(self, change: Change, slot: Str, edit problems: List<Problem>
   }
 
   if in_tree is some(there) and @work.stat(slot) is some(taken) and there.is_same_file(taken) {
-    return
+    return none
   }
 
   if change.step.after() is some(wanted) and is_disposable(@tree, path, wanted) {
     @swap(slot, path, durable: true)
   }
 
-  name = if @has_customers_file(change.step, slot) { @put_back(slot, path) } else { path }
-  message = "You were changing this file during the delivery. Your version is at {name}."
-  problems.push(Problem { path, message })
+  if @has_customers_file(change.step, slot) { @put_back(slot, path) } else { path }
 }
 
 fn Delivery.has_customers_file(self, step: Step, slot: Str) -> Bool {

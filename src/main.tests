@@ -401,5 +401,21 @@ test "notes whose name has been taken meanwhile go back beside it" with scenario
     expect run_command(lapse).stdout.contains("Your version is at tax/vat.yours-1.txt.")
     expect read_file("out/acme/tree/tax/vat.txt") == "newer notes"
     expect read_file("out/acme/tree/tax/vat.yours-1.txt") == "vat notes"
+    expect times_stated("Your version is at tax/vat.yours-1.txt.") == 1
+  })
+}
+
+test "notes that were taken out aren't cleared away because the ledger is lost" with scenarios {
+  before_lapse(() => {
+    cut_short_with_notes_in_slots()
+    remove_file("out/acme/ledger.json")
+    for _ in 0..2 {
+      expect run_command(lapse) == CommandResult {
+        exit_code: 1,
+        stderr: "holdings: acme: out/acme/ledger.json is missing, and out/acme/work has files that may be the customer's. Move them out first.\n",
+      }
+
+      expect files_in("out/acme/work") == ["0=vat notes", "1=duty notes"]
+    }
   })
 }
