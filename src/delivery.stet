@@ -153,7 +153,7 @@ fn Delivery.apply(self, change: Change, slot: Str) {
   path = change.path
   match change.step {
     :add(_) => {
-      @make_parent(path, durable: false)
+      @make_parent(path)
       @work.rename_new(slot, path, durable: false, into: @tree)
     }
     :replace(_, _) => @swap(slot, path, durable: false)
@@ -161,8 +161,10 @@ fn Delivery.apply(self, change: Change, slot: Str) {
   }
 }
 
-fn Delivery.make_parent(self, path: Str, durable: Bool) {
-  if path.cut_last('/') is (folder, some(_)) { @tree.make_folders(folder, durable: durable) }
+// A new folder is synced first, or a power cut could lose it along with what was moved into it.
+fn Delivery.make_parent(self, path: Str) {
+  (folder, some(_)) = path.cut_last('/') else return
+  if @tree.stat(folder)?.kind != :folder { @tree.make_folders(folder) }
 }
 
 fn Delivery.swap(self, slot: Str, path: Str, durable: Bool) {
@@ -277,7 +279,7 @@ fn Delivery.has_customers_file(self, step: Step, slot: Str) -> Bool {
 
 // Moves a file from a slot to its path, or beside it if that has been taken, and returns where.
 fn Delivery.put_back(self, slot: Str, path: Str) -> Text {
-  @make_parent(path, durable: true)
+  @make_parent(path)
   var name = copy path, attempt = 0
   loop {
     @work.rename_new(slot, name, into: @tree) catch io.Error { reason: :exists, .. } {

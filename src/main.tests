@@ -419,3 +419,14 @@ test "notes that were taken out aren't cleared away because the ledger is lost" 
     }
   })
 }
+
+test "whatever fails in a first delivery, the next one finishes it" with scenarios {
+  with_tool(() => {
+    _ = simulate(() => deliver_on("2023-06-01"))
+    expect deliver_on("2023-06-01").exit_code == 0
+    power_loss()
+    expect tree() == ["tax/vat.txt=vat-3", "trade/duty.txt=duty-1"]
+    expect times_stated("tax/vat.txt: added") == 1
+    expect times_stated("trade/duty.txt: added") == 1
+  })
+}
