@@ -1,5 +1,6 @@
 // Runs a command for one customer. Their folder, below the deliveries, holds their tree and the
 // program's records of it.
+import file_changes
 import io
 import time { Date }
 import ./catalog { Catalog }
@@ -58,6 +59,30 @@ pub fn Job.preview(edit self, customer: Str) {
 }
 
 pub fn Job.deliver(edit self, customer: Str) {
+  // It names files only below a folder that's open already, by calls that follow no link.
+  claim never uses files except [
+    io.Folder.create_new,
+    io.Folder.is_open_for_writing,
+    io.Folder.list_names,
+    io.Folder.make_folders,
+    io.Folder.open,
+    io.Folder.read,
+    io.Folder.remove,
+    io.Folder.remove_folder_if_empty,
+    io.Folder.rename_new,
+    io.Folder.save,
+    io.Folder.save_new,
+    io.Folder.stat,
+    io.Folder.subfolder,
+    io.Folder.swap,
+    io.Folder.sync,
+    io.Folder.sync_tree,
+    io.File.add,
+    io.File.close,
+    io.File.read_with,
+    file_changes.sync_reachable,
+  ]
+
   // It opens only this customer's folder, and sends only what their own licenses give today.
   claim before Delivery.open(_, name) { name == customer }
   claim before Delivery.carry_out(_, run, library, _) {

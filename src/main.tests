@@ -155,6 +155,29 @@ test "a corrected file is reissued, and a customer who's been dropped loses all"
   })
 }
 
+test "a document that's dropped from the catalog is removed" with scenarios {
+  with_tool(() => {
+    expect deliver_on("2023-06-01").exit_code == 0
+    for name in ["catalog/editions.csv", "catalog/packages.csv"] {
+      rows = (read_file(name) else panic("it's written")).lines()
+      write_file(name, rows.filter(row => not row.contains("duty")).join("\n"))
+    }
+
+    expect deliver_on("2023-06-01").stdout.contains("Edition 1 is no longer in the catalog.")
+    expect tree() == ["tax/vat.txt=vat-3"]
+  })
+}
+
+test "a disk that can't exchange two files keeps the old edition, and says so" with scenarios {
+  before_lapse(() => {
+    main_host().edit_disk(disk => disk.supports_swaps = false)
+    expect run_command(lapse).exit_code == 1
+    expect tree() == ["tax/notes.txt=mine", "tax/vat.txt=vat-3", "wills/trusts.txt=trusts-1"]
+    expect times_stated("tax/vat.txt: rolled back") == 0
+    expect times_stated("Should have rolled back") == 1
+  })
+}
+
 test "a run for one customer leaves the others alone, even if they're due a change" with scenarios {
   with_tool(() => {
     add_row("licenses.csv", "C,acme-east,Trade,2023-01-01,2023-12-31,temporary")

@@ -171,6 +171,18 @@ test "the customer's own copy of the next edition isn't stated as delivered" wit
   })
 }
 
+test "an edition's file that's changed during a run is never delivered unchecked" with scenarios {
+  set_time_limit(120s)
+  before_lapse(() => {
+    _ = during_lapse(_ => write_file("catalog/vat-2", "VAT-2")) else return
+
+    // If the ledger were wrong about the bytes, the file would be taken for the customer's.
+    expect run_command(lapse).exit_code == 0
+    expect tree() == ["tax/notes.txt=mine", "tax/vat.txt=VAT-2", "wills/trusts.txt=trusts-1"]
+    expect_lapse_stated_once()
+  })
+}
+
 // These mean that the program can't open a file, can't enter a folder, or can't change one.
 table Denial        | mode: Int | usual_mode: Int {
   closed_files      | 0         | 0o644

@@ -11,14 +11,14 @@ pub fn date(day: Day) -> Text {
 pub type Customer = acme | baker
 pub type Package = tax | trade
 
-pub table Document | stem: Str {
-  vat              | "vat"
-  duty             | "trade/duty"
+pub table Document | stem: Str    | extension: Str {
+  vat              | "vat"        | ""
+  duty             | "trade/duty" | ".txt"
 }
 
 // Rank 0 is the document's own path, and the others are its clean copies'.
 pub fn Document.path(self, rank: Int = 0) -> Text {
-  if rank == 0 { "{@stem}.txt" } else { "{@stem}.clean-copy-{rank}.txt" }
+  if rank == 0 { "{@stem}{@extension}" } else { "{@stem}.clean-copy-{rank}{@extension}" }
 }
 
 // The two days may be in either order. An open end leaves out the day at that end.
