@@ -99,6 +99,8 @@ pub fn Delivery.carry_out(edit self, run: Run, library: Library, edit problems: 
     fail e
   }
 
+  @make_parents(staged)
+
   // Settling would otherwise take the customer's own deletion, or copy, for one of these changes.
   var untouched = Set.of(List.filled_by(staged.size, slot => slot))
   try_each(staged, edit problems, (slot, change) => {
@@ -159,6 +161,21 @@ fn Delivery.apply(self, change: Change, slot: Str) {
     :replace(_, _) => @swap(slot, path, durable: false)
     :remove(_) => @tree.rename_new(path, slot, durable: false, into: @work)
   }
+}
+
+// Makes the folders for all the additions together, which is much quicker than syncing each in
+// turn.
+fn Delivery.make_parents(self, changes: [Change]) {
+  additions = changes.filter(change => change.step is :add(_))
+  if additions.is_empty() { return }
+
+  folders = Set.of(additions.flat_map(change => folders_above(change.path))).keys()
+  for folder in folders {
+    // A folder that can't be made is tried again for its change, and reported there.
+    @tree.make_folders(folder, durable: false) catch _ {}
+  }
+
+  file_changes.sync_reachable(@home, folders.map(folder => "tree/{folder}") + ["tree"])
 }
 
 // A new folder is synced first, or a power cut could lose it along with what was moved into it.
