@@ -9,6 +9,9 @@
    notes win. The file stays, and every run reports it until a person moves it.
 3. **Does a withdrawal override a lasting right?** Yes. The edition is also taken out of the trees
    that already have it, and the customer gets the newest other edition that they may hold.
+4. **What's stated if a run is cut short, and the customer then does the very thing that it planned,**
+   such as deleting a lapsed file? It's stated as made. The files can't show who did it, and leaving
+   it out could leave a real change unexplained.
 
 ## Rules that must always hold
 1. I hold the newest edition that any of my licenses allows, and no edition that none allows.
@@ -16,7 +19,7 @@
 3. I'm never sent a withdrawn edition.
 4. My own notes are never changed or lost, even those that I wrote in a delivered file.
 5. Every change to my tree is explained in exactly one statement, even if a run is cut short.
-   A saved statement is never replaced, and states no change that wasn't made.
+   A saved statement is never replaced, states no change that wasn't made, and gives true reasons.
 6. Nothing that I put in my tree can make the program touch a file outside it.
 
 ## Other rules
@@ -40,8 +43,6 @@
 - If a ledger is missing and work/ isn't empty, that customer's runs fail until a person has emptied
   it. Restoring an older ledger isn't noticed in that way, so look in work/ first.
 - A folder is removed when the removal of a document leaves it empty.
-- After a run is cut short, its statement is worked out from the files. So if the customer has by
-  then done the very thing that it planned, such as deleting a lapsed file, that's stated as made.
 - A statement's number comes after both the ledger's count and every statement in statements/, so
   losing or restoring a ledger doesn't use a number again.
 - A run that changes nothing saves no statement. It only prints what needs attention.

@@ -43,7 +43,7 @@ out of a package, fill in its `end`.
 ## The deliveries
 
     acme/tree/          the documents and the customer's notes. Let them write only here
-    acme/statements/    one for each run that changed the tree
+    acme/statements/    one for each run that changed the tree. None is ever replaced
     acme/ledger.json    what was delivered, with each file's SHA-256
     acme/work/          private, and empty unless a run is under way or was cut short
 
@@ -67,11 +67,30 @@ Proved, of the steps that are planned from what was found in a tree:
 - None touches a file that was found to be the customer's, or one that's right already.
 - They leave the chosen edition at the first path that isn't the customer's, and at no other.
 
-It's also proved that planning a customer's changes calls nothing that changes a file, and that a
-delivery makes none of its planned renames until it has synced the work folder and saved the ledger.
+Proved, of the changes that a delivery proposes for a customer:
+- Each file that's sent is the edition chosen from that customer's own licenses for the run's date,
+  with the SHA-256 that was read from that edition's file.
+- Every document that they may hold is sent, or else was found at its chosen edition and stays.
+- Every other delivered file is taken out, unless it was found to have been changed or removed.
+- Nothing is taken out but a file that the ledger lists, and that was found as it was delivered.
 
-The rest is only tested: reading the catalog, telling whose a file is, carrying out the steps, and
-the statements. The tests compare generated histories with a simple model, and simulate kills, power
-cuts, disk failures, two runs at once, and a note saved at each point in a run. Scripts try the built
-program on links, pipes, open files, and 5,000 documents. That a copy has the bytes that were
-planned is checked as it's made.
+The second and third leave out a document whose check failed, as when a file couldn't be read. That
+such a document is reported is only tested.
+
+Proved, of carrying them out: all of those changes are handed on, and no others are tried. None of
+their renames is made until the work folder has been synced and the ledger saved, and a file that's
+to be taken out has been compared again. The compiler also checks that planning calls nothing that
+changes a file, that a delivery uses only calls that stay below an open folder and follow no link,
+and that only the ledger is saved by the call that overwrites.
+
+Checked on every run: that a copy has the bytes that were planned.
+
+The rest is only tested: reading the catalog, today's date, which customers are served, telling whose
+a file is, the names of clean copies, what the renames do, recovery after a cut, and the statements.
+- Generated histories of two customers are compared with a simple model: their trees, what's printed,
+  and each saved statement, with every change and reason in it.
+- Simulations try kills, power cuts, disk failures, a lost ledger, two runs at once, and midnight in
+  four time zones.
+- At each point in a run, a customer saves or deletes files, swaps them for links, pipes or folders,
+  swaps folders for links, or shuts the program out. Denied access is only tried on a simulated disk.
+- Scripts try the built program on links, pipes, open files, real time zones and 5,000 documents.
