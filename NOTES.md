@@ -9,8 +9,8 @@
    notes win. The file stays, and every run reports it until a person moves it.
 3. **Does a withdrawal override a lasting right?** Yes. The edition is also taken out of the trees
    that already have it, and the customer gets the newest other edition that they may hold.
-4. **What's stated if a run is cut short, and the customer then does the very thing that it planned,**
-   such as deleting a lapsed file? It's stated as made. The files can't show who did it, and leaving
+4. **What's stated if a run is cut short, and the customer then does what it had planned,** such as
+   deleting a lapsed file? It's stated as made. The files can't show who did it, and leaving
    it out could leave a real change unexplained.
 
 ## Rules that must always hold

@@ -71,17 +71,20 @@ Proved, of the changes that a delivery proposes for a customer:
 - Each file that's sent is the edition chosen from that customer's own licenses for the run's date,
   with the SHA-256 that was read from that edition's file.
 - Every document that they may hold is sent, or else was found at its chosen edition and stays.
-- Every other delivered file is taken out, unless it was found to have been changed or removed.
+- Every delivered file that isn't a chosen edition is taken out, unless it was found to have been
+  changed or removed.
 - Nothing is taken out but a file that the ledger lists, and that was found as it was delivered.
 
 The second and third leave out a document whose check failed, as when a file couldn't be read. That
 such a document is reported is only tested.
 
-Proved, of carrying them out: all of those changes are handed on, and no others are tried. None of
-their renames is made until the work folder has been synced and the ledger saved, and a file that's
-to be taken out has been compared again. The compiler also checks that planning calls nothing that
-changes a file, that a delivery uses only calls that stay below an open folder and follow no link,
-and that only the ledger is saved by the call that overwrites.
+Proved, of carrying them out: a delivery that doesn't fail hands on all of those changes, and none
+tries any others. None of their renames is made until the work folder has been synced and the ledger
+saved, and a file that's to be taken out has been compared again.
+
+The compiler also checks that planning calls nothing that changes a file, that a delivery uses only
+calls that stay below an open folder and follow no link, and that only the ledger is saved by the
+call that overwrites.
 
 Checked on every run: that a copy has the bytes that were planned.
 

@@ -31,7 +31,7 @@ pub fn Survey.propose(self, catalog: Catalog, edit library: Library) -> Proposal
     provides(result.changes, @ledger, name, edition, library.known) or could_not_check(name)
   }
 
-  // Nothing else that was delivered stays, unless the customer has changed it.
+  // No delivered file stays that isn't due, unless the customer has changed it.
   claim every path, held in @ledger.files {
     is_due(held, @licenses, catalog, @today, library.known)
       or takes_out(result.changes, path)
