@@ -1,6 +1,6 @@
 // Trouble with one document, customer or stream holds up nothing else.
 import server/scenarios { main_host, run_command, write_file }
-import ./publisher { files_in }
+import ./publisher { add_row, files_in }
 import ./scenes { before_lapse, lapse, times_stated, tree }
 
 test "an edition that's too big for the disk doesn't hold up a lapse" with scenarios {
@@ -10,6 +10,28 @@ test "an edition that's too big for the disk doesn't hold up a lapse" with scena
     expect run_command(lapse).exit_code == 1
     expect tree() == ["tax/notes.txt=mine", "tax/vat.txt=vat-2"]
     expect times_stated("Should have added edition 1, but couldn't") == 1
+    expect files_in("out/acme/work").is_empty()
+  })
+}
+
+test "whatever the new editions' sizes, a lapse is carried out and stated" with scenarios {
+  set_time_limit(120s)
+  before_lapse(() => {
+    // It may be copied first or last, and may fit easily, with too little to spare, or not at all.
+    path = each("annex.txt", "yearbook.txt")
+    size = each(1000, 50_000, 97_000, 98_000, 99_000, 99_900, 100_000, 200_000)
+    add_row("editions.csv", "{path},1,2021-03-01,valid,large")
+    add_row("packages.csv", "Wills,{path},,")
+    write_file("catalog/large", "x".repeat(size))
+    main_host().edit_disk(disk => disk.free_bytes = 100_000)
+
+    result = run_command(lapse)
+    has_arrived = tree().any(file => file.starts_with(path))
+    if size <= 50_000 { expect has_arrived }
+    expect result.stderr == "" and result.exit_code == if has_arrived { 0 } else { 1 }
+    expect times_stated("{path}: added") == if has_arrived { 1 } else { 0 }
+    expect times_stated("tax/vat.txt: rolled back") == 1
+    expect times_stated("trade/duty.txt: removed") == 1
     expect files_in("out/acme/work").is_empty()
   })
 }
