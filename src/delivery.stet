@@ -7,12 +7,15 @@
 // may have been withdrawn by then. It's only settled, and the next run plans afresh.
 import file_changes
 import io
+import json
 import time { Date }
 import ./catalog { folders_above }
 import ./contents { Library }
 import ./ledger { Ledger, Run }
 import ./plan { Change, Holding, Problem, Step }
 import ./statement { Statement }
+
+const reserve_name = "reserve"
 
 // A customer's folder, open for a delivery.
 pub type Delivery {
@@ -78,6 +81,7 @@ pub fn Delivery.carry_out(edit self, run: Run, library: Library, edit problems: 
   last_saved = @home.list_names("statements").filter_map(name => statement.number_in(name)).max()
   @records.statement_count = max(@records.statement_count, last_saved else 0)
 
+  @reserve_room(run)
   var staged = List<Change>()
   try_each(run.changes, edit problems, (_, change) => {
     invariant every listed in staged { run.changes.has(listed) }
@@ -86,6 +90,7 @@ pub fn Delivery.carry_out(edit self, run: Run, library: Library, edit problems: 
     staged.push(change)
   })
 
+  @work.remove(reserve_name, durable: false)
   @work.sync_tree()
   @records.unsettled = Run { ..run, changes: staged }
   ledger.save(@home, @records) catch e {
@@ -114,6 +119,19 @@ pub fn Delivery.carry_out(edit self, run: Run, library: Library, edit problems: 
   })
 
   @untouched = untouched
+}
+
+// Keeps the new files from taking the room that the run's records will need. On a full disk, the
+// changes that fit can then still be made and stated.
+fn Delivery.reserve_room(self, run: Run) {
+  records = json.encode(Ledger { ..@records, unsettled: run })
+  {
+    file = @work.create_new(reserve_name, replacing: none)
+
+    // The ledger is saved twice and a statement once, and the disk rounds each up to whole blocks.
+    file.add(records.repeat(3) + " ".repeat(16_384))
+    file.close()
+  } catch io.Error { reason: :full, .. } {}
 }
 
 // After a failure, the document's other changes are skipped. Otherwise a spare copy could be
