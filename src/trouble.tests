@@ -1,7 +1,7 @@
 // Trouble with one document, customer or stream holds up nothing else.
-import server/scenarios { main_host, run_command, write_file }
-import ./publisher { add_row, files_in }
-import ./scenes { before_lapse, lapse, times_stated, tree }
+import server/scenarios { main_host, remove_file, run_command, write_file }
+import ./publisher { add_row, files_in, withdraw }
+import ./scenes { before_lapse, deliver_on, lapse, times_stated, tree }
 
 test "an edition that's too big for the disk doesn't hold up a lapse" with scenarios {
   before_lapse(() => {
@@ -33,5 +33,38 @@ test "whatever the new editions' sizes, a lapse is carried out and stated" with 
     expect times_stated("tax/vat.txt: rolled back") == 1
     expect times_stated("trade/duty.txt: removed") == 1
     expect files_in("out/acme/work").is_empty()
+  })
+}
+
+test "an edition that's no longer allowed goes, even if the right one's file is lost"
+    with scenarios {
+  before_lapse(() => {
+    remove_file("catalog/vat-2")
+    is_withdrawn = each(true, false)
+    if is_withdrawn { withdraw("vat-3") }
+    date = if is_withdrawn { "2023-06-02" } else { "2024-01-01" }
+
+    result = deliver_on(date)
+    expect result.exit_code == 1 and result.stdout.contains("tax/vat.txt: NEEDS ATTENTION")
+    expect not tree().any(file => file.starts_with("tax/vat"))
+    expect times_stated("tax/vat.txt: removed edition 3\n  Edition 3") == 1
+
+    write_file("catalog/vat-2", "vat-2")
+    expect deliver_on(date).exit_code == 0
+    expect tree().has("tax/vat.txt=vat-2")
+  })
+}
+
+test "an edition that's still allowed stays while the right one's file is lost" with scenarios {
+  before_lapse(() => {
+    before = tree()
+    if each(true, false) {
+      add_row("editions.csv", "tax/vat.txt,4,2023-06-02,valid,lost")
+    } else {
+      remove_file("catalog/vat-3")
+    }
+
+    expect deliver_on("2023-06-02").exit_code == 1
+    expect tree() == before
   })
 }
