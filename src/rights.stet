@@ -90,6 +90,18 @@ spec fn gives_right(license: License, document: Document, edition: Edition, toda
   is_available and (is_paid_for(document, license, today) or is_kept)
 }
 
+pub spec fn allows_number(
+  licenses: [License],
+  document: Document,
+  number: Int,
+  today: Date,
+) -> Bool {
+  any edition in document.editions {
+    edition.number == number
+      and any license in licenses { gives_right(license, document, edition, today) }
+  }
+}
+
 // Whatever becomes of a customer's other licenses, they hold at least what this one alone gives.
 pub proof fn other_licenses_take_nothing_away(
   licenses: [License],

@@ -39,6 +39,14 @@ pub fn Survey.propose(self, catalog: Catalog, edit library: Library) -> Proposal
       or could_not_check(held.document)
   }
 
+  // Whatever else can't be read, an intact file of an edition that isn't allowed is taken out.
+  claim every path, held in @ledger.files {
+    may_stay(held, @licenses, catalog, @today)
+      or takes_out(result.changes, path)
+      or was_found_changed(path)
+      or could_not_inspect(path)
+  }
+
   delivered = @paths_by_document(catalog)
   names = delivered.keys().sorted()
   var proposal = Proposal {}
@@ -62,6 +70,14 @@ pub fn Survey.propose(self, catalog: Catalog, edit library: Library) -> Proposal
         or takes_out(proposal.changes, path)
         or was_found_changed(path)
         or could_not_check(held.document)
+    }
+
+    invariant every path, held in @ledger.files {
+      not names[..at].has(held.document)
+        or may_stay(held, @licenses, catalog, @today)
+        or takes_out(proposal.changes, path)
+        or was_found_changed(path)
+        or could_not_inspect(path)
     }
 
     document = catalog.documents.get(name) else Document {}

@@ -20,6 +20,12 @@ spec fn is_due(
     and is_chosen(holding, rights.newest_allowed(licenses, document, today), known)
 }
 
+// Whether some license allows this edition of its document, be it the newest or not.
+spec fn may_stay(holding: Holding, licenses: [License], catalog: Catalog, today: Date) -> Bool {
+  catalog.documents.get(holding.document) is some(document)
+    and rights.allows_number(licenses, document, holding.edition, today)
+}
+
 pub spec fn sends_what_is_due(
   changes: [Change],
   licenses: [License],
@@ -75,6 +81,8 @@ spec fn was_found_changed(path: Str) -> Bool {
 
 // A file of the document's couldn't be read, in the catalog or in the tree.
 spec fn could_not_check(name: Str) -> Bool { Survey.propose_document(name: name) failed _ }
+
+spec fn could_not_inspect(path: Str) -> Bool { Survey.inspect(path: path) failed _ }
 
 // Some path is open to the document, and none that is comes twice.
 spec fn has_room_and_no_repeats(places: [Place]) -> Bool {
