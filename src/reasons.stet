@@ -16,6 +16,8 @@ pub fn why_allowed(licenses: [License], document: Document, edition: Edition, to
 
 // Says why an edition may no longer be held, or returns none if it may.
 pub fn why_not_allowed(licenses: [License], document: Document, number: Int, today: Date) -> Text? {
+  claim if result is none { rights.allows_number(licenses, document, number, today) }
+
   edition = document.editions.first_where(edition => edition.number == number)
     else return "Edition {number} is no longer in the catalog."
   if rights.is_allowed(licenses, document, edition, today) { return none }

@@ -85,7 +85,7 @@ pub fn Survey.propose(self, catalog: Catalog, edit library: Library) -> Proposal
     // Trouble with one document mustn't hold up another's withdrawal.
     part = @propose_document(name, document, delivered[name], edit library) catch e {
       problem = Problem { path: name, message: "It couldn't be checked: {e.unquoted()}" }
-      Proposal { problems: [problem] }
+      Proposal { changes: @take_back(name, document, delivered[name]), problems: [problem] }
     }
 
     prove not names[..at].has(name)
@@ -169,6 +169,34 @@ fn Survey.propose_document(
   }
 
   proposal
+}
+
+// For a document that can't be put right, removes the copies that the customer may not hold.
+fn Survey.take_back(self, name: Str, document: Document, delivered_paths: [Text]) -> List<Change> {
+  claim every change in result { change.step is :remove(taken) and taken.document == name }
+  claim takes_what_was_delivered(result, @ledger)
+  claim every path in delivered_paths {
+    if @ledger.files.get(path) is some(held) {
+      rights.allows_number(@licenses, document, held.edition, @today)
+        or takes_out(result, path)
+        or was_found_changed(path)
+        or could_not_inspect(path)
+    }
+  }
+
+  var changes = List<Change>()
+  for path in delivered_paths {
+    held = @ledger.files.get(path) else continue
+    why = @why_lost(document, held) else continue
+
+    // The document is reported already.
+    place = @inspect(name, path) catch _ { continue }
+    if place.found is :delivered(_) {
+      changes.push(Change { path, step: :remove(held), reasons: [why] })
+    }
+  }
+
+  changes
 }
 
 fn Survey.changes_for(
