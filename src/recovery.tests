@@ -1,0 +1,42 @@
+// A run is killed before each of its file operations in turn, and the next one has to recover.
+import sim
+import server/scenarios { read_file, run_command, write_file }
+import ./publisher { files_in }
+import ./scenes { before_lapse, lapse, tree }
+
+const max_operations = 400
+const ledger_path = "out/acme/ledger.json"
+
+// Returns false if the run ended first.
+fn kill_lapse() -> Bool {
+  operation = each(1..=max_operations)
+  (_, killed) =
+    sim.pause_at_file_operation(operation, 1m, () => run_command(lapse), run => sim.kill(run))
+  if operation == max_operations { expect killed is none }  // So no operation was left out.
+  killed is not none
+}
+
+// The customer saves a file that they had open as the killed run took it out of the tree. Returns
+// false if it hadn't been taken out, or the run had gone on to find it closed.
+fn write_in_taken_file(edition: Str) -> Bool {
+  if files_in("out/acme/statements").size > 1 { return false }
+  file =
+    files_in("out/acme/work").first_where(file => file.ends_with("={edition}")) else return false
+  write_file("out/acme/work/{file.cut('=').0}", "notes")
+  true
+}
+
+fn count_notes(files: [Text]) -> Int { files.count(file => file.ends_with("=notes")) }
+
+test "notes that were taken out aren't cleared away because an older ledger is restored"
+    with scenarios {
+  set_time_limit(120s)
+  before_lapse(() => {
+    backup = read_file(ledger_path) else panic("it's saved")
+    if not kill_lapse() or not write_in_taken_file("duty-1") { return }
+
+    write_file(ledger_path, backup)
+    _ = run_command(lapse)
+    expect count_notes(tree() + files_in("out/acme/work")) == 1
+  })
+}
