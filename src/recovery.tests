@@ -1,7 +1,10 @@
 // A run is killed before each of its file operations in turn, and the next one has to recover.
+import json
 import sim
-import server/scenarios { read_file, run_command, write_file }
+import server/scenarios { read_file, remove_file, run_command, write_file }
+import ./ledger { Ledger, Run }
 import ./publisher { files_in }
+import ./samples { day }
 import ./scenes { before_lapse, lapse, tree }
 
 const max_operations = 400
@@ -28,15 +31,40 @@ fn write_in_taken_file(edition: Str) -> Bool {
 
 fn count_notes(files: [Text]) -> Int { files.count(file => file.ends_with("=notes")) }
 
-test "notes that were taken out aren't cleared away because an older ledger is restored"
-    with scenarios {
+type LedgerFate = kept | lost | restored | restored_from_mid_run
+
+fn LedgerFate.befall(self, backup: Str) {
+  match self {
+    :kept => {}
+    :lost => remove_file(ledger_path)
+    :restored => write_file(ledger_path, backup)
+    :restored_from_mid_run => {
+      unsettled = Run { date: day("2023-06-01"), changes: [] }
+      write_file(ledger_path, json.encode(Ledger { ..json.decode<Ledger>(backup), unsettled }))
+    }
+  }
+}
+
+test "notes that were taken out are kept, whatever becomes of the ledger" with scenarios {
   set_time_limit(120s)
   before_lapse(() => {
     backup = read_file(ledger_path) else panic("it's saved")
-    if not kill_lapse() or not write_in_taken_file("duty-1") { return }
+    if not kill_lapse() or not write_in_taken_file(each("vat-3", "duty-1")) { return }
+    fate = each(LedgerFate.all)
+    fate.befall(backup)
 
-    write_file(ledger_path, backup)
-    _ = run_command(lapse)
-    expect count_notes(tree() + files_in("out/acme/work")) == 1
+    planned = run_command("plan catalog out --on 2024-01-01")
+    result = run_command(lapse)
+    expect planned.stderr == result.stderr
+    if fate is :kept {
+      expect result.stderr == "" and count_notes(tree()) == 1
+      return
+    }
+
+    expect result.exit_code == 1 and result.stderr.ends_with("Move them out first.\n")
+    expect count_notes(files_in("out/acme/work")) == 1
+
+    for file in files_in("out/acme/work") { remove_file("out/acme/work/{file.cut('=').0}") }
+    expect run_command(lapse).stderr == ""
   })
 }
