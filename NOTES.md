@@ -30,9 +30,9 @@
 - The deliveries folder has to exist, so that a typo or an unmounted disk doesn't start new trees.
 - A customer with a ledger and no row in licenses.csv loses all that was delivered. So does everyone
   for a document that's no longer in editions.csv.
-- If the file of the right edition can't be read, every run reports it. Meanwhile the customer keeps
-  the edition that they have if it's still allowed, and otherwise has none.
-- A change that can't be made, as on a full disk, is reported by every run, and the old edition stays.
+- If the file of the right edition is lost or shut off, every run reports it. Meanwhile the customer
+  keeps the edition that they have if it's still allowed, and otherwise has none.
+- If a disk is full or failing, a change that can't be made is reported, and the old edition stays.
 - If an edition's file changes in the catalog, it's reissued to all who hold that edition.
 - A document that the customer deletes is delivered again. One that they move or copy is theirs, and
   isn't tracked. So is every file that's there before the first run, or after a ledger is lost.

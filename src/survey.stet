@@ -2,6 +2,7 @@
 part survey_terms
 
 import io
+import system { FsError }
 import time { Date }
 import ./catalog { Catalog }
 import ./contents { Library }
@@ -39,12 +40,13 @@ pub fn Survey.propose(self, catalog: Catalog, edit library: Library) -> Proposal
       or could_not_check(held.document)
   }
 
-  // Whatever else can't be read, an intact file of an edition that isn't allowed is taken out.
+  // An intact file of an edition that isn't allowed is taken out, though others are lost or shut.
   claim every path, held in @ledger.files {
     may_stay(held, @licenses, catalog, @today)
       or takes_out(result.changes, path)
       or was_found_changed(path)
       or could_not_inspect(path)
+      or met_passing_fault(held.document)
   }
 
   delivered = @paths_by_document(catalog)
@@ -78,6 +80,7 @@ pub fn Survey.propose(self, catalog: Catalog, edit library: Library) -> Proposal
         or takes_out(proposal.changes, path)
         or was_found_changed(path)
         or could_not_inspect(path)
+        or met_passing_fault(held.document)
     }
 
     document = catalog.documents.get(name) else Document {}
@@ -85,7 +88,8 @@ pub fn Survey.propose(self, catalog: Catalog, edit library: Library) -> Proposal
     // Trouble with one document mustn't hold up another's withdrawal.
     part = @propose_document(name, document, delivered[name], edit library) catch e {
       problem = Problem { path: name, message: "It couldn't be checked: {e.unquoted()}" }
-      Proposal { changes: @take_back(name, document, delivered[name]), problems: [problem] }
+      changes = if may_pass(e.reason) { [] } else { @take_back(name, document, delivered[name]) }
+      Proposal { changes, problems: [problem] }
     }
 
     prove not names[..at].has(name)
@@ -169,6 +173,11 @@ fn Survey.propose_document(
   }
 
   proposal
+}
+
+// A passing fault mustn't cost the customer a document that the next run could have rolled back.
+fn may_pass(reason: FsError) -> Bool {
+  reason is not :missing | :denied | :link | :not_folder | :is_folder | :not_file | :invalid
 }
 
 // For a document that can't be put right, removes the copies that the customer may not hold.

@@ -82,6 +82,13 @@ spec fn was_found_changed(path: Str) -> Bool {
 // A file of the document's couldn't be read, in the catalog or in the tree.
 spec fn could_not_check(name: Str) -> Bool { Survey.propose_document(name: name) failed _ }
 
+// Its check failed, and not because a file is lost or shut off.
+spec fn met_passing_fault(name: Str) -> Bool {
+  any Survey.propose_document(name: checked) failed e {
+    checked == name and e.reason is not :missing | :denied
+  }
+}
+
 spec fn could_not_inspect(path: Str) -> Bool { Survey.inspect(path: path) failed _ }
 
 // Some path is open to the document, and none that is comes twice.
