@@ -47,6 +47,11 @@ pub fn Job.preview(edit self, customer: Str) {
   home = open_if_there(@deliveries, customer)
   tree = open_if_there(@deliveries, "{customer}/tree")
   records = if home is some(folder) { ledger.load(folder) } else { Ledger { files: Map() } }
+  if home is some(folder) {
+    // Planning needs no access to the private work folder.
+    delivery.check_slots(folder, records) catch io.Error { reason: :denied, .. } {}
+  }
+
   heading = "Plan for {customer}, {@today}"
   if records.unsettled is not none {
     message = "A delivery was cut short. There's no plan until the next one has settled it."
@@ -115,7 +120,7 @@ pub fn Job.deliver(edit self, customer: Str) {
     return @print(statement.unchanged(customer, @today, problems))
   }
 
-  delivery.carry_out(Run { date: @today, changes: proposal.changes }, @library, edit problems)
+  delivery.carry_out(Run(@today, proposal.changes), @library, edit problems)
   if delivery.settle(problems) is some(finished) { @print(finished) }
   delivery.clear_slots()
 }

@@ -16,6 +16,7 @@ import ./plan { Change, Holding, Problem, Step }
 import ./statement { Statement }
 
 const reserve_name = "reserve"
+const flag_prefix = "run-"
 
 // A customer's folder, open for a delivery.
 pub type Delivery {
@@ -36,24 +37,35 @@ pub fn Delivery.open(deliveries: io.Folder, customer: Str) -> Delivery {
 
   // This also covers a ledger that a killed run had saved but not yet synced.
   home.sync()
-  work = home.subfolder("work")
-  if not contents.exists(home, ledger.file_name) { start_ledger(home, work) }
   records = ledger.load(home)
-  Delivery { customer, work, tree: home.subfolder("tree"), home, records }
+  check_slots(home, records)
+  if not contents.exists(home, ledger.file_name) { ledger.save(home, records) }
+  Delivery { customer, work: home.subfolder("work"), tree: home.subfolder("tree"), home, records }
 }
 
-// A ledger is saved before any slot is used. So slots with no ledger are from a run whose ledger
-// was lost, and nothing says any longer which of them hold the customer's notes.
-fn start_ledger(home: io.Folder, work: io.Folder) {
-  if not work.list_names().is_empty() {
-    fail ledger.Damaged {
-      message: "{home.name_of(ledger.file_name)} is missing, and {work.name} has files that may be "
-        + "the customer's. Move them out first.",
-    }
+// Fails if the slots are from a run that the ledger doesn't list, as when it has been lost or
+// restored. Nothing then says which of them hold the customer's notes.
+pub fn check_slots(home: io.Folder, records: Ledger) {
+  names = home.list_names("work") catch io.Error { reason: :missing, .. } { return }
+  own_flag = records.unsettled.map(run => flag_name(run))
+
+  // A ledger is saved before any slot is used.
+  state = if not names.is_empty() and not contents.exists(home, ledger.file_name) {
+    "missing"
+  } else if names.any(name => name.starts_with(flag_prefix) and name != own_flag) {
+    "out of date"
+  } else {
+    return
   }
 
-  ledger.save(home, Ledger { files: Map() })
+  fail ledger.Damaged {
+    message: "{home.name_of(ledger.file_name)} is {state}, and {home.name_of("work")} has files "
+      + "that may be the customer's. Move them out first.",
+  }
 }
+
+// An empty file of this name is among the slots for as long as they may hold the customer's notes.
+fn flag_name(run: Run) -> Text { "{flag_prefix}{run.id}" }
 
 // Drops the paths from the ledger, so that whatever the customer puts there later is their own.
 pub fn Delivery.forget(edit self, paths: [Text]) {
@@ -104,6 +116,8 @@ pub fn Delivery.carry_out(edit self, run: Run, library: Library, edit problems: 
     fail e
   }
 
+  @work.create_new(flag_name(run), replacing: none).close()
+  @work.sync()
   @make_parents(staged)
 
   // Settling would otherwise take the customer's own deletion, or copy, for one of these changes.
@@ -234,6 +248,7 @@ pub fn Delivery.settle(edit self, take problems: List<Problem>) -> Statement? {
     @save_statement(run.date, made, problems)
   }
 
+  @work.remove(flag_name(run))
   for change in made { @records.record(change) }
   @records.unsettled = none
   ledger.save(@home, @records)

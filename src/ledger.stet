@@ -1,4 +1,5 @@
 // What the program remembers about a customer. It's kept beside the tree, out of their reach.
+import codec
 import io
 import json { Json }
 import time { Date }
@@ -12,7 +13,17 @@ pub data Ledger {
   unsettled: Run? = none,  // changes that may or may not have been made
 }
 
-pub data Run { date: Date, changes: List<Change> }
+pub data Run {
+  date: Date,
+  changes: List<Change>,
+  id: Text = "",  // tells it from a run in a restored ledger
+}
+
+pub fn Run.new(date: Date, take changes: List<Change>) -> Run {
+  claim result.changes == changes
+
+  Run { date, changes, id: codec.hex(Random.bytes(8)) }
+}
 
 pub Ledger is Json { is_saved = true }
 
