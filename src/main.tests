@@ -1,17 +1,15 @@
 // These tests run the real main on a simulated machine.
-import codec
 import file_details
-import json
-import sha256
 import sim
 import server/scenarios {
   check_concurrent, power_loss, CommandResult, main_host, move_clock, start_command, wait,
   read_file, remove_file, run_command, write_file,
 }
-import ./plan { Change, Fingerprint, Holding, Step }
 import ./samples { day }
 import ./publisher { add_row, files_in, withdraw }
-import ./scenes { before_lapse, deliver_on, lapse, times_stated, tree, with_tool }
+import ./scenes {
+  before_lapse, cut_short_with_notes_in_slots, deliver_on, lapse, times_stated, tree, with_tool,
+}
 
 test "rights lists what each customer may hold, and why" with scenarios {
   with_tool(() => {
@@ -314,26 +312,6 @@ test "two runs at once act as if one came after the other" with scenarios {
   before_lapse(() => {
     check_concurrent(lapse, each(lapse, "plan catalog out --on 2024-01-01"))
   })
-}
-
-// Leaves things as if a run was killed just after it took out files that the customer had saved.
-fn cut_short_with_notes_in_slots() {
-  var records =
-    json.decode<ledger.Ledger>(read_file("out/acme/ledger.json") else panic("it's saved"))
-  held = records.files["tax/vat.txt"]
-  fingerprint = Fingerprint { size: 5, sha256: codec.hex(sha256.sha256("vat-2")) }
-  rollback = Step.replace(held, Holding { ..held, edition: 2, contents: fingerprint })
-  removal = Step.remove(records.files["trade/duty.txt"])
-  records.unsettled = ledger.Run {
-    date: day("2024-01-01"),
-    changes: [rollback, removal].map(step => Change { path: step.document(), step, reasons: [] }),
-  }
-
-  write_file("out/acme/ledger.json", json.encode(records))
-  write_file("out/acme/work/0", "vat notes")
-  write_file("out/acme/work/1", "duty notes")
-  write_file("out/acme/tree/tax/vat.txt", "vat-2")
-  remove_file("out/acme/tree/trade/duty.txt")
 }
 
 test "notes that a killed run took out go back, whatever else fails" with scenarios {

@@ -5,9 +5,9 @@ import server/scenarios { read_file, remove_file, run_command, write_file }
 import ./ledger { Ledger, Run }
 import ./publisher { files_in }
 import ./samples { day }
-import ./scenes { before_lapse, lapse, tree }
+import ./scenes { before_lapse, cut_short_with_notes_in_slots, lapse, times_stated, tree }
 
-const max_operations = 400
+const max_operations = 600
 const ledger_path = "out/acme/ledger.json"
 
 // Returns false if the run ended first.
@@ -66,5 +66,19 @@ test "notes that were taken out are kept, whatever becomes of the ledger" with s
 
     for file in files_in("out/acme/work") { remove_file("out/acme/work/{file.cut('=').0}") }
     expect run_command(lapse).stderr == ""
+  })
+}
+
+test "the new name of notes that were put back is stated, wherever that run is killed"
+    with scenarios {
+  set_time_limit(120s)
+  before_lapse(() => {
+    cut_short_with_notes_in_slots()
+    write_file("out/acme/tree/tax/vat.txt", "newer notes")
+    if not kill_lapse() { return }
+
+    _ = run_command(lapse)
+    expect read_file("out/acme/tree/tax/vat.yours-1.txt") == "vat notes"
+    expect times_stated("Your version is at tax/vat.yours-1.txt.") == 1
   })
 }

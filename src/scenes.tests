@@ -1,7 +1,13 @@
 // Starting points for the tests that run the real main on a simulated machine.
-import server/scenarios { CommandResult, run_command, write_file }
+import codec
+import json
+import sha256
+import server/scenarios { CommandResult, read_file, remove_file, run_command, write_file }
+import ./ledger
 import ./main as tool
+import ./plan { Change, Fingerprint, Holding, Step }
 import ./publisher { add_row, files_in, write_catalog }
+import ./samples { day }
 
 pub fn with_tool(scene: fn()) {
   scenarios.run(tool.main, autostart: false, () => {
@@ -28,6 +34,26 @@ pub fn before_lapse(scene: fn()) {
     expect deliver_on("2023-06-01").exit_code == 0
     scene()
   })
+}
+
+// Leaves things as if a run was killed just after it took out files that the customer had saved.
+pub fn cut_short_with_notes_in_slots() {
+  var records =
+    json.decode<ledger.Ledger>(read_file("out/acme/ledger.json") else panic("it's saved"))
+  held = records.files["tax/vat.txt"]
+  fingerprint = Fingerprint { size: 5, sha256: codec.hex(sha256.sha256("vat-2")) }
+  rollback = Step.replace(held, Holding { ..held, edition: 2, contents: fingerprint })
+  removal = Step.remove(records.files["trade/duty.txt"])
+  records.unsettled = ledger.Run {
+    date: day("2024-01-01"),
+    changes: [rollback, removal].map(step => Change { path: step.document(), step, reasons: [] }),
+  }
+
+  write_file("out/acme/ledger.json", json.encode(records))
+  write_file("out/acme/work/0", "vat notes")
+  write_file("out/acme/work/1", "duty notes")
+  write_file("out/acme/tree/tax/vat.txt", "vat-2")
+  remove_file("out/acme/tree/trade/duty.txt")
 }
 
 pub fn times_stated(line: Str) -> Int { files_in("out/acme/statements").join("").count(line) }
