@@ -1,7 +1,7 @@
 // A run is killed before each of its file operations in turn, and the next one has to recover.
 import json
 import sim
-import server/scenarios { read_file, remove_file, run_command, write_file }
+import server/scenarios { power_loss, read_file, remove_file, run_command, write_file }
 import ./ledger { Ledger, Run }
 import ./publisher { files_in }
 import ./samples { day }
@@ -80,5 +80,27 @@ test "the new name of notes that were put back is stated, wherever that run is k
     _ = run_command(lapse)
     expect read_file("out/acme/tree/tax/vat.yours-1.txt") == "vat notes"
     expect times_stated("Your version is at tax/vat.yours-1.txt.") == 1
+  })
+}
+
+test "whatever fails, notes go back once, and any new name is stated truly" with scenarios {
+  set_time_limit(120s)
+  before_lapse(() => {
+    cut_short_with_notes_in_slots()
+    (stem, notes) = each(("tax/vat", "vat notes"), ("trade/duty", "duty notes"))
+    write_file("out/acme/tree/{stem}.txt", "newer notes")
+    write_file("out/acme/tree/{stem}.yours-1.txt", "older notes")
+    _ = simulate(() => run_command(lapse))
+    power_loss()
+
+    // The notes' own name may be free again by the next run.
+    if each(false, true) { remove_file("out/acme/tree/{stem}.txt") }
+    expect run_command(lapse).stderr == ""
+
+    paths = tree().filter_map(file => file.strip_suffix("={notes}").map(path => "{path}"))
+    expect paths == ["{stem}.txt"] or paths == ["{stem}.yours-2.txt"]
+    renamings = if paths == ["{stem}.txt"] { 0 } else { 1 }
+    expect times_stated("Your version is at {stem}.yours-") == renamings
+    expect times_stated("Your version is at {stem}.yours-2.txt.") == renamings
   })
 }
