@@ -40,7 +40,7 @@
   file's owner.
 - A file that the customer saves just as it leaves the tree is put back, as `vat.yours-1.txt` if its
   name has been taken. If it can't be, it stays in work/, and that customer's runs fail until it can.
-  The new name is given in a statement, unless that run too is cut short.
+  The new name is given in a statement.
 - If a ledger is lost, or an older one restored, while work/ may hold the customer's notes, their runs
   and plans fail until a person has emptied work/.
 - A folder is removed when the removal of a document leaves it empty.

@@ -231,7 +231,7 @@ pub fn Delivery.settle(edit self, take problems: List<Problem>) -> Statement? {
   var made = List<Change>(), has_renamed_notes = false
   for slot, change in run.changes {
     if @untouched.has(slot) { continue }
-    if @rescue(change, "{slot}") is some(name) {
+    if (@rescue(change, "{slot}") else @new_name_of(change.path)) is some(name) {
       message = "You were changing this file during the delivery. Your version is at {name}."
       problems.push(Problem { path: change.path, message })
       if name != change.path { has_renamed_notes = true }
@@ -300,12 +300,12 @@ fn Delivery.was_made(self, change: Change, slot: Str) -> Bool {
 
 // The customer may have saved their file in the instant before it left the tree, or have it open
 // still. It then goes back, so that the slot has nothing of theirs. Returns where it went.
-fn Delivery.rescue(self, change: Change, slot: Str) -> Text? {
+fn Delivery.rescue(edit self, change: Change, slot: Str) -> Text? {
   if not @has_customers_file(change.step, slot) { return none }
 
   // A power cut can leave a file in the tree and in its slot too.
   path = change.path
-  in_tree = @tree.stat(path) catch e {
+  in_tree = @tree.stat(@new_name_of(path) else path) catch e {
     pass_over_unreachable(e)
     none
   }
@@ -315,6 +315,7 @@ fn Delivery.rescue(self, change: Change, slot: Str) -> Text? {
   }
 
   if change.step.after() is some(wanted) and is_disposable(@tree, path, wanted) {
+    @record_name(path, path)
     @swap(slot, path, durable: true)
   }
 
@@ -328,19 +329,29 @@ fn Delivery.has_customers_file(self, step: Step, slot: Str) -> Bool {
 }
 
 // Moves a file from a slot to its path, or beside it if that has been taken, and returns where.
-fn Delivery.put_back(self, slot: Str, path: Str) -> Text {
+fn Delivery.put_back(edit self, slot: Str, path: Str) -> Text {
   @make_parent(path)
-  var name = copy path, attempt = 0
+  var attempt = 0
   loop {
-    @work.rename_new(slot, name, into: @tree) catch io.Error { reason: :exists, .. } {
-      attempt += 1
-      name = plan.beside(path, ".yours-{attempt}")
-      continue
-    }
+    name = if attempt == 0 { copy path } else { plan.beside(path, ".yours-{attempt}") }
+    attempt += 1
+    if contents.exists(@tree, name) { continue }
 
+    @record_name(path, name)
+    @work.rename_new(slot, name, into: @tree) catch io.Error { reason: :exists, .. } { continue }
     return name
   }
 }
+
+// Saves where the notes from a path are about to go, so that it can be stated after a cut.
+fn Delivery.record_name(edit self, path: Str, name: Str) {
+  if name == (@new_name_of(path) else path) { return }
+  edit run = @records.unsettled else panic("notes go back only while a run is being settled")
+  if name == path { _ = run.new_names.swap_remove(path) } else { run.new_names[path] = name }
+  ledger.save(@home, @records)
+}
+
+fn Delivery.new_name_of(self, path: Str) -> Text? { (try @records.unsettled).new_names.get(path) }
 
 // A path that the customer has shut off, or that's too long, stays so however often it's tried. It
 // mustn't keep a run unsettled, and hold up every later one, so the questions below answer no.

@@ -16,7 +16,8 @@ pub data Ledger {
 pub data Run {
   date: Date,
   changes: List<Change>,
-  id: Text = "",  // tells it from a run in a restored ledger
+  id: Text = "",                       // tells it from a run in a restored ledger
+  new_names: Map<Text, Text> = Map(),  // of notes that go back beside their path, by that path
 }
 
 pub fn Run.new(date: Date, take changes: List<Change>) -> Run {
