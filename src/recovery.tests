@@ -1,9 +1,9 @@
 // A run is killed before each of its file operations in turn, and the next one has to recover.
 import json
 import sim
-import server/scenarios { power_loss, read_file, remove_file, run_command, write_file }
+import server/scenarios { main_host, power_loss, read_file, remove_file, run_command, write_file }
 import ./ledger { Ledger, Run }
-import ./publisher { files_in }
+import ./publisher { files_in, withdraw }
 import ./samples { day }
 import ./scenes { before_lapse, cut_short_with_notes_in_slots, lapse, times_stated, tree }
 
@@ -102,5 +102,19 @@ test "whatever fails, notes go back once, and any new name is stated truly" with
     renamings = if paths == ["{stem}.txt"] { 0 } else { 1 }
     expect times_stated("Your version is at {stem}.yours-") == renamings
     expect times_stated("Your version is at {stem}.yours-2.txt.") == renamings
+  })
+}
+
+fn has_folder(path: Str) -> Bool {
+  main_host().edit_disk(disk => disk.is_folder("out/acme/tree/{path}"))
+}
+
+test "a killed run leaves no folder for a document that never arrives" with scenarios {
+  set_time_limit(120s)
+  before_lapse(() => {
+    if not kill_lapse() { return }
+    withdraw("trusts-1")
+    expect run_command(lapse).exit_code == 0
+    expect not has_folder("wills")
   })
 }
