@@ -1,9 +1,10 @@
 // A run is killed before each of its file operations in turn, and the next one has to recover.
+import io
 import json
 import sim
 import server/scenarios { main_host, power_loss, read_file, remove_file, run_command, write_file }
 import ./ledger { Ledger, Run }
-import ./publisher { files_in, withdraw }
+import ./publisher { add_row, files_in, withdraw }
 import ./samples { day }
 import ./scenes { before_lapse, cut_short_with_notes_in_slots, lapse, times_stated, tree }
 
@@ -116,5 +117,29 @@ test "a killed run leaves no folder for a document that never arrives" with scen
     withdraw("trusts-1")
     expect run_command(lapse).exit_code == 0
     expect not has_folder("wills")
+  })
+}
+
+test "whatever fails, a tree ends with only its files' folders and the customer's own"
+    with scenarios {
+  set_time_limit(120s)
+  before_lapse(() => {
+    main_host().run_function(() => io.make_folders("out/acme/tree/mine"))
+    add_row("editions.csv", "mine/forms/new/gift.txt,1,2021-03-01,valid,gift-1")
+    add_row("packages.csv", "Wills,mine/forms/new/gift.txt,,")
+    write_file("catalog/gift-1", "gift-1")
+    first = simulate(() => run_command(lapse))
+    power_loss()
+
+    had_arrived = tree().has("mine/forms/new/gift.txt=gift-1")
+    withdraw("gift-1")
+    expect run_command(lapse).exit_code == 0
+    expect has_folder("tax") and has_folder("wills")
+    expect not has_folder("trade")
+      or first.stdout.contains("trade: NEEDS ATTENTION\n  It couldn't be tidied")
+    expect not has_folder("mine/forms")
+
+    // Any folder goes when a document's removal empties it.
+    expect has_folder("mine") == not had_arrived
   })
 }
