@@ -43,7 +43,8 @@
   The new name is given in a statement.
 - If a ledger is lost, or an older one restored, while work/ may hold the customer's notes, their runs
   and plans fail until a person has emptied work/.
-- A folder is removed when the removal of a document leaves it empty.
+- A folder is removed when the removal of a document leaves it empty, or if it was made for a document
+  that didn't arrive.
 - A statement's number comes after both the ledger's count and every statement in statements/, so
   losing or restoring a ledger doesn't use a number again.
 - A run that changes nothing saves no statement. It only prints what needs attention.

@@ -102,9 +102,12 @@ pub fn Delivery.carry_out(edit self, run: Run, library: Library, edit problems: 
     staged.push(change)
   })
 
+  parents = folders_of(staged.filter(change => change.step is :add(_)))
+  new_folders = parents.filter(folder => lacks_folder(@tree, folder))
+
   @work.remove(reserve_name, durable: false)
   @work.sync_tree()
-  @records.unsettled = Run { ..run, changes: staged }
+  @records.unsettled = Run { ..run, changes: staged, new_folders }
   ledger.save(@home, @records) catch e {
     // Give the space back, or the other customers would find the disk full too. After another
     // kind of failure the ledger may have been saved, and then it needs the slots.
@@ -118,7 +121,7 @@ pub fn Delivery.carry_out(edit self, run: Run, library: Library, edit problems: 
 
   @work.create_new(flag_name(run), replacing: none).close()
   @work.sync()
-  @make_parents(staged)
+  @make_parents(parents)
 
   // Settling would otherwise take the customer's own deletion, or copy, for one of these changes.
   var untouched = Set.of(List.filled_by(staged.size, slot => slot))
@@ -195,13 +198,14 @@ fn Delivery.apply(self, change: Change, slot: Str) {
   }
 }
 
+fn folders_of(changes: [Change]) -> List<Text> {
+  Set.of(changes.flat_map(change => folders_above(change.path))).keys()
+}
+
 // Makes the folders for all the additions together, which is much quicker than syncing each in
 // turn.
-fn Delivery.make_parents(self, changes: [Change]) {
-  additions = changes.filter(change => change.step is :add(_))
-  if additions.is_empty() { return }
-
-  folders = Set.of(additions.flat_map(change => folders_above(change.path))).keys()
+fn Delivery.make_parents(self, folders: [Text]) {
+  if folders.is_empty() { return }
   for folder in folders {
     // A folder that can't be made is tried again for its change, and reported there.
     @tree.make_folders(folder, durable: false) catch _ {}
@@ -240,7 +244,7 @@ pub fn Delivery.settle(edit self, take problems: List<Problem>) -> Statement? {
     if @was_made(change, "{slot}") { made.push(change) }
   }
 
-  @remove_emptied_folders(made, edit problems)
+  @remove_empty_folders(made, run.new_folders, edit problems)
 
   result = if made.is_empty() and not has_renamed_notes {
     statement.unchanged(@customer, run.date, problems)
@@ -382,9 +386,23 @@ fn is_vacant(folder: io.Folder, path: Str) -> Bool {
   }
 }
 
-fn Delivery.remove_emptied_folders(self, made: [Change], edit problems: List<Problem>) {
-  removals = made.filter(change => change.step is :remove(_))
-  folders = Set.of(removals.flat_map(change => folders_above(change.path)))
+fn lacks_folder(tree: io.Folder, path: Str) -> Bool {
+  (tree.stat(path)?.kind != :folder) catch e {
+    pass_over_unreachable(e)
+    false
+  }
+}
+
+// Removes the folders that removals have emptied, and those made for additions that never came.
+fn Delivery.remove_empty_folders(
+  self,
+  made: [Change],
+  new_folders: [Text],
+  edit problems: List<Problem>,
+) {
+  filled = Set.of(folders_of(made.filter(change => change.step is :add(_))))
+  var folders = Set.of(new_folders).difference(filled)
+  folders.extend(folders_of(made.filter(change => change.step is :remove(_))))
   for folder in reverse folders.keys().sorted() {
     _ = @tree.remove_folder_if_empty(folder) catch e {
       problems.push(Problem { path: folder, message: "It couldn't be tidied: {e.unquoted()}" })

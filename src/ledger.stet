@@ -18,6 +18,7 @@ pub data Run {
   changes: List<Change>,
   id: Text = "",                       // tells it from a run in a restored ledger
   new_names: Map<Text, Text> = Map(),  // of notes that go back beside their path, by that path
+  new_folders: List<Text> = [],        // those that the tree lacks for the additions
 }
 
 pub fn Run.new(date: Date, take changes: List<Change>) -> Run {
