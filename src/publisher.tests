@@ -40,6 +40,12 @@ pub fn withdraw(file: Str) {
   write_file("catalog/editions.csv", rows)
 }
 
+pub fn move_document(from: Str, to: Str) {
+  for name in ["editions.csv", "packages.csv"] {
+    write_file("catalog/{name}", read_table(name).replace("{from},", "{to},"))
+  }
+}
+
 // Returns "path=contents" for each file below a folder, in order.
 pub fn files_in(folder: Str) -> List<Text> {
   main_host()

@@ -1,5 +1,5 @@
 import server/scenarios { power_loss, read_file, remove_file, run_command, write_file }
-import ./publisher { add_row, files_in }
+import ./publisher { add_row, files_in, move_document }
 import ./scenes { before_lapse, deliver_on, lapse, times_stated, with_tool }
 
 fn statements() -> List<Text> { files_in("out/acme/statements") }
@@ -57,6 +57,15 @@ test "a statement that a run saved before it was cut short stays as it is" with 
     }
 
     expect times_stated("tax/vat.txt: rolled back") == 1
+  })
+}
+
+test "a folder of delivered documents isn't called the customer's own file" with scenarios {
+  before_lapse(() => {
+    move_document("trade/duty.txt", "trade")
+    expect deliver_on("2023-06-01").exit_code == 0
+    expect times_stated("Your own file") == 0
+    expect times_stated("This is a clean copy, as a folder had the name trade.") == 1
   })
 }
 
