@@ -1,6 +1,6 @@
 import server/scenarios { power_loss, read_file, remove_file, run_command, write_file }
 import ./publisher { add_row, files_in, move_document }
-import ./scenes { before_lapse, deliver_on, lapse, times_stated, with_tool }
+import ./scenes { before_lapse, deliver_on, lapse, times_stated, tree, with_tool }
 
 fn statements() -> List<Text> { files_in("out/acme/statements") }
 
@@ -66,6 +66,31 @@ test "a folder of delivered documents isn't called the customer's own file" with
     expect deliver_on("2023-06-01").exit_code == 0
     expect times_stated("Your own file") == 0
     expect times_stated("This is a clean copy, as a folder had the name trade.") == 1
+  })
+}
+
+test "wherever a document moves, it arrives, and only the customer's files are called theirs"
+    with scenarios {
+  with_tool(() => {
+    from = each("a", "a/b", "a/b/c", "d")
+    to = each("a", "a/b", "a/b/c", "d")
+    move_document("trade/duty.txt", from)
+    expect deliver_on("2023-06-01").exit_code == 0
+
+    can_write = not from.starts_with(to) and not to.starts_with(from)
+    has_notes = can_write and each(false, true)
+    if has_notes { write_file("out/acme/tree/{to}", "notes") }
+    move_document(from, to)
+    for _ in 0..2 { expect deliver_on("2023-06-01").exit_code == 0 }
+
+    files: List<Text> = if has_notes {
+      ["{to}.clean-copy-1=duty-1", "{to}=notes"]
+    } else {
+      ["{to}=duty-1"]
+    }
+
+    expect tree() == files + ["tax/vat.txt=vat-3"]
+    expect times_stated("Your own file") == if has_notes { 1 } else { 0 }
   })
 }
 
