@@ -48,8 +48,8 @@ out of a package, fill in its `end`.
     acme/work/          private, and empty unless a run is under way or was cut short
 
 A file that the program didn't deliver, or that has been changed since, is the customer's. If one is
-at a document's path, the document goes beside it, as in `vat.clean-copy-1.txt`, and moves back once
-the path is free. No link in a tree is followed.
+at a document's path, or any folder is, the document goes beside it, as in `vat.clean-copy-1.txt`, and
+moves back once the path is free. No link in a tree is followed.
 
 Runs take turns by a lock, and one can be killed at any point: the next states what it had done, and
 plans afresh. A customer's folder has to be on one local Linux disk that can exchange two files in

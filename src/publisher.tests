@@ -41,9 +41,8 @@ pub fn withdraw(file: Str) {
 }
 
 pub fn move_document(from: Str, to: Str) {
-  for name in ["editions.csv", "packages.csv"] {
-    write_file("catalog/{name}", read_table(name).replace("{from},", "{to},"))
-  }
+  write_file("catalog/editions.csv", read_table("editions.csv").replace("\n{from},", "\n{to},"))
+  write_file("catalog/packages.csv", read_table("packages.csv").replace(",{from},", ",{to},"))
 }
 
 // Returns "path=contents" for each file below a folder, in order.

@@ -20,7 +20,7 @@ pub data Proposal {
 // What a survey goes by. `tree` is none before the customer's first delivery.
 pub data Survey { tree: read io.Folder?, ledger: read Ledger, licenses: [License], today: Date }
 
-data Place { path: Text, found: Found }
+data Place { path: Text, found: Found, is_folder: Bool = false }
 
 pub fn Survey.propose(self, catalog: Catalog, edit library: Library) -> Proposal {
   claim sends_what_is_due(result.changes, @licenses, catalog, @today, library.known)
@@ -239,7 +239,7 @@ fn Survey.changes_for(
     changes.push(Change {
       path: place.path,
       step,
-      reasons: @explain(place.path, step, document, edition),
+      reasons: @explain(place.path, step, places[0], document, edition),
     })
   }
 
@@ -288,7 +288,8 @@ fn Survey.inspect(self, name: Str, path: Str) -> Place {
     return Place { path, found: :delivered(held) }
   }
 
-  Place { path, found: if contents.exists(tree, path) { :customers } else { :nothing } }
+  stat = tree.stat(path) else return Place { path, found: :nothing }
+  Place { path, found: :customers, is_folder: stat.kind is :folder }
 }
 
 fn Survey.why_lost(self, document: Document, held: Holding) -> Text? {
@@ -299,6 +300,7 @@ fn Survey.explain(
   self,
   path: Str,
   step: Step,
+  own_place: Place,
   document: Document,
   edition: Edition?,
 ) -> List<Text> {
@@ -315,8 +317,15 @@ fn Survey.explain(
   }
 
   lines.push(reasons.why_allowed(@licenses, document, chosen, @today))
-  if step.after() is some(wanted) and wanted.document != path {
-    lines.push("This is a clean copy. Your own file at {wanted.document} was left alone.")
+  if path != own_place.path {
+    // A folder may hold nothing but delivered documents.
+    lines.push(
+      if own_place.is_folder {
+        "This is a clean copy, as a folder had the name {own_place.path}."
+      } else {
+        "This is a clean copy. Your own file at {own_place.path} was left alone."
+      }
+    )
   }
 
   lines
