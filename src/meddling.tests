@@ -219,3 +219,12 @@ test "files and folders that are shut off at any point hold up nothing else" wit
     expect_lapse_stated_once()
   })
 }
+
+test "a file that's made huge at any point isn't read to its end" with scenarios {
+  set_time_limit(120s)
+  before_lapse(() => {
+    start = sim.file_operations()
+    _ = during_lapse(top => top.open_to_write("tax/vat.txt").resize(40_000_000)) else return
+    expect sim.file_operations() - start < max_operations
+  })
+}
