@@ -21,6 +21,9 @@ fn fingerprint(folder: io.Folder, path: Str) -> Fingerprint {
 
 // Returns whether there's a regular file at the path, with exactly these contents.
 pub fn matches(folder: io.Folder, path: Str, contents: Fingerprint) -> Bool {
+  // Whatever a customer does to the file meanwhile, they can't keep a run reading.
+  claim before io.File.read_with(_, _, limit, _) { limit <= contents.size + 1 }
+
   stat = folder.stat(path) else return false
   if stat.kind is not :file or stat.size != contents.size { return false }
 
