@@ -2,12 +2,17 @@
 import codec
 import io
 import sha256
+import system
 import ./plan { Fingerprint }
 
 // Reads a file a piece at a time, and passes each piece on.
-fn fingerprint_with(file: io.File, pass_on: fn([u8]) fails io.Error) -> Fingerprint {
+fn fingerprint_with(
+  file: io.File,
+  max_bytes: Size,
+  pass_on: fn([u8]) fails io.Error,
+) -> Fingerprint {
   var hash = sha256.Sha256.new()
-  file.read_with(piece => {
+  file.read_with(max_bytes: max_bytes, piece => {
     hash.add(piece)
     pass_on(piece)
   })
@@ -16,7 +21,7 @@ fn fingerprint_with(file: io.File, pass_on: fn([u8]) fails io.Error) -> Fingerpr
 }
 
 fn fingerprint(folder: io.Folder, path: Str) -> Fingerprint {
-  fingerprint_with(folder.open(path), _ => {})
+  fingerprint_with(folder.open(path), system.no_limit, _ => {})
 }
 
 // Returns whether there's a regular file at the path, with exactly these contents.
@@ -27,8 +32,8 @@ pub fn matches(folder: io.Folder, path: Str, contents: Fingerprint) -> Bool {
   stat = folder.stat(path) else return false
   if stat.kind is not :file or stat.size != contents.size { return false }
 
-  // The file may have gone or been swapped since that look.
-  (fingerprint(folder, path) == contents) catch e {
+  // The file may have gone, grown or been swapped since that look.
+  (fingerprint_with(folder.open(path), contents.size + 1, _ => {}) == contents) catch e {
     if e.reason is not :missing | :is_folder | :not_file { fail e }
     false
   }
@@ -80,6 +85,6 @@ pub fn Library.copy_to(self, target: io.File, contents: Fingerprint) {
   claim if succeeds { fingerprint_with returned contents }
 
   file = @files.get(contents) else panic("a planned edition has been fingerprinted")
-  copied = fingerprint_with(@folder.open(file), piece => target.add(piece))
+  copied = fingerprint_with(@folder.open(file), contents.size + 1, piece => target.add(piece))
   if copied != contents { fail @folder.error(file, :changed) }
 }
