@@ -1,0 +1,21 @@
+#!/bin/sh
+# A run holds the lock for everyone, so its time mustn't grow faster than what it's given.
+set -eu
+
+cp -R "$(dirname "$0")/../example" catalog
+mkdir deliveries
+tree=deliveries/acme/tree
+deliver() { timeout 20 "$PROGRAM" deliver catalog deliveries --on 2026-06-01 > out; }
+
+# The customer takes the document's name, and those of its first 200,000 clean copies.
+mkdir -p $tree/tax
+echo mine > $tree/tax/vat.txt
+awk -v folder=$tree/tax 'BEGIN {
+  for (n = 1; n <= 200000; n++) {
+    file = folder "/vat.clean-copy-" n ".txt"
+    printf "" > file
+    close(file)
+  }
+}'
+deliver
+cmp $tree/tax/vat.clean-copy-200001.txt catalog/files/vat-3.txt
