@@ -19,3 +19,17 @@ awk -v folder=$tree/tax 'BEGIN {
 }'
 deliver
 cmp $tree/tax/vat.clean-copy-200001.txt catalog/files/vat-3.txt
+rm -r deliveries/acme
+
+# One document has 5,000 editions, and one customer 2,000 licenses.
+awk 'BEGIN {
+  for (n = 2; n <= 5000; n++) {
+    print "trade/duty.txt," n ",2025-01-01,valid,files/duty-1.txt" >> "catalog/editions.csv"
+  }
+
+  for (n = 1; n <= 2000; n++) {
+    print "M-" n ",baker,Trade,2020-01-01,2020-12-31,lasting" >> "catalog/licenses.csv"
+  }
+}'
+deliver
+grep -q 'trade/duty.txt: added edition 5000' out
