@@ -269,7 +269,7 @@ fn Survey.places(self, name: Str, delivered_paths: [Text]) -> List<Place> {
   }
 
   var places = List<Place>()
-  while places.all(place => place.found is :customers) {
+  while places.is_empty() or places[places.size - 1].found is :customers {
     places.push(@inspect(name, plan.path_for(name, places.size)))
   }
 
