@@ -84,6 +84,21 @@ rm $tree/trade deliveries/baker/tree/tax/vat.txt
 deliver 0 2026-06-01
 expect_text deliveries/baker/statements/0002-2026-06-01.txt 'The file was missing from your tree.'
 
+# Output that nobody reads holds up no customer. The pipe's only reader is closed before the run.
+mkdir unread
+mkfifo pipe
+exec 7<> pipe 8> pipe 7<&-
+expect_exit 1 sh -c '"$PROGRAM" deliver catalog unread --on 2026-06-01 >&8'
+expect_text err 'output was lost'
+cmp unread/baker/tree/tax/vat.txt catalog/files/vat-3.txt
+
+# Nor does an error that nobody reads.
+echo damaged > unread/acme/ledger.json
+rm unread/baker/tree/tax/vat.txt
+expect_exit 1 sh -c '"$PROGRAM" deliver catalog unread --on 2026-06-01 >&8 2>&8'
+cmp unread/baker/tree/tax/vat.txt catalog/files/vat-3.txt
+exec 8>&-
+
 # A name that's too long for the disk is reported, and doesn't hold up the customer's later runs.
 long=new/$(printf '%0300d' 0)
 echo "$long,1,2024-01-01,valid,files/duty-1.txt" >> catalog/editions.csv
