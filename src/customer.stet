@@ -88,6 +88,9 @@ pub fn Job.deliver(edit self, customer: Str) {
     file_changes.sync_reachable,
   ]
 
+  // It prints only by a call whose failure doesn't end the program.
+  claim never uses Console except [io.write_stdout]
+
   // It opens only this customer's folder, and sends only what their own licenses give today.
   claim before Delivery.open(_, name) { name == customer }
   claim before Delivery.carry_out(_, run, library, _) {
