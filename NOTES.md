@@ -48,4 +48,5 @@
 - A statement's number comes after both the ledger's count and every statement in statements/, so
   losing or restoring a ledger doesn't use a number again.
 - A run that changes nothing saves no statement. It only prints what needs attention.
+- A delivery whose output is lost, as in `deliver | head`, still serves everyone, and exits with 1.
 - Delivered files get the mode that the umask gives, and not that of the file they replace.

@@ -18,6 +18,7 @@ pub type Job {
   pub deliveries: io.Folder,
   pub today: Date,
   pub has_trouble: Bool = false,
+  pub output_failure: io.Error? = none,
 }
 
 // A customer who has lost all their licenses still has a tree to empty.
@@ -56,11 +57,11 @@ pub fn Job.preview(edit self, customer: Str) {
   if records.unsettled is not none {
     message = "A delivery was cut short. There's no plan until the next one has settled it."
     problem = Problem { path: ledger.file_name, message }
-    return @print(Statement { heading, changes: [], problems: [problem] })
+    return @print_plan(Statement { heading, changes: [], problems: [problem] })
   }
 
   proposal = @propose(customer, tree, records)
-  @print(Statement { heading, changes: proposal.changes, problems: proposal.problems })
+  @print_plan(Statement { heading, changes: proposal.changes, problems: proposal.problems })
 }
 
 pub fn Job.deliver(edit self, customer: Str) {
@@ -133,10 +134,15 @@ fn Job.propose(edit self, customer: Str, tree: read io.Folder?, records: Ledger)
   Survey { tree, ledger: records, licenses, today: @today }.propose(@catalog, edit @library)
 }
 
+fn Job.print_plan(edit self, report: Statement) {
+  if not report.problems.is_empty() { @has_trouble = true }
+  if not report.is_empty() { Console.print(report.text()) }
+}
+
 fn Job.print(edit self, report: Statement) {
   if not report.problems.is_empty() { @has_trouble = true }
-  if not report.changes.is_empty() or not report.problems.is_empty() {
-    Console.print(report.text())
+  if not report.is_empty() {
+    io.write_stdout("{report.text()}\n") catch e { @output_failure = e }
   }
 }
 

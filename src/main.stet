@@ -89,6 +89,7 @@ fn for_each_customer(
     }
   }
 
+  if job.output_failure is some(e) { return report(1, "output was lost: {e.unquoted()}") }
   if job.has_trouble { 1 } else { exit_code }
 }
 

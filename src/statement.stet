@@ -4,6 +4,8 @@ import ./plan { Change, Problem, Step }
 
 pub data Statement { heading: Text, changes: List<Change>, problems: List<Problem> }
 
+pub fn Statement.is_empty(self) -> Bool { @changes.is_empty() and @problems.is_empty() }
+
 pub fn Statement.text(self) -> Text {
   var out = "{@heading}\n"
   for change in @changes {
