@@ -68,3 +68,12 @@ test "an edition that's still allowed stays while the right one's file is lost" 
     expect tree() == before
   })
 }
+
+test "a stray file with the largest statement number holds up no other customer" with scenarios {
+  before_lapse(() => {
+    add_row("licenses.csv", "D,baker,Wills,2024-01-01,,temporary")
+    write_file("out/acme/statements/{Int.max_value()}-2023-06-01.txt", "")
+    expect run_command(lapse).exit_code == 1
+    expect files_in("out/baker/tree") == ["wills/trusts.txt=trusts-1"]
+  })
+}
