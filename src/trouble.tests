@@ -1,5 +1,7 @@
 // Trouble with one document, customer or stream holds up nothing else.
-import server/scenarios { main_host, remove_file, run_command, write_file }
+import json
+import server/scenarios { main_host, read_file, remove_file, run_command, write_file }
+import ./ledger { Ledger }
 import ./publisher { add_row, files_in, withdraw }
 import ./scenes { before_lapse, deliver_on, lapse, times_stated, tree }
 
@@ -69,11 +71,22 @@ test "an edition that's still allowed stays while the right one's file is lost" 
   })
 }
 
-test "a stray file with the largest statement number holds up no other customer" with scenarios {
+test "whatever the last statement's number, no change goes unstated and no other customer waits"
+    with scenarios {
   before_lapse(() => {
     add_row("licenses.csv", "D,baker,Wills,2024-01-01,,temporary")
-    write_file("out/acme/statements/{Int.max_value()}-2023-06-01.txt", "")
-    expect run_command(lapse).exit_code == 1
+    number = each(Int.min_value(), -1, 9999, Int.max_value() - 1, Int.max_value())
+    if each(false, true) {
+      write_file("out/acme/statements/{number}-2023-06-01.txt", "")
+    } else {
+      saved = json.decode<Ledger>(read_file("out/acme/ledger.json") else panic("it's saved"))
+      write_file("out/acme/ledger.json", json.encode(Ledger { ..saved, statement_count: number }))
+    }
+
+    has_next = number < Int.max_value()
+    expect run_command(lapse).exit_code == if has_next { 0 } else { 1 }
+    expect tree().has("tax/vat.txt=vat-2") == has_next
+    expect times_stated("tax/vat.txt: rolled back") == if has_next { 1 } else { 0 }
     expect files_in("out/baker/tree") == ["wills/trusts.txt=trusts-1"]
   })
 }
