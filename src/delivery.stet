@@ -88,11 +88,7 @@ pub fn Delivery.carry_out(edit self, run: Run, library: Library, edit problems: 
     last Delivery.check_unchanged(_, checked) returned _ and checked == change
   }
 
-  // The ledger may have been lost or restored. The count is put right before the run is recorded,
-  // so that a statement with the next number can only be this run's.
-  last_saved = @home.list_names("statements").filter_map(name => statement.number_in(name)).max()
-  @records.statement_count = max(@records.statement_count, last_saved else 0)
-
+  @count_statements()
   @reserve_room(run)
   var staged = List<Change>()
   try_each(run.changes, edit problems, (_, change) => {
@@ -136,6 +132,16 @@ pub fn Delivery.carry_out(edit self, run: Run, library: Library, edit problems: 
   })
 
   @untouched = untouched
+}
+
+// The ledger may have been lost or restored. The count is put right before a run is recorded, so
+// that a statement with the next number can only be that run's.
+fn Delivery.count_statements(edit self) {
+  last_saved = @home.list_names("statements").filter_map(name => statement.number_in(name)).max()
+  @records.statement_count = max(@records.statement_count, last_saved else 0)
+  if @records.statement_count == Int.max_value() {
+    fail ledger.Damaged { message: "no statement can follow number {@records.statement_count}" }
+  }
 }
 
 // Keeps the new files from taking the room that the run's records will need. On a full disk, the
