@@ -80,7 +80,19 @@ pub fn Delivery.carry_out(edit self, run: Run, library: Library, edit problems: 
   require @records.unsettled is none
 
   // The tree isn't touched until the new files and the list of changes are safely on the disk.
-  claim before Delivery.apply(_, _, _) { io.Folder.sync_tree returned _ and ledger.save returned _ }
+  claim before Delivery.stage(_, _, _, _) { io.Folder.sync_tree never called }
+  claim before Delivery.apply(_, _, _) {
+    last io.Folder.sync_tree(synced, _) returned _ and identical(synced, old @work)
+  }
+
+  claim before Delivery.apply(_, change, _) {
+    last ledger.save(_, saved) returned _
+      and saved.unsettled is some(listed)
+      and listed.changes.has(change)
+  }
+
+  // A file leaves the tree only by way of a slot, where notes in it can still be rescued.
+  claim before io.Folder.remove(folder, _, _) { identical(folder, old @work) }
 
   // No change is made but those that were asked for, each just after its file was checked again.
   claim before Delivery.apply(_, change, _) { run.changes.has(change) }
@@ -183,7 +195,9 @@ fn Delivery.stage(self, step: Step, slot: Str, library: Library) {
 
 fn Delivery.check_unchanged(self, change: Change) {
   claim if succeeds and change.step.before() is some(held) {
-    contents.matches(_, change.path, held.contents) returned true
+    any contents.matches(folder, path, expected) returned true {
+      identical(folder, @tree) and path == change.path and expected == held.contents
+    }
   }
 
   held = change.step.before() else return
@@ -235,6 +249,8 @@ fn Delivery.swap(self, slot: Str, path: Str, durable: Bool) {
 // Works out which of the unsettled changes were made, and saves their statement and the ledger.
 // If it's cut short, it can be called again.
 pub fn Delivery.settle(edit self, take problems: List<Problem>) -> Statement? {
+  claim before io.Folder.remove(folder, _, _) { identical(folder, old @work) }
+
   run = copy @records.unsettled else return none
   @sync_renames(run.changes)
 
@@ -286,6 +302,7 @@ fn Delivery.save_statement(
 // Deletes the editions that have left the tree, and any that never went in.
 pub fn Delivery.clear_slots(self) {
   require @records.unsettled is none
+  claim before io.Folder.remove(folder, _, _) { identical(folder, @work) }
 
   for slot in @work.list_names() { @work.remove(slot, durable: false) }
 }
