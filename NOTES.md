@@ -12,6 +12,19 @@
 4. **What's stated if a run is cut short, and the customer then does what it had planned,** such as
    deleting a lapsed file? It's stated as made. The files can't show who did it, and leaving
    it out could leave a real change unexplained.
+5. **What if an edition has to go, and the file of the one to roll back to is lost?** The customer has
+   no copy until it's found. The alternative is to leave the withdrawn or unpaid edition in place.
+6. **May two editions of a document name the same file?** They may, and the file is trusted. So if each
+   revision is saved over the last, a lapsed customer gets the newest text under an old number. The
+   alternative is to refuse that catalog, or to give each edition a checksum.
+7. **Is a comment or tag in a file's extended attributes a note?** It isn't: only the bytes count, so it
+   goes with the file. The alternative is to treat such a file as the customer's, as in question 2.
+8. **Can customers run programs on this machine?** It's assumed that those who do aren't hostile. By a
+   lease on a file that they own, one can make a run, and so every other customer, wait 45 s each time
+   that it's opened. The alternative is a time limit for each customer.
+9. **Should a lost ledger be rebuilt from the files?** It isn't. All that's in the tree becomes the
+   customer's, so those copies outlast a lapse or a withdrawal, unreported. The alternative is to take
+   over any file with an edition's bytes, which could remove a copy that they made themselves.
 
 ## Rules that must always hold
 1. I hold the newest edition that any of my licenses allows, and no edition that none allows.

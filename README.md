@@ -51,9 +51,12 @@ A file that the program didn't deliver, or that has been changed since, is the c
 at a document's path, or any folder is, the document goes beside it, as in `vat.clean-copy-1.txt`, and
 moves back once the path is free. No link in a tree is followed.
 
-Runs take turns by a lock, and one can be killed at any point: the next states what it had done, and
-plans afresh. A customer's folder has to be on one local Linux disk that can exchange two files in
-one rename, such as ext4, XFS or Btrfs.
+Runs take turns by a lock on the deliveries folder. Anyone who can list that folder can hold the lock,
+so if customers can log in, give it mode 711.
+
+A run can be killed at any point: the next states what it had done, and plans afresh. A customer's
+folder has to be on one local Linux disk that can exchange two files in one rename, such as ext4, XFS
+or Btrfs.
 
 ## What's proved, and what's tested
 Proved, of the edition that's chosen for a customer's licenses and a document's history:
@@ -75,25 +78,30 @@ Proved, of the changes that a delivery proposes for a customer:
   changed or removed.
 - Nothing is taken out but a file that the ledger lists, and that was found as it was delivered.
 
-The second and third leave out a document whose check failed, as when a file couldn't be read. That
-such a document is reported is only tested.
+The second and third leave out a document whose check failed. If that's because a file is lost or shut
+off, each intact copy that can be read is still taken out if no license allows its edition. That the
+document is reported, and that a copy which is allowed stays, are only tested.
 
 Proved, of carrying them out: a delivery that doesn't fail hands on all of those changes, and none
-tries any others. None of their renames is made until the work folder has been synced and the ledger
-saved, and a file that's to be taken out has been compared again.
+tries any others. None of their renames is made until the new files' folder has been synced, the ledger
+has been saved with that change in it, and a file that's to be taken out has been compared again.
+Making and settling the changes deletes no file but from work/. Comparing a file reads at most one byte
+more than was delivered.
 
 The compiler also checks that planning calls nothing that changes a file, that a delivery uses only
-calls that stay below an open folder and follow no link, and that only the ledger is saved by the
-call that overwrites.
+calls that stay below an open folder and follow no link, that it prints by no call that a closed pipe
+would end it in, and that only the ledger is saved by the call that overwrites.
 
 Checked on every run: that a copy has the bytes that were planned.
 
-The rest is only tested: reading the catalog, today's date, which customers are served, telling whose
-a file is, the names of clean copies, what the renames do, recovery after a cut, and the statements.
+The rest is only tested: reading the catalog, today's date, which customers are served, that their own
+tree and ledger are the ones compared, telling whose a file is, the paths that documents and clean
+copies go to, what the renames do, when work/ may be cleared, recovery after a cut, and the statements.
 - Generated histories of two customers are compared with a simple model: their trees, what's printed,
   and each saved statement, with every change and reason in it.
-- Simulations try kills, power cuts, disk failures, a lost ledger, two runs at once, and midnight in
-  four time zones.
-- At each point in a run, a customer saves or deletes files, swaps them for links, pipes or folders,
+- Simulations try kills, power cuts, full and failing disks, a lost or restored ledger, two runs at
+  once, and midnight in four time zones.
+- At each point in a run, a customer saves, grows or deletes files, swaps them for links, pipes or folders,
   swaps folders for links, or shuts the program out. Denied access is only tried on a simulated disk.
-- Scripts try the built program on links, pipes, open files, real time zones and 5,000 documents.
+- Scripts try the built program on links, pipes, open files, closed output, real time zones, 5,000
+  documents and 200,000 taken names.
