@@ -101,7 +101,8 @@ copies go to, what the renames do, when work/ may be cleared, recovery after a c
   and each saved statement, with every change and reason in it.
 - Simulations try kills, power cuts, full and failing disks, a lost or restored ledger, two runs at
   once, and midnight in four time zones.
-- At each point in a run, a customer saves, grows or deletes files, swaps them for links, pipes or folders,
-  swaps folders for links, or shuts the program out. Denied access is only tried on a simulated disk.
+- At each point in a run, a customer saves, grows or deletes files, swaps them for links, pipes or
+  folders, swaps folders for links, or shuts the program out. Denied access is only tested on a
+  simulated disk.
 - Scripts try the built program on links, pipes, open files, closed output, real time zones, 5,000
   documents and 200,000 taken names.
