@@ -1,30 +1,7 @@
 # Notes
 
 ## Open questions about the spec
-1. **Does a lasting license keep an edition that came out before it began?** The spec says "whatever
-   was published while they paid", and that's taken literally. Such an edition is delivered while
-   the license is in force, but isn't kept. So a document that was never revised in that time goes
-   when the license ends.
-2. **What if a customer has written in a delivered file, and may no longer hold its edition?** Their
-   notes win. The file stays, and every run reports it until a person moves it.
-3. **Does a withdrawal override a lasting right?** Yes. The edition is also taken out of the trees
-   that already have it, and the customer gets the newest other edition that they may hold.
-4. **What's stated if a run is cut short, and the customer then does what it had planned,** such as
-   deleting a lapsed file? It's stated as made. The files can't show who did it, and leaving
-   it out could leave a real change unexplained.
-5. **What if an edition has to go, and the file of the one to roll back to is lost?** The customer has
-   no copy until it's found. The alternative is to leave the withdrawn or unpaid edition in place.
-6. **May two editions of a document name the same file?** They may, and the file is trusted. So if each
-   revision is saved over the last, a lapsed customer gets the newest text under an old number. The
-   alternative is to refuse that catalog, or to give each edition a checksum.
-7. **Is a comment or tag in a file's extended attributes a note?** It isn't: only the bytes count, so it
-   goes with the file. The alternative is to treat such a file as the customer's, as in question 2.
-8. **Can customers run programs on this machine?** It's assumed that those who do aren't hostile. By a
-   lease on a file that they own, one can make a run, and so every other customer, wait 45 s each time
-   that it's opened. The alternative is a time limit for each customer.
-9. **Should a lost ledger be rebuilt from the files?** It isn't. All that's in the tree becomes the
-   customer's, so those copies outlast a lapse or a withdrawal, unreported. The alternative is to take
-   over any file with an edition's bytes, which could remove a copy that they made themselves.
+None.
 
 ## Rules that must always hold
 1. I hold the newest edition that any of my licenses allows, and no edition that none allows.
@@ -36,6 +13,15 @@
 6. Nothing that I put in my tree can make the program touch a file outside it.
 
 ## Other rules
+- A lasting license keeps only what was published while it was in force. An earlier edition is
+  delivered during that time, but isn't kept, so a document that was never revised in it goes.
+- A withdrawal overrides a lasting right. The edition is taken out of the trees that have it, and the
+  customer gets the newest other edition that they may hold.
+- A delivered file that the customer has written in stays, even if they may no longer hold its
+  edition. Every run then reports it, until a person moves it.
+- If a run is cut short, and the customer then does what it had planned, such as deleting a lapsed
+  file, that's stated as the run's change. The files can't show who did it.
+- No run rebuilds a lost ledger by guessing from the files.
 - One doubtful row refuses the whole catalog, and no tree changes. That covers an unknown package or
   document, a repeated edition, numbers and dates that disagree, an end before a start, a file that a
   withdrawn and a valid edition share, a path that leaves its folder, and `.clean-copy-` in a

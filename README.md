@@ -51,8 +51,12 @@ A file that the program didn't deliver, or that has been changed since, is the c
 at a document's path, or any folder is, the document goes beside it, as in `vat.clean-copy-1.txt`, and
 moves back once the path is free. No link in a tree is followed.
 
+**Only a file's bytes count as notes.** A comment or tag in a delivered file's extended attributes goes
+with the file when it's updated, rolled back or removed.
+
 Runs take turns by a lock on the deliveries folder. Anyone who can list that folder can hold the lock,
-so if customers can log in, give it mode 711.
+so if customers can log in, give it mode 711. Customers who can run programs on the machine are trusted
+not to stall it: by a lease on a file, one could make a run wait 45 s each time that it's opened.
 
 A run can be killed at any point: the next states what it had done, and plans afresh. A customer's
 folder has to be on one local Linux disk that can exchange two files in one rename, such as ext4, XFS
