@@ -83,8 +83,9 @@ Proved, of the changes that a delivery proposes for a customer:
 - Nothing is taken out but a file that the ledger lists, and that was found as it was delivered.
 
 The second and third leave out a document whose check failed. If that's because a file is lost or shut
-off, each intact copy that can be read is still taken out if no license allows its edition. That the
-document is reported, and that a copy which is allowed stays, are only tested.
+off, each intact copy that can be read is still taken out if no license allows its edition. A file is
+lost too if a folder, a link or a pipe has its name, or a file has its folder's. That the document is
+reported, and that a copy which is allowed stays, are only tested.
 
 Proved, of carrying them out: a delivery that doesn't fail hands on all of those changes, and none
 tries any others. None of their renames is made until the new files' folder has been synced, the ledger

@@ -85,8 +85,13 @@ spec fn could_not_check(name: Str) -> Bool { Survey.propose_document(name: name)
 // Its check failed, and not because a file is lost or shut off.
 spec fn met_passing_fault(name: Str) -> Bool {
   any Survey.propose_document(name: checked) failed e {
-    checked == name and e.reason is not :missing | :denied
+    checked == name and not is_lost_or_shut_off(e.reason)
   }
+}
+
+// A file is lost too if something else has its name or its folder's, or no file can have that name.
+spec fn is_lost_or_shut_off(reason: FsError) -> Bool {
+  reason is :missing | :denied | :is_folder | :link | :not_file | :not_folder | :invalid
 }
 
 spec fn could_not_inspect(path: Str) -> Bool { Survey.inspect(path: path) failed _ }

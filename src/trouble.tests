@@ -1,8 +1,9 @@
 // Trouble with one document, customer or stream holds up nothing else.
+import io
 import json
 import server/scenarios { main_host, read_file, remove_file, run_command, write_file }
 import ./ledger { Ledger }
-import ./publisher { add_row, files_in, withdraw }
+import ./publisher { Loss, add_row, files_in, withdraw }
 import ./scenes { before_lapse, deliver_on, lapse, times_stated, tree }
 
 test "an edition that's too big for the disk doesn't hold up a lapse" with scenarios {
@@ -41,17 +42,19 @@ test "whatever the new editions' sizes, a lapse is carried out and stated" with 
 test "an edition that's no longer allowed goes, even if the right one's file is lost"
     with scenarios {
   before_lapse(() => {
-    remove_file("catalog/vat-2")
+    loss = each(Loss.all)
+    loss.befall("vat-2")
     is_withdrawn = each(true, false)
     if is_withdrawn { withdraw("vat-3") }
     date = if is_withdrawn { "2023-06-02" } else { "2024-01-01" }
 
     result = deliver_on(date)
     expect result.exit_code == 1 and result.stdout.contains("tax/vat.txt: NEEDS ATTENTION")
+    expect result.stdout.contains(io.Error { path: "", reason: loss.reason }.unquoted())
     expect not tree().any(file => file.starts_with("tax/vat"))
     expect times_stated("tax/vat.txt: removed edition 3\n  Edition 3") == 1
 
-    write_file("catalog/vat-2", "vat-2")
+    loss.mend("vat-2")
     expect deliver_on(date).exit_code == 0
     expect tree().has("tax/vat.txt=vat-2")
   })
