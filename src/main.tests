@@ -46,6 +46,19 @@ test "bad input is refused with exit code 2" with scenarios {
   })
 }
 
+test "a catalog whose revision was saved over the last one is refused, and changes no tree"
+    with scenarios {
+  before_lapse(() => {
+    add_row("editions.csv", "tax/vat.txt,4,2024-01-01,valid,vat-2")
+    write_file("catalog/vat-2", "vat-4")
+    before = files_in("out")
+    command = each("rights catalog", "plan catalog out", "deliver catalog out")
+    expect run_command("{command} --on 2024-01-01")
+      == refused("editions.csv: vat-2 is the file of both editions 2 and 4 of tax/vat.txt")
+    expect files_in("out") == before
+  })
+}
+
 test "plan shows the changes, and makes none" with scenarios {
   with_tool(() => {
     write_file("out/acme/tree/tax/vat.txt", "my notes")
