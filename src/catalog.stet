@@ -30,6 +30,11 @@ PackageRow is csv.Csv
 LicenseRow is csv.Csv
 
 pub fn parse(editions: Str, packages: Str, licenses: Str) -> Catalog {
+  // Whoever is sent an edition's file gets no other edition of that document with it.
+  claim if succeeds {
+    every _, document in result.documents { has_own_files(document.editions) }
+  }
+
   var catalog = Catalog {}
   each_row<EditionRow>("editions.csv", editions, row => catalog.add_edition(row))
   catalog.check_paths()
@@ -47,6 +52,16 @@ pub fn parse(editions: Str, packages: Str, licenses: Str) -> Catalog {
   })
 
   catalog
+}
+
+// Only editions that are never sent share a file.
+spec fn has_own_files(editions: [Edition]) -> Bool {
+  every later in 0..editions.size {
+    every earlier in 0..later {
+      editions[earlier].file != editions[later].file
+        or (editions[earlier].is_withdrawn and editions[later].is_withdrawn)
+    }
+  }
 }
 
 pub fn Catalog.licenses_of(self, customer: Str) -> List<License> { @licenses.get(customer) else [] }

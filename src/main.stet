@@ -101,6 +101,9 @@ fn show_plan(catalog_path: Path, deliveries_path: Path, scope: Scope) -> u8 {
 }
 
 fn deliver(catalog_path: Path, deliveries_path: Path, scope: Scope) -> u8 {
+  // A refused catalog changes no tree.
+  claim before Job.deliver(_, _) { catalog.parse returned _ }
+
   deliveries = io.Folder.open_to_edit(deliveries_path)
 
   // The lock comes first, so that a run that had to wait doesn't go by a stale catalog or date.
