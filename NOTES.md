@@ -11,6 +11,7 @@ None.
 5. Every change to my tree is explained in exactly one statement, even if a run is cut short.
    A saved statement is never replaced, states no change that wasn't made, and gives true reasons.
 6. Nothing that I put in my tree can make the program touch a file outside it.
+7. A refused catalog changes no tree.
 
 ## Other rules
 - A lasting license keeps only what was published while it was in force. An earlier edition is
@@ -24,8 +25,8 @@ None.
 - No run rebuilds a lost ledger by guessing from the files.
 - One doubtful row refuses the whole catalog, and no tree changes. That covers an unknown package or
   document, a repeated edition, numbers and dates that disagree, an end before a start, a file that a
-  withdrawn and a valid edition share, a path that leaves its folder, and `.clean-copy-` in a
-  document's path.
+  withdrawn and a valid edition share, or two valid editions of one document, a path that leaves its
+  folder, and `.clean-copy-` in a document's path.
 - The deliveries folder has to exist, so that a typo or an unmounted disk doesn't start new trees.
 - A customer with a ledger and no row in licenses.csv loses all that was delivered. So does everyone
   for a document that's no longer in editions.csv.

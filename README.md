@@ -40,6 +40,11 @@ were published in its package during its period, and a temporary one allows none
 **Keep old rows,** since lasting rights are worked out from them. To end a license or take a document
 out of a package, fill in its `end`.
 
+**Give each edition its own file.** A catalog is refused if two valid editions of one document name the
+same one. Withdrawn editions may share a file, and so may different documents. Only names are compared,
+so it isn't noticed if two names are hard links to one file, or a revision is saved over an older
+edition's file as well as its own.
+
 ## The deliveries
 
     acme/tree/          the documents and the customer's notes. Let them write only here
@@ -63,6 +68,9 @@ folder has to be on one local Linux disk that can exchange two files in one rena
 or Btrfs.
 
 ## What's proved, and what's tested
+Proved, of the catalog: in one that's accepted, no valid edition names the same file as another edition
+of its document. `deliver` serves no customer unless it was accepted.
+
 Proved, of the edition that's chosen for a customer's licenses and a document's history:
 - It's the newest that any license allows, and there's none only if no license allows any.
 - It's never withdrawn, and never one that isn't out yet.
@@ -99,7 +107,7 @@ would end it in, and that only the ledger is saved by the call that overwrites.
 
 Checked on every run: that a copy has the bytes that were planned.
 
-The rest is only tested: reading the catalog, today's date, which customers are served, that their own
+The rest is only tested: reading the catalog's rows, today's date, which customers are served, that their own
 tree and ledger are the ones compared, telling whose a file is, the paths that documents and clean
 copies go to, what the renames do, when work/ may be cleared, recovery after a cut, and the statements.
 - Generated histories of two customers are compared with a simple model: their trees, what's printed,

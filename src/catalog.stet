@@ -51,6 +51,7 @@ pub fn parse(editions: Str, packages: Str, licenses: Str) -> Catalog {
     catalog.add_license(row)
   })
 
+  for path, document in catalog.documents { check_own_files(path, document.editions) }
   catalog
 }
 
@@ -158,6 +159,27 @@ fn Catalog.check_withdrawn_files(self) {
         refuse("editions.csv: {edition.file} is the file of a withdrawn edition and of a valid one")
       }
     }
+  }
+}
+
+// Otherwise a revision that was saved over the last would go to those who only keep the older one.
+fn check_own_files(document: Str, editions: [Edition]) {
+  claim if succeeds { has_own_files(editions) }
+
+  var by_file = Map<Text, Edition>()
+  for at, edition in editions {
+    invariant has_own_files(editions[..at])
+    invariant every seen in editions[..at] {
+      by_file.get(seen.file) is some(other) and other.is_withdrawn == seen.is_withdrawn
+    }
+
+    if by_file.get(edition.file) is some(other)
+        and not (other.is_withdrawn and edition.is_withdrawn) {
+      both = "both editions {other.number} and {edition.number} of {document}"
+      refuse("editions.csv: {edition.file} is the file of {both}")
+    }
+
+    by_file[edition.file] = edition
   }
 }
 

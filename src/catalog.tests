@@ -40,6 +40,13 @@ test "a doubtful edition is refused" {
   expect refusal("a,1,2023-02-29,valid,a").contains("published")
 }
 
+test "withdrawn editions may share a file, and so may documents, but not one's valid editions" {
+  expect refusal("tax/vat,3,2023-03-01,withdrawn,v2") == "accepted"
+  expect refusal("a,1,2023-03-01,valid,f\nb,1,2023-03-01,valid,f") == "accepted"
+  expect refusal("a,3,2023-03-01,valid,f\na,2,2023-03-01,valid,g\na,1,2023-03-01,valid,f")
+    == "editions.csv: f is the file of both editions 3 and 1 of a"
+}
+
 test "a path can't leave its folder, or break a statement's line" {
   path = each("../a", "/a", "a//b", "a/", "a/./b", "\"a\nb\"", "a\tb", "a\u{1b}b")
   expect refusal("{path},1,2023-03-01,valid,a")

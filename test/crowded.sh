@@ -24,7 +24,10 @@ rm -r deliveries/acme
 # One document has 5,000 editions, and one customer 2,000 licenses.
 awk 'BEGIN {
   for (n = 2; n <= 5000; n++) {
-    print "trade/duty.txt," n ",2025-01-01,valid,files/duty-1.txt" >> "catalog/editions.csv"
+    file = "files/duty-" n ".txt"
+    print "trade/duty.txt," n ",2025-01-01,valid," file >> "catalog/editions.csv"
+    print "edition " n > ("catalog/" file)
+    close("catalog/" file)
   }
 
   for (n = 1; n <= 2000; n++) {
