@@ -350,6 +350,17 @@ fn set_mode(path: Str, mode: Int) {
   })
 }
 
+test "a change that a read-only folder refuses is blamed on its path in the tree" with scenarios {
+  before_lapse(() => {
+    write_file("out/acme/tree/wills/notes.txt", "mine")
+    path = each("tax/vat.txt", "wills/trusts.txt", "trade/duty.txt")
+    set_mode("acme/tree/{path.cut('/').0}", 0o555)
+    result = run_command(lapse)
+    expect result.exit_code == 1
+    expect result.stdout.contains("but couldn't: out/acme/tree/{path}: access is denied\n")
+  })
+}
+
 test "notes that can't go back are kept until they can, and hold up no other customer"
     with scenarios {
   before_lapse(() => {
