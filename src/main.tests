@@ -369,7 +369,8 @@ test "notes that can't go back are kept until they can, and hold up no other cus
     set_mode("acme/tree/trade", each(0, 0o555))
     for _ in 0..2 {
       result = run_command(lapse)
-      expect result.exit_code == 1 and result.stderr.contains("access is denied")
+      expect result.exit_code == 1
+      expect result.stderr == "holdings: acme: out/acme/tree/trade/duty.txt: access is denied\n"
       expect read_file("out/acme/work/1") == "duty notes"
       expect files_in("out/baker/tree") == ["wills/trusts.txt=trusts-1"]
     }

@@ -32,7 +32,20 @@ fn during_lapse(meddle: concurrent fn(io.Folder) fails io.Error) -> Meddled? {
   )
 
   if operation == max_operations { expect seen is none }  // So no operation was left out.
+  expect_true_blame(result.stdout)
   Meddled { result, seen: try seen }
+}
+
+// Nobody meddles with work/. So a change that fails is blamed on the catalog, on its own path in
+// the tree, or on a folder above that.
+fn expect_true_blame(output: Str) {
+  lines = output.lines()
+  for at, line in lines {
+    cause = line.cut_text("but couldn't: ").1 else continue
+    blamed = cause.cut(':').0
+    path = "out/acme/tree/{lines[at - 1].cut(':').0}"
+    expect blamed.starts_with("catalog/") or "{path}/".starts_with("{blamed}/")
+  }
 }
 
 fn expect_stated(line: Str, has_happened: Bool) {
