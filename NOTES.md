@@ -33,6 +33,7 @@ None.
 - If the file of the right edition is lost or shut off, every run reports it. Meanwhile the customer
   keeps the edition that they have if it's still allowed, and otherwise has none.
 - If a disk is full or failing, a change that can't be made is reported, and the old edition stays.
+- If a file can't be moved into or out of a tree, the message names its path there, and not work/.
 - If an edition's file changes in the catalog, it's reissued to all who hold that edition.
 - A document that the customer deletes is delivered again. One that they move or copy is theirs, and
   isn't tracked. So is every file that's there before the first run, or after a ledger is lost.

@@ -211,7 +211,7 @@ fn Delivery.apply(self, change: Change, slot: Str) {
   match change.step {
     :add(_) => {
       @make_parent(path)
-      @work.rename_new(slot, path, durable: false, into: @tree)
+      @move_in(slot, path, durable: false)
     }
     :replace(_, _) => @swap(slot, path, durable: false)
     :remove(_) => @tree.rename_new(path, slot, durable: false, into: @work)
@@ -240,10 +240,24 @@ fn Delivery.make_parent(self, path: Str) {
   if @tree.stat(folder)?.kind != :folder { @tree.make_folders(folder) }
 }
 
-fn Delivery.swap(self, slot: Str, path: Str, durable: Bool) {
-  if not @home.swap("work/{slot}", "tree/{path}", durable: durable) {
-    fail @tree.error(path, :unsupported)
+fn Delivery.move_in(self, slot: Str, path: Str, durable: Bool) {
+  @work.rename_new(slot, path, durable: durable, into: @tree) catch e {
+    fail @blame_tree(e, slot, path)
   }
+}
+
+fn Delivery.swap(self, slot: Str, path: Str, durable: Bool) {
+  is_swapped = @home.swap("work/{slot}", "tree/{path}", durable: durable) catch e {
+    fail @blame_tree(e, slot, path)
+  }
+
+  if not is_swapped { fail @tree.error(path, :unsupported) }
+}
+
+// A rename that's refused names its source, whichever end is at fault. The slots are private, so
+// it's the path in the tree that a person should look at.
+fn Delivery.blame_tree(self, failure: io.Error, slot: Str, path: Str) -> io.Error {
+  if failure.path == @work.name_of(slot) { @tree.error(path, failure.reason) } else { failure }
 }
 
 // Works out which of the unsettled changes were made, and saves their statement and the ledger.
@@ -365,7 +379,7 @@ fn Delivery.put_back(edit self, slot: Str, path: Str) -> Text {
     if contents.exists(@tree, name) { continue }
 
     @record_name(path, name)
-    @work.rename_new(slot, name, into: @tree) catch io.Error { reason: :exists, .. } { continue }
+    @move_in(slot, name, durable: true) catch io.Error { reason: :exists, .. } { continue }
     return name
   }
 }
