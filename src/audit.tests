@@ -28,10 +28,15 @@ fn entries_in(text: Str) -> List<Entry> {
 
 pub fn Audit.has_changes(self) -> Bool { @before.intact != @after.intact }
 
-// The files that the customer has written in, and whose editions they may no longer hold.
+// The unrecorded copies, and the files that the customer has written in and whose editions they may
+// no longer hold.
 pub fn Audit.troubled_paths(self) -> List<Text> {
-  @after.altered.filter_map((path, file) => if @is_allowed(file.number) { none } else { path })
+  changed: List<Text> =
+    @after.altered.filter_map((path, file) => if @is_allowed(file.number) { none } else { path })
+  Set.of(@unrecorded().keys() + changed).keys()
 }
+
+fn Audit.unrecorded(self) -> Map<Text, Int> { @publisher.unrecorded(@customer, @before, @today) }
 
 // Takes a statement without its heading.
 pub fn Audit.check(self, body: Str) {
@@ -45,12 +50,22 @@ pub fn Audit.check(self, body: Str) {
     path = entry.line.cut(':').0
     if entry.line.ends_with("NEEDS ATTENTION") {
       expect entry.reasons.size == 1
-      (why, rest) = entry.reasons[0].cut_text(" You've changed")
-      expect rest == " this file, so it was left alone."
-      @check_loss(@after.altered[path].number, why)
+      @check_warning(path, entry.reasons[0])
     } else {
       @check_reasons(path, entry.reasons)
     }
+  }
+}
+
+fn Audit.check_warning(self, path: Str, message: Str) {
+  if @unrecorded().get(path) is some(number) {
+    (why, rest) = message.cut_text(" This file is")
+    expect rest == " an unrecorded copy of edition {number}, so it was left alone."
+    @check_loss(number, why)
+  } else {
+    (why, rest) = message.cut_text(" You've changed")
+    expect rest == " this file, so it was left alone."
+    @check_loss(@after.altered[path].number, why)
   }
 }
 
@@ -152,6 +167,11 @@ fn Audit.check_loss(self, number: Int, reason: Str) {
     }
 
     lapses.push("license {id} ({license.package.name}) {fact}")
+  }
+
+  if lapses.is_empty() {
+    expect reason == "None of your licenses covers this document."
+    return
   }
 
   expect reason

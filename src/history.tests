@@ -1,7 +1,9 @@
 // Runs generated histories on the program and on the model, and compares them after each run.
-import server/scenarios { CommandResult, remove_file, run_command, write_file }
+import server/scenarios { CommandResult, read_file, remove_file, run_command, write_file }
 import ./audit { Audit }
-import ./model { Customer, Day, Document, Edition, License, Listing, Publisher, Span, Tree, date }
+import ./model {
+  Customer, Day, Delivered, Document, Edition, License, Listing, Publisher, Span, Tree, date,
+}
 import ./publisher { files_in }
 import ./scenes { with_tool }
 
@@ -10,39 +12,57 @@ type Rank = Int where 0 <= it <= 1
 type Event =
   | withdraw(edition: u8)
   | correct(edition: u8)
+  | repeat_text(edition: u8, other: u8)
   | end_license(license: u8, Day)
   | annotate(Customer, Document, Rank)
+  | copy_edition(Customer, Document, Rank, edition: u8)
   | delete(Customer, Document, Rank)
   | lose_ledger(Customer)
+  | restore_ledger(Customer, backup: u8)
 
 // Some events, and then a run, which may be for just one customer.
 data Turn { events: [Event?; 2], today: Day, only: Customer? }
 data Revision { document: Document, day: Day, is_withdrawn: Bool }
 
-data World { publisher: Publisher, trees: [Tree; 2] }
+// A customer's ledger as one run left it, on the disk and in the model.
+data Backup { customer: Customer, saved: Text, ledger: Map<Text, Delivered> }
+
+data World { publisher: Publisher, trees: [Tree; 2], backups: List<Backup> = [] }
 
 fn World.play(edit self, event: Event) {
   count = @publisher.editions.size
   match event {
     :withdraw(at) => @publisher.editions[Int(at) % count].is_withdrawn = true
     :correct(at) => @publisher.editions[Int(at) % count].corrections += 1
+    :repeat_text(at, other) => @publisher.editions[Int(at) % count].worded_like = Int(other) % count
     :end_license(at, day) => {
       edit span = @publisher.licenses[Int(at) % @publisher.licenses.size].span
       span = Span { one: span.first(), other: day, has_no_end: false }
     }
-    :annotate(customer, document, rank) => {
-      write_file("out/{customer.name}/tree/{document.path(rank)}", "notes")
-      @trees[Int(customer)].alter(document.path(rank), "notes")
-    }
+    :annotate(customer, document, rank) => @save(customer, document.path(rank), "notes")
+    :copy_edition(customer, document, rank, at) =>
+      @save(customer, document.path(rank), @publisher.text_of(Int(at) % count))
     :delete(customer, document, rank) => {
       remove_file("out/{customer.name}/tree/{document.path(rank)}")
       @trees[Int(customer)].alter(document.path(rank), none)
     }
     :lose_ledger(customer) => {
       remove_file("out/{customer.name}/ledger.json")
-      @trees[Int(customer)].lose_ledger()
+      @trees[Int(customer)].set_ledger(Map())
+    }
+    :restore_ledger(customer, at) => {
+      backups = @backups.filter(backup => backup.customer == customer)
+      if backups.is_empty() { return }
+      backup = backups[Int(at) % backups.size]
+      write_file("out/{customer.name}/ledger.json", backup.saved)
+      @trees[Int(customer)].set_ledger(backup.ledger)
     }
   }
+}
+
+fn World.save(edit self, customer: Customer, path: Str, text: Str) {
+  write_file("out/{customer.name}/tree/{path}", text)
+  @trees[Int(customer)].alter(path, text)
 }
 
 fn World.run(edit self, today: Day, only: Customer?) {
@@ -84,6 +104,8 @@ fn World.run(edit self, today: Day, only: Customer?) {
 
     expect files_in("{home}/statements") == saved
     if not body.is_empty() { plan.add("Plan {title}{body}\n") }
+    json = read_file("{home}/ledger.json") else panic("a run saves it")
+    @backups.push(Backup { customer, saved: json, ledger: after.ledger() })
     @trees[at] = after
   }
 

@@ -36,13 +36,21 @@ fn Span.end_cell(self) -> Text {
 
 pub data License { package: Package, span: Span, is_lasting: Bool }
 pub data Listing { package: Package, document: Document, span: Span, has_no_start: Bool }
-pub data Edition { document: Document, day: Day, is_withdrawn: Bool, corrections: Int = 0 }
+
+pub data Edition {
+  document: Document,
+  day: Day,
+  is_withdrawn: Bool,
+  corrections: Int = 0,
+  worded_like: Int? = none,  // another edition, whose text this one repeats
+}
 
 // An edition's number is its position. The licenses belong to acme and baker in turn.
 pub data Publisher { editions: List<Edition>, listings: List<Listing>, licenses: List<License> }
 
 pub fn Publisher.text_of(self, number: Int) -> Text {
-  "edition {number}, with {@editions[number].corrections} corrections"
+  edition = @editions[number]
+  "edition {edition.worded_like else number}, with {edition.corrections} corrections"
 }
 
 // Returns each of the customer's licenses, with its id.
@@ -122,20 +130,59 @@ pub data Tree {
 
 // The customer saves a file, or deletes it if the text is none.
 pub fn Tree.alter(edit self, path: Str, text: Text?) {
-  if @intact.swap_remove(path) is some(was) { @altered[path] = was }
+  ledger = @ledger()
+  @set_ledger(Map())
   if text is some(saved) { @own[path] = saved } else { _ = @own.swap_remove(path) }
+  @set_ledger(ledger)
 }
 
-pub fn Tree.lose_ledger(edit self) {
+pub fn Tree.ledger(self) -> Map<Text, Delivered> {
+  var ledger = copy @altered
+  for path, file in @intact { ledger[path] = file }
+  ledger
+}
+
+// A file is the customer's unless the ledger lists it with the text that it has.
+pub fn Tree.set_ledger(edit self, ledger: Map<Text, Delivered>) {
   for path, file in @intact { @own[path] = file.text }
   @intact = Map()
   @altered = Map()
+  for path, file in ledger {
+    if @own.get(path) == file.text {
+      _ = @own.swap_remove(path)
+      @intact[path] = file
+    } else {
+      @altered[path] = file
+    }
+  }
 }
 
 // Returns "path=contents" for each file, in order.
 pub fn Tree.files(self) -> List<Text> {
   delivered = @intact.map((path, file) => "{path}={file.text}")
   (@own.map((path, text) => "{path}={text}") + delivered).sorted()
+}
+
+// Returns the edition that each unrecorded copy should be reported as, by the copy's path.
+pub fn Publisher.unrecorded(self, customer: Customer, tree: Tree, today: Day) -> Map<Text, Int> {
+  var copies = Map<Text, Int>()
+  for document in Document.all {
+    var rank = 0
+    while tree.own.get(document.path(rank)) is some(text) {
+      var alike = List<Int>()
+      for number, edition in @editions {
+        if edition.document == document and @text_of(number) == text { alike.push(number) }
+      }
+
+      if alike.max() is some(highest) and not alike.any(n => @allows(customer, n, today)) {
+        copies[document.path(rank)] = highest
+      }
+
+      rank += 1
+    }
+  }
+
+  copies
 }
 
 // Returns the tree as a delivery should leave it.
