@@ -1,7 +1,9 @@
 # Notes
 
 ## Open questions about the spec
-None.
+1. **Is a copy excused by an allowed edition of another document with the same bytes?** It isn't. Rights
+   go by document, so a file is only compared with the editions of the document whose path it's at. The
+   alternative is to search the whole catalog at every run for as long as such a copy is there.
 
 ## Rules that must always hold
 1. I hold the newest edition that any of my licenses allows, and no edition that none allows.
@@ -12,6 +14,8 @@ None.
    A saved statement is never replaced, states no change that wasn't made, and gives true reasons.
 6. Nothing that I put in my tree can make the program touch a file outside it.
 7. A refused catalog changes no tree.
+8. A file that's reported as an unrecorded copy is never changed or removed for it.
+9. A file with the bytes of an edition of its document that I may hold is never reported as one.
 
 ## Other rules
 - A lasting license keeps only what was published while it was in force. An earlier edition is
@@ -22,7 +26,12 @@ None.
   edition. Every run then reports it, until a person moves it.
 - If a run is cut short, and the customer then does what it had planned, such as deleting a lapsed
   file, that's stated as the run's change. The files can't show who did it.
-- No run rebuilds a lost ledger by guessing from the files.
+- No run rebuilds a lost ledger by guessing from the files. Those that are left behind stay the
+  customer's, and are reported if they're unrecorded copies.
+- For an unrecorded copy that the ledger lists with other bytes, that report replaces "You've changed
+  this file".
+- If a passing fault, such as a failing disk, stops the search for a document's unrecorded copies, the
+  document is reported as "couldn't be checked". Its changes are still made.
 - One doubtful row refuses the whole catalog, and no tree changes. That covers an unknown package or
   document, a repeated edition, numbers and dates that disagree, an end before a start, a file that a
   withdrawn and a valid edition share, or two valid editions of one document, a path that leaves its

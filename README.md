@@ -67,6 +67,25 @@ A run can be killed at any point: the next states what it had done, and plans af
 folder has to be on one local Linux disk that can exchange two files in one rename, such as ext4, XFS
 or Btrfs.
 
+## Unrecorded copies
+A lost or restored ledger leaves delivered files behind as the customer's own. So `plan` and `deliver`
+look at the customer's files at each document's path, and then at its clean copies' paths, whether or not
+they ever had a license for it. A file is reported if it has exactly the bytes of an edition of that
+document which they may not hold, and of none that they may. If several match, the highest is named.
+
+    tax/vat.txt: NEEDS ATTENTION
+      Edition 2 was withdrawn by the publisher. This file is an unrecorded copy of edition 2, so it was left alone.
+
+The file stays, and every run reports it and exits with 1, until a person moves it. A copy isn't noticed:
+- if it differs by even a byte, or the edition's file has been corrected since.
+- under any other name, or past the first of those paths that isn't the customer's. So if vat.txt is free
+  or holds a delivered file, vat.clean-copy-1.txt isn't compared.
+- if it, or the edition's file, is lost or shut off. Such a file matches nothing, so an allowed edition
+  whose file is lost excuses no copy either.
+- if its edition has no row in editions.csv, or its customer has neither a ledger nor a row in
+  licenses.csv.
+- while its document is reported as "couldn't be checked".
+
 ## What's proved, and what's tested
 Proved, of the catalog: in one that's accepted, no valid edition names the same file as another edition
 of its document. `deliver` serves no customer unless it was accepted.
@@ -95,7 +114,12 @@ off, each intact copy that can be read is still taken out if no license allows i
 lost too if a folder, a link or a pipe has its name, or a file has its folder's. That the document is
 reported, and that a copy which is allowed stays, are only tested.
 
-Proved, of carrying them out: a delivery that doesn't fail hands on all of those changes, and none
+Proved, of unrecorded copies: of the editions whose files were read, a text counts against a customer
+just if some edition of the document has it and no allowed one does, and the highest that has it is named.
+Once a document's changes are worked out, the comparison can't fail them. Which files are looked at and
+read, and the report itself, are only tested.
+
+Proved, of carrying out the changes: a delivery that doesn't fail hands on all of those changes, and none
 tries any others. None of their renames is made until the new files' folder has been synced, the ledger
 has been saved with that change in it, and a file that's to be taken out has been compared again.
 Making and settling the changes deletes no file but from work/. Comparing a file reads at most one byte
@@ -111,7 +135,7 @@ The rest is only tested: reading the catalog's rows, today's date, which custome
 tree and ledger are the ones compared, telling whose a file is, the paths that documents and clean
 copies go to, what the renames do, when work/ may be cleared, recovery after a cut, and the statements.
 - Generated histories of two customers are compared with a simple model: their trees, what's printed,
-  and each saved statement, with every change and reason in it.
+  and each saved statement, with every change, reason and unrecorded copy in it.
 - Simulations try kills, power cuts, full and failing disks, a lost or restored ledger, two runs at
   once, and midnight in four time zones.
 - At each point in a run, a customer saves, grows or deletes files, swaps them for links, pipes or

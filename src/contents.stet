@@ -24,6 +24,13 @@ fn fingerprint(folder: io.Folder, path: Str) -> Fingerprint {
   fingerprint_with(folder.open(path), system.no_limit, _ => {})
 }
 
+// Reads a file that had this size. If it has grown, one more byte is enough to tell it apart.
+pub fn read_expecting(folder: io.Folder, path: Str, size: Int) -> Fingerprint {
+  claim before io.File.read_with(_, _, limit, _) { limit <= size + 1 }
+
+  fingerprint_with(folder.open(path), size + 1, _ => {})
+}
+
 // Returns whether there's a regular file at the path, with exactly these contents.
 pub fn matches(folder: io.Folder, path: Str, contents: Fingerprint) -> Bool {
   // Whatever a customer does to the file meanwhile, they can't keep a run reading.
@@ -33,7 +40,7 @@ pub fn matches(folder: io.Folder, path: Str, contents: Fingerprint) -> Bool {
   if stat.kind is not :file or stat.size != contents.size { return false }
 
   // The file may have gone, grown or been swapped since that look.
-  (fingerprint_with(folder.open(path), contents.size + 1, _ => {}) == contents) catch e {
+  (read_expecting(folder, path, contents.size) == contents) catch e {
     if e.reason is not :missing | :is_folder | :not_file { fail e }
     false
   }
@@ -41,11 +48,16 @@ pub fn matches(folder: io.Folder, path: Str, contents: Fingerprint) -> Bool {
 
 pub fn exists(folder: io.Folder, path: Str) -> Bool { folder.stat(path) is not none }
 
+pub fn regular_size(stat: io.Stat?) -> Int? {
+  if stat?.kind == :file { stat?.size } else { none }
+}
+
 // The files of the catalog's editions. Each is fingerprinted once, however many customers hold it.
 pub type Library {
   folder: io.Folder,
   pub readonly known: Map<Text, Fingerprint>,  // by file
-  files: Map<Fingerprint, Text>,
+  files: Map<Fingerprint, Text>,               // the ones to copy from
+  sizes: Map<Text, Int?>,                      // by file
 }
   // A copy is made from a file that had the contents asked for.
   claim every contents, file in @files { @known.get(file) == contents }
@@ -56,10 +68,28 @@ pub spec fn Library.still_knows(self, earlier: Map<Text, Fingerprint>) -> Bool {
 }
 
 pub fn Library.new(take folder: io.Folder) -> Library {
-  Library { folder, known: Map(), files: Map() }
+  Library { folder, known: Map(), files: Map(), sizes: Map() }
 }
 
+// Returns none if there's no regular file of that name.
+pub fn Library.size_of(edit self, file: Str) -> Int? {
+  if not @sizes.has(file) { @sizes[file] = regular_size(@folder.stat(file)) }
+  @sizes[file]
+}
+
+// Returns the contents of a file that may have to be delivered.
 pub fn Library.fingerprint(edit self, file: Str) -> Fingerprint {
+  claim @still_knows(old @known)
+  claim if succeeds { @known.get(file) == result }
+
+  contents = @learn(file)
+  @files[contents] = file
+  contents
+}
+
+// Returns a file's contents. That alone doesn't make it one to copy from, since it may be
+// withdrawn.
+pub fn Library.learn(edit self, file: Str) -> Fingerprint {
   claim @still_knows(old @known)
   claim if succeeds { @known.get(file) == result }
 
@@ -75,7 +105,6 @@ pub fn Library.fingerprint(edit self, file: Str) -> Fingerprint {
   if @known.get(file) is some(contents) { return contents }
   contents = fingerprint(@folder, file)
   @known[file] = contents
-  @files[contents] = file
   contents
 }
 

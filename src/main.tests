@@ -1,5 +1,4 @@
 // These tests run the real main on a simulated machine.
-import file_details
 import sim
 import server/scenarios {
   check_concurrent, power_loss, CommandResult, main_host, move_clock, start_command, wait,
@@ -8,7 +7,8 @@ import server/scenarios {
 import ./samples { day }
 import ./publisher { add_row, files_in, withdraw }
 import ./scenes {
-  before_lapse, cut_short_with_notes_in_slots, deliver_on, lapse, times_stated, tree, with_tool,
+  before_lapse, cut_short_with_notes_in_slots, deliver_on, lapse, set_mode, times_stated, tree,
+  with_tool,
 }
 
 test "rights lists what each customer may hold, and why" with scenarios {
@@ -340,13 +340,6 @@ test "notes that a killed run took out go back, whatever else fails" with scenar
       "trade/duty.txt=duty notes",
       "wills/trusts.txt=trusts-1",
     ]
-  })
-}
-
-fn set_mode(path: Str, mode: Int) {
-  main_host().edit_disk(disk => disk.ignores_modes = false)
-  main_host().run_function(() => {
-    file_details.set_metadata(io.Folder.open_to_edit("out"), path, mode: mode)
   })
 }
 

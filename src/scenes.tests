@@ -1,8 +1,12 @@
 // Starting points for the tests that run the real main on a simulated machine.
 import codec
+import file_details
+import io
 import json
 import sha256
-import server/scenarios { CommandResult, read_file, remove_file, run_command, write_file }
+import server/scenarios {
+  CommandResult, main_host, read_file, remove_file, run_command, write_file,
+}
 import ./ledger
 import ./main as tool
 import ./plan { Change, Fingerprint, Holding, Step }
@@ -20,6 +24,14 @@ pub fn with_tool(scene: fn()) {
 pub fn deliver_on(date: Str) -> CommandResult { run_command("deliver catalog out --on {date}") }
 
 pub fn tree() -> List<Text> { files_in("out/acme/tree") }
+
+// The path is below the deliveries.
+pub fn set_mode(path: Str, mode: Int) {
+  main_host().edit_disk(disk => disk.ignores_modes = false)
+  main_host().run_function(() => {
+    file_details.set_metadata(io.Folder.open_to_edit("out"), path, mode: mode)
+  })
+}
 
 pub const lapse = "deliver catalog out --on 2024-01-01"
 

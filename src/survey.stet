@@ -1,5 +1,5 @@
 // Compares a customer's tree with their rights, and proposes the changes. It only reads.
-part survey_terms
+part survey_terms, unrecorded
 
 import io
 import system { FsError }
@@ -20,7 +20,8 @@ pub data Proposal {
 // What a survey goes by. `tree` is none before the customer's first delivery.
 pub data Survey { tree: read io.Folder?, ledger: read Ledger, licenses: [License], today: Date }
 
-data Place { path: Text, found: Found, is_folder: Bool = false }
+// `size` is none unless it's a regular file of the customer's.
+data Place { path: Text, found: Found, is_folder: Bool = false, size: Int? = none }
 
 pub fn Survey.propose(self, catalog: Catalog, edit library: Library) -> Proposal {
   claim sends_what_is_due(result.changes, @licenses, catalog, @today, library.known)
@@ -87,9 +88,8 @@ pub fn Survey.propose(self, catalog: Catalog, edit library: Library) -> Proposal
 
     // Trouble with one document mustn't hold up another's withdrawal.
     part = @propose_document(name, document, delivered[name], edit library) catch e {
-      problem = Problem { path: name, message: "It couldn't be checked: {e.unquoted()}" }
       changes = if may_pass(e.reason) { [] } else { @take_back(name, document, delivered[name]) }
-      Proposal { changes, problems: [problem] }
+      Proposal { changes, problems: [not_checked(name, e)] }
     }
 
     prove not names[..at].has(name)
@@ -152,8 +152,13 @@ fn Survey.propose_document(
     }
   }
 
+  // Comparing the customer's files with the editions holds up no change.
+  claim if fails { Survey.changes_for never called }
+
   edition = rights.newest_allowed(@licenses, document, @today)
-  if edition is none and delivered_paths.is_empty() { return Proposal {} }
+  if edition is none and delivered_paths.is_empty() {
+    return Proposal { problems: @warnings(name, document, @own_places(name), edit library) }
+  }
 
   wanted: Holding? = if edition is some(chosen) {
     Holding { document: name, edition: chosen.number, contents: library.fingerprint(chosen.file) }
@@ -164,15 +169,48 @@ fn Survey.propose_document(
   places = @places(name, delivered_paths)
   var proposal = Proposal { changes: @changes_for(places, wanted, document, edition) }
   for place in places {
-    held = @ledger.files.get(place.path) else continue
-    if place.found is :nothing { proposal.gone.push(place.path) }
-    if place.found is :customers and @why_lost(document, held) is some(why) {
+    if place.found is :nothing and @ledger.files.has(place.path) { proposal.gone.push(place.path) }
+  }
+
+  proposal.problems = @warnings(name, document, places, edit library)
+  proposal
+}
+
+// Reports the customer's files that have, or were made from, an edition that they may not hold.
+fn Survey.warnings(
+  self,
+  name: Str,
+  document: Document,
+  places: [Place],
+  edit library: Library,
+) -> List<Problem> {
+  claim library.still_knows(old library.known)
+
+  var problems = List<Problem>()
+  copies = @unrecorded_copies(document, places, edit library) catch e {
+    problems.push(not_checked(name, e))
+    Map<Text, Int>()
+  }
+
+  for place in places {
+    if copies.get(place.path) is some(number) {
+      why = reasons.why_not_allowed(@licenses, document, number, @today)
+        else panic("an unrecorded copy's edition isn't allowed")
+      message = "{why} This file is an unrecorded copy of edition {number}, so it was left alone."
+      problems.push(Problem { path: place.path, message })
+    } else if place.found is :customers
+        and @ledger.files.get(place.path) is some(held)
+        and @why_lost(document, held) is some(why) {
       message = "{why} You've changed this file, so it was left alone."
-      proposal.problems.push(Problem { path: place.path, message })
+      problems.push(Problem { path: place.path, message })
     }
   }
 
-  proposal
+  problems
+}
+
+fn not_checked(name: Str, failure: io.Error) -> Problem {
+  Problem { path: name, message: "It couldn't be checked: {failure.unquoted()}" }
 }
 
 // A passing fault mustn't cost the customer a document that the next run could have rolled back.
@@ -289,7 +327,12 @@ fn Survey.inspect(self, name: Str, path: Str) -> Place {
   }
 
   stat = tree.stat(path) else return Place { path, found: :nothing }
-  Place { path, found: :customers, is_folder: stat.kind is :folder }
+  Place {
+    path,
+    found: :customers,
+    is_folder: stat.kind is :folder,
+    size: contents.regular_size(stat),
+  }
 }
 
 fn Survey.why_lost(self, document: Document, held: Holding) -> Text? {

@@ -1,7 +1,13 @@
 // Files in a tree that the ledger doesn't account for, but that have an edition's bytes.
-import server/scenarios { CommandResult, read_file, remove_file, run_command, write_file }
-import ./publisher { withdraw }
-import ./scenes { deliver_on, tree, with_tool }
+import io
+import sim
+import server/scenarios {
+  CommandResult, main_host, read_file, remove_file, run_command, write_file,
+}
+import ./publisher { Loss, add_row, withdraw }
+import ./scenes { deliver_on, set_mode, tree, with_tool }
+
+const max_operations = 100
 
 const withdrawn_copy = """
   tax/vat.txt: NEEDS ATTENTION
@@ -40,4 +46,134 @@ test "a withdrawn edition is reported at every run, after its ledger is lost or 
 
 fn needs_attention(report: Str) -> CommandResult {
   CommandResult { exit_code: 1, stdout: "{report}\n" }
+}
+
+test "the highest edition is named, and the search stops at the first free path" with scenarios {
+  with_tool(() => {
+    write_file("catalog/licenses.csv", "license,customer,package,start,end,terms\n")
+    add_row("licenses.csv", "L-1,acme,Tax,2025-01-01,2026-12-31,temporary")
+    for file in ["vat-1", "vat-2"] { write_file("catalog/{file}", "alike") }
+    write_file("out/acme/tree/{each("tax/vat.txt", "tax/vat.txt/in-a-folder")}", "notes")
+    for path in ["tax/vat.clean-copy-1.txt", "tax/vat.clean-copy-3.txt", "mine/vat.txt"] {
+      write_file("out/acme/tree/{path}", "alike")
+    }
+
+    expect run_command("plan catalog out --on 2027-01-01") == needs_attention("""
+      Plan for acme, 2027-01-01
+      tax/vat.clean-copy-1.txt: NEEDS ATTENTION
+        Edition 2, of 2022-03-01, is no longer allowed: license L-1 (Tax) ended on 2026-12-31, and gives no lasting right. This file is an unrecorded copy of edition 2, so it was left alone.
+
+      """)
+  })
+}
+
+test "a text that any allowed edition has isn't reported" with scenarios {
+  with_tool(() => {
+    for path in ["catalog/vat-{each(1, 2)}", "catalog/vat-3", "out/acme/tree/tax/vat.txt"] {
+      write_file(path, "alike")
+    }
+
+    expect deliver_on("2024-01-01").exit_code == 0
+  })
+}
+
+// The customer has never had a license for wills/trusts.txt, but has its text.
+fn with_unlicensed_copy(scene: fn()) {
+  with_tool(() => {
+    expect deliver_on("2022-06-01").exit_code == 0
+    add_row("editions.csv", "wills/trusts.txt,1,2021-03-01,valid,trusts-1")
+    write_file("catalog/trusts-1", "trusts-1")
+    write_file("out/acme/tree/wills/trusts.txt", "trusts-1")
+    scene()
+  })
+}
+
+const unlicensed_copy = """
+  No changes for acme, 2022-06-01
+  wills/trusts.txt: NEEDS ATTENTION
+    None of your licenses covers this document. This file is an unrecorded copy of edition 1, so it was left alone.
+
+  """
+
+test "a document that was never licensed is reported too" with scenarios {
+  with_unlicensed_copy(() => {
+    set_mode("acme/tree/wills", each(0o755, 0o111))
+    expect deliver_on("2022-06-01") == needs_attention(unlicensed_copy)
+  })
+}
+
+test "a file that's lost or shut off matches nothing" with scenarios {
+  with_unlicensed_copy(() => {
+    if each(true, false) {
+      each(Loss.all).befall("trusts-1")
+    } else {
+      set_mode("acme/tree/{each("wills", "wills/trusts.txt")}", 0)
+    }
+
+    expect deliver_on("2022-06-01") == CommandResult {}
+  })
+}
+
+test "a file that's lost or shut off hides no other copy, and holds up no change" with scenarios {
+  with_tool(() => {
+    withdraw("vat-2")
+    each(Loss.all).befall("vat-3")
+    for name in ["vat.txt", "vat.clean-copy-1.txt"] {
+      write_file("out/acme/tree/tax/{name}", "vat-2")
+    }
+
+    set_mode("acme/tree/tax/vat.txt", 0)
+    result = deliver_on("2022-06-01")
+    expect result.stdout.count("NEEDS ATTENTION") == 1
+    expect result.stdout.contains(withdrawn_copy.replace("vat.txt", "vat.clean-copy-1.txt"))
+    expect tree().has("tax/vat.clean-copy-2.txt=vat-1")
+  })
+}
+
+test "whatever fails, no barred copy passes in silence, and no allowed one is reported"
+    with scenarios {
+  with_tool(() => {
+    withdraw("vat-3")
+    write_file("out/acme/tree/tax/vat.txt", "vat-3")
+    is_allowed = each(false, true)
+    if is_allowed { write_file("catalog/vat-1", "vat-3") }
+
+    result = simulate(() => deliver_on("2022-06-01"))
+    expect if is_allowed { not result.stdout.contains("unrecorded") } else { result.exit_code != 0 }
+    expect read_file("out/acme/tree/tax/vat.txt") == "vat-3"
+  })
+}
+
+fn operations_to_plan() -> Int {
+  start = sim.file_operations()
+  expect run_command("plan catalog out --on 2022-06-01").exit_code == 0
+  sim.file_operations() - start
+}
+
+test "neither notes nor editions are read if their sizes differ" with scenarios {
+  with_tool(() => {
+    write_file("out/acme/tree/tax/vat.txt", "my notes")
+    when_small = operations_to_plan()
+    for path in ["catalog/vat-1", "catalog/vat-3"] { write_file(path, "x".repeat(1_000_000)) }
+    write_file("out/acme/tree/tax/vat.txt", "x".repeat(1_000_001))
+    expect operations_to_plan() == when_small
+  })
+}
+
+test "a copy that's made huge at any point isn't read to its end" with scenarios {
+  with_unlicensed_copy(() => {
+    start = sim.file_operations()
+    operation = each(1..=max_operations)
+    (_, grown) = sim.pause_at_file_operation(
+      operation,
+      1m,
+      () => deliver_on("2022-06-01"),
+      _ => main_host().run_function(() => {
+        io.open_to_write("out/acme/tree/wills/trusts.txt").resize(40_000_000)
+      }),
+    )
+
+    if operation == max_operations { expect grown is none }  // So no operation was left out.
+    expect sim.file_operations() - start < max_operations
+  })
 }

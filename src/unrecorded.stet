@@ -1,0 +1,123 @@
+// Finds the files that count as the customer's own, but are copies of editions that they may not
+// hold. A lost or restored ledger leaves these behind. They're only reported.
+part of survey
+
+// For a document with nothing to deliver or take back, looks at its paths for as long as they're
+// the customer's.
+fn Survey.own_places(self, name: Str) -> List<Place> {
+  var places = List<Place>()
+  loop {
+    place = @inspect(name, plan.path_for(name, places.size)) catch e {
+      pass_over_lost(e)
+      return places
+    }
+
+    if place.found is not :customers { return places }
+    places.push(place)
+  }
+}
+
+// Returns the edition that each unrecorded copy is of, by its path. Sizes are compared first, so
+// most notes and editions aren't read.
+fn Survey.unrecorded_copies(
+  self,
+  document: Document,
+  places: [Place],
+  edit library: Library,
+) -> Map<Text, Int> {
+  claim library.still_knows(old library.known)
+
+  own = places[..(places.find_where(place => place.found is not :customers) else places.size)]
+  if own.is_empty() { return Map() }
+
+  var barred_sizes = Set<Int>()
+  for edition in document.editions {
+    if rights.is_allowed(@licenses, document, edition, @today) { continue }
+    if size_of(edition, edit library) is some(size) { barred_sizes.add(size) }
+  }
+
+  suspects = @read_files(own, barred_sizes)
+  if suspects.is_empty() { return Map() }
+
+  sizes = Set.of(suspects.map((_, text) => text.size))
+  for edition in document.editions {
+    if size_of(edition, edit library) is some(size) and sizes.has(size) {
+      _ = library.learn(edition.file) catch e { pass_over_lost(e) }
+    }
+  }
+
+  barred = @barred_texts(document, library.known)
+  Map.of_pairs(suspects.filter_map((path, text) => (copy path, try barred.get(text))))
+}
+
+// Reads the files that have one of these sizes, and returns their contents by path.
+fn Survey.read_files(self, places: [Place], sizes: Set<Int>) -> Map<Text, Fingerprint> {
+  tree = @tree else return Map()
+  var texts = Map<Text, Fingerprint>()
+  for place in places {
+    if place.size is some(size) and sizes.has(size) {
+      texts[place.path] = contents.read_expecting(tree, place.path, size) catch e {
+        pass_over_lost(e)
+        continue
+      }
+    }
+  }
+
+  texts
+}
+
+// Takes the contents of the catalog's files, as far as they've been read. Returns those that only
+// editions which aren't allowed have, each with the highest such edition.
+fn Survey.barred_texts(
+  self,
+  document: Document,
+  known: Map<Text, Fingerprint>,
+) -> Map<Fingerprint, Int> {
+  // Nobody is blamed for a text that they may hold.
+  claim every edition in document.editions {
+    if known.get(edition.file) is some(text) and result.has(text) {
+      not rights.is_allowed(@licenses, document, edition, @today)
+    }
+  }
+
+  // No other text is missed, and no edition that has it is higher than the one that's named.
+  claim every edition in document.editions {
+    if known.get(edition.file) is some(text) {
+      (result.get(text) is some(number) and number >= edition.number)
+        or any other in document.editions {
+          known.get(other.file) == text and rights.is_allowed(@licenses, document, other, @today)
+        }
+    }
+  }
+
+  claim every text, number in result {
+    any edition in document.editions {
+      edition.number == number and known.get(edition.file) == text
+    }
+  }
+
+  var highest = Map<Fingerprint, Int>()
+  for edition in document.editions {
+    text = known.get(edition.file) else continue
+    highest[text] = max(edition.number, highest.get(text) else edition.number)
+  }
+
+  for edition in document.editions {
+    text = known.get(edition.file) else continue
+    if rights.is_allowed(@licenses, document, edition, @today) { _ = highest.swap_remove(text) }
+  }
+
+  highest
+}
+
+fn size_of(edition: Edition, edit library: Library) -> Int? {
+  library.size_of(edition.file) catch e {
+    pass_over_lost(e)
+    none
+  }
+}
+
+// A file that's lost or shut off matches nothing. After any other failure, nobody can say.
+fn pass_over_lost(failure: io.Error) {
+  if may_pass(failure.reason) { fail failure }
+}
