@@ -10,6 +10,7 @@ import ./ledger { Ledger }
 import ./plan { Change, Fingerprint, Found, Holding, Problem, Step }
 import ./reasons
 import ./rights { Document, Edition, License }
+import ./tree_index { TreeIndex }
 
 pub data Proposal {
   changes: List<Change> = [],
@@ -52,7 +53,7 @@ pub fn Survey.propose(self, catalog: Catalog, edit library: Library) -> Proposal
 
   delivered = @paths_by_document(catalog)
   names = delivered.keys().sorted()
-  var proposal = Proposal {}
+  var proposal = Proposal {}, index = TreeIndex.new()
   for at, name in names {
     invariant sends_what_is_due(proposal.changes, @licenses, catalog, @today, library.known)
     invariant takes_what_was_delivered(proposal.changes, @ledger)
@@ -87,7 +88,7 @@ pub fn Survey.propose(self, catalog: Catalog, edit library: Library) -> Proposal
     document = catalog.documents.get(name) else Document {}
 
     // Trouble with one document mustn't hold up another's withdrawal.
-    part = @propose_document(name, document, delivered[name], edit library) catch e {
+    part = @propose_document(name, document, delivered[name], edit library, edit index) catch e {
       changes = if may_pass(e.reason) { [] } else { @take_back(name, document, delivered[name]) }
       Proposal { changes, problems: [not_checked(name, e)] }
     }
@@ -125,6 +126,7 @@ fn Survey.propose_document(
   document: Document,
   delivered_paths: [Text],
   edit library: Library,
+  edit index: TreeIndex,
 ) -> Proposal {
   spec due = rights.newest_allowed(@licenses, document, @today)
   claim library.still_knows(old library.known)
@@ -157,6 +159,8 @@ fn Survey.propose_document(
 
   edition = rights.newest_allowed(@licenses, document, @today)
   if edition is none and delivered_paths.is_empty() {
+    tree = @tree else return Proposal {}
+    if index.lacks(tree, name) { return Proposal {} }
     return Proposal { problems: @warnings(name, document, @own_places(name), edit library) }
   }
 

@@ -160,6 +160,25 @@ test "neither notes nor editions are read if their sizes differ" with scenarios 
   })
 }
 
+test "documents that a customer has no license for and no file of cost no look each"
+    with scenarios {
+  with_tool(() => {
+    expect deliver_on("2022-06-01").exit_code == 0
+    for folder in ["", "tax/"] {
+      add_row("editions.csv", "{folder}a,1,2021-03-01,valid,vat-1")
+    }
+
+    with_few = operations_to_plan()
+    for n in 0..20 {
+      for path in ["{n}", "tax/{n}", "tax/volume-{n}/a", "wills/{n}"] {
+        add_row("editions.csv", "{path},1,2021-03-01,valid,vat-1")
+      }
+    }
+
+    expect operations_to_plan() == with_few
+  })
+}
+
 test "a copy that's made huge at any point isn't read to its end" with scenarios {
   with_unlicensed_copy(() => {
     start = sim.file_operations()

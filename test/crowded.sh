@@ -36,3 +36,20 @@ awk 'BEGIN {
 }'
 deliver
 grep -q 'trade/duty.txt: added edition 5000' out
+
+# The other customer, who may hold none of those editions, has 100,000 copies of one.
+tree=deliveries/baker/tree
+mkdir $tree/trade
+grep -v '^M-' catalog/licenses.csv > licenses.csv
+mv licenses.csv catalog/licenses.csv
+awk -v folder=$tree/trade 'BEGIN {
+  for (n = 0; n < 100000; n++) {
+    file = folder (n ? "/duty.clean-copy-" n ".txt" : "/duty.txt")
+    print "edition 4000" > file
+    close(file)
+  }
+}'
+code=0
+deliver || code=$?
+test $code = 1
+test "$(grep -c 'unrecorded copy of edition 4000,' out)" = 100000
