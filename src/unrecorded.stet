@@ -36,7 +36,12 @@ fn Survey.unrecorded_copies(
     if size_of(edition, edit library) is some(size) { barred_sizes.add(size) }
   }
 
-  suspects = @read_files(own, barred_sizes)
+  // After a lost ledger, most are copies of the chosen edition, whose file has been read already.
+  var suspects = @read_files(own, barred_sizes)
+  if rights.newest_allowed(@licenses, document, @today) is some(chosen) {
+    suspects.retain((_, text) => library.known.get(chosen.file) != text)
+  }
+
   if suspects.is_empty() { return Map() }
 
   sizes = Set.of(suspects.map((_, text) => text.size))

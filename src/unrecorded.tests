@@ -160,6 +160,15 @@ test "neither notes nor editions are read if their sizes differ" with scenarios 
   })
 }
 
+test "a copy of the chosen edition is cleared without reading the others" with scenarios {
+  with_tool(() => {
+    write_file("out/acme/tree/tax/vat.txt", "vat-2")
+    when_alike = operations_to_plan()
+    write_file("catalog/vat-1", "of another size")
+    expect operations_to_plan() == when_alike
+  })
+}
+
 test "documents that a customer has no license for and no file of cost no look each"
     with scenarios {
   with_tool(() => {
