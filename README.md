@@ -142,4 +142,4 @@ copies go to, what the renames do, when work/ may be cleared, recovery after a c
   folders, swaps folders for links, or shuts the program out. Denied access is only tested on a
   simulated disk.
 - Scripts try the built program on links, pipes, open files, closed output, real time zones, 5,000
-  documents and 200,000 taken names.
+  documents, 200,000 taken names and 100,000 unrecorded copies.

@@ -67,6 +67,24 @@ test "the highest edition is named, and the search stops at the first free path"
   })
 }
 
+test "the report replaces that of a changed file, but not past the first free path" with scenarios {
+  with_tool(() => {
+    write_file("out/acme/tree/tax/vat.txt", "notes")
+    expect deliver_on("2023-06-01").exit_code == 0
+    withdraw("vat-2")
+    withdraw("vat-3")
+    write_file("out/acme/tree/tax/vat.clean-copy-1.txt", "vat-2")
+    report = deliver_on("2023-06-02").stdout
+    expect report.contains(withdrawn_copy.replace("vat.txt", "vat.clean-copy-1.txt"))
+    expect not report.contains("You've changed")
+
+    remove_file("out/acme/tree/tax/vat.txt")
+    later = deliver_on("2023-06-03").stdout
+    expect later.contains("Edition 3 was withdrawn by the publisher. You've changed this file")
+    expect not later.contains("unrecorded")
+  })
+}
+
 test "a text that any allowed edition has isn't reported" with scenarios {
   with_tool(() => {
     for path in ["catalog/vat-{each(1, 2)}", "catalog/vat-3", "out/acme/tree/tax/vat.txt"] {
