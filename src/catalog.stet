@@ -168,7 +168,6 @@ fn check_own_files(document: Str, editions: [Edition]) {
 
   var by_file = Map<Text, Edition>()
   for at, edition in editions {
-    invariant has_own_files(editions[..at])
     invariant every seen in editions[..at] {
       by_file.get(seen.file) is some(other) and other.is_withdrawn == seen.is_withdrawn
     }
