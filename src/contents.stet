@@ -82,6 +82,15 @@ pub fn Library.fingerprint(edit self, file: Str) -> Fingerprint {
   claim @still_knows(old @known)
   claim if succeeds { @known.get(file) == result }
 
+  // Nothing is remembered but what was read from this very file.
+  claim every other: Text {
+    other == file or @known.get(other) == (old @known).get(other)
+  }
+
+  claim if @known.get(file) is some(contents) and not (old @known).has(file) {
+    any fingerprint(_, path) returned read { path == file and read == contents }
+  }
+
   contents = @learn(file)
   @files[contents] = file
   contents
