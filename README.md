@@ -114,10 +114,10 @@ off, each intact copy that can be read is still taken out if no license allows i
 lost too if a folder, a link or a pipe has its name, or a file has its folder's. That the document is
 reported, and that a copy which is allowed stays, are only tested.
 
-Proved, of unrecorded copies: of the editions whose files were read, a text counts against a customer
-just if some edition of the document has it and no allowed one does, and the highest that has it is named.
-Once a document's changes are worked out, the comparison can't fail them. Which files are looked at and
-read, and the report itself, are only tested.
+Proved, of the search for unrecorded copies: among the editions whose files were read, the texts that
+it looks for are just those that some edition of the document has and no allowed one does, each with the
+highest edition that has it. Its failure loses none of the document's changes. Which files are read,
+matching them to those texts, and the report itself, are only tested.
 
 Proved, of carrying out the changes: a delivery that doesn't fail hands on all of those changes, and none
 tries any others. None of their renames is made until the new files' folder has been synced, the ledger
@@ -131,9 +131,10 @@ would end it in, and that only the ledger is saved by the call that overwrites.
 
 Checked on every run: that a copy has the bytes that were planned.
 
-The rest is only tested: reading the catalog's rows, today's date, which customers are served, that their own
-tree and ledger are the ones compared, telling whose a file is, the paths that documents and clean
-copies go to, what the renames do, when work/ may be cleared, recovery after a cut, and the statements.
+The rest is only tested: reading the catalog's rows, today's date, which customers are served, that
+their own tree and ledger are the ones compared, telling whose a file is, the paths that documents and
+clean copies go to, what the renames do, when work/ may be cleared, recovery after a cut, and the
+statements.
 - Generated histories of two customers are compared with a simple model: their trees, what's printed,
   and each saved statement, with every change, reason and unrecorded copy in it.
 - Simulations try kills, power cuts, full and failing disks, a lost or restored ledger, two runs at
