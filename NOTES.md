@@ -1,9 +1,9 @@
 # Notes
 
 ## Open questions about the spec
-1. **Is a copy excused by an allowed edition of another document with the same bytes?** It isn't. Rights
-   go by document, so a file is only compared with the editions of the document whose path it's at. The
-   alternative is to search the whole catalog at every run for as long as such a copy is there.
+1. **Is a link in place of a document's folder a "failure to read" for `adopt`?** It isn't. No link is
+   followed, so nothing is at the document's path, and nothing is said. A file or a folder in the tree
+   that's shut off is one, since it may hide a copy, even if the document was never licensed.
 
 ## Rules that must always hold
 1. I hold the newest edition that any of my licenses allows, and no edition that none allows.
@@ -16,6 +16,9 @@
 7. A refused catalog changes no tree.
 8. A file that's reported as an unrecorded copy is never changed or removed for it.
 9. A file with the bytes of an edition of its document that I may hold is never reported as one.
+10. No file is adopted unless it has exactly the bytes of the edition that it's recorded as.
+11. Adopting changes nothing in any tree.
+12. Every adoption is in exactly one statement, even if a run is cut short.
 
 ## Other rules
 - A lasting license keeps only what was published while it was in force. An earlier edition is
@@ -26,8 +29,17 @@
   edition. Every run then reports it, until a person moves it.
 - If a run is cut short, and the customer then does what it had planned, such as deleting a lapsed
   file, that's stated as the run's change. The files can't show who did it.
-- No run rebuilds a lost ledger by guessing from the files. Those that are left behind stay the
+- Only `adopt` rebuilds a lost ledger from the files. Until then, those that are left behind stay the
   customer's, and are reported if they're unrecorded copies.
+- Rights go by document, so a file is only compared with the editions of the document whose path it's
+  at. Another document with the same bytes neither excuses a copy nor gets it adopted.
+- An adopted file is a delivered one from then on, and no longer the customer's own or an unrecorded copy.
+- If `adopt` is cut short after it has recorded its files, their statement keeps that run's date, and
+  comes before the next run's own. Meanwhile `plan` counts them as delivered.
+- `adopt` can't check a document whose folder can be entered but not listed, as any number of clean
+  copies may be there.
+- `plan --adopt` gives the trouble with adopting before the delivery's, and doesn't repeat a report that
+  both would make.
 - For an unrecorded copy that the ledger lists with other bytes, that report replaces "You've changed
   this file".
 - If a passing fault, such as a failing disk, stops the search for a document's unrecorded copies, the
@@ -45,7 +57,8 @@
 - If a file can't be moved into or out of a tree, the message names its path there, and not work/.
 - If an edition's file changes in the catalog, it's reissued to all who hold that edition.
 - A document that the customer deletes is delivered again. One that they move or copy is theirs, and
-  isn't tracked. So is every file that's there before the first run, or after a ledger is lost.
+  isn't tracked. So is every file that's there before the first run, or after a ledger is lost, unless
+  it's adopted.
 - A file that's open for writing waits for a later run. Linux only tells this to root and to the
   file's owner.
 - A file that the customer saves just as it leaves the tree is put back, as `vat.yours-1.txt` if its
