@@ -100,7 +100,7 @@ pub fn Delivery.carry_out(edit self, run: Run, library: Library, edit problems: 
     last Delivery.check_unchanged(_, checked) returned _ and checked == change
   }
 
-  @count_statements()
+  @records.count_statements(@home)
   @reserve_room(run)
   var staged = List<Change>()
   try_each(run.changes, edit problems, (_, change) => {
@@ -144,16 +144,6 @@ pub fn Delivery.carry_out(edit self, run: Run, library: Library, edit problems: 
   })
 
   @untouched = untouched
-}
-
-// The ledger may have been lost or restored. The count is put right before a run is recorded, so
-// that a statement with the next number can only be that run's.
-fn Delivery.count_statements(edit self) {
-  last_saved = @home.list_names("statements").filter_map(name => statement.number_in(name)).max()
-  @records.statement_count = max(@records.statement_count, last_saved else 0)
-  if @records.statement_count == Int.max_value() {
-    fail ledger.Damaged { message: "no statement can follow number {@records.statement_count}" }
-  }
 }
 
 // Keeps the new files from taking the room that the run's records will need. On a full disk, the
@@ -303,13 +293,8 @@ fn Delivery.save_statement(
 ) -> Statement {
   @records.statement_count += 1
   number = @records.statement_count
-  result = Statement { heading: "Statement {number} for {@customer}, {date}", changes, problems }
-  path = "statements/{statement.file_name(number, date)}"
-  @home.save_new(path, result.text()) catch io.Error { reason: :exists, .. } {
-    // It was saved just before a cut, and may have been read since.
-    @home.sync("statements")
-  }
-
+  result = Statement { heading: statement.heading(number, @customer, date), changes, problems }
+  result.save(@home, number, date)
   result
 }
 

@@ -4,6 +4,7 @@ import io
 import json { Json }
 import time { Date }
 import ./plan { Change, Holding }
+import ./statement
 
 pub const file_name = "ledger.json"
 
@@ -35,6 +36,16 @@ pub fn Ledger.record(edit self, change: Change) {
   match change.step.after() {
     some(holding) => @files[change.path] = holding
     none => _ = @files.swap_remove(change.path)
+  }
+}
+
+// The ledger may have been lost or restored. The count is put right before a run is recorded, so
+// that a statement with the next number can only be that run's.
+pub fn Ledger.count_statements(edit self, home: io.Folder) {
+  last_saved = home.list_names("statements").filter_map(name => statement.number_in(name)).max()
+  @statement_count = max(@statement_count, last_saved else 0)
+  if @statement_count == Int.max_value() {
+    fail Damaged { message: "no statement can follow number {@statement_count}" }
   }
 }
 

@@ -1,4 +1,5 @@
-// Lays out changes and their reasons, for a statement or a plan.
+// Lays out changes and their reasons, for a statement or a plan, and saves statements.
+import io
 import time { Date }
 import ./plan { Change, Problem, Step }
 
@@ -20,7 +21,20 @@ pub fn Statement.text(self) -> Text {
   out
 }
 
-pub fn file_name(number: Int, date: Date) -> Text { "{number.zero_pad(4)}-{date}.txt" }
+// `home` is the customer's folder.
+pub fn Statement.save(self, home: io.Folder, number: Int, date: Date) {
+  path = "statements/{file_name(number, date)}"
+  home.save_new(path, @text()) catch io.Error { reason: :exists, .. } {
+    // It was saved just before a cut, and may have been read since.
+    home.sync("statements")
+  }
+}
+
+pub fn heading(number: Int, customer: Str, date: Date) -> Text {
+  "Statement {number} for {customer}, {date}"
+}
+
+fn file_name(number: Int, date: Date) -> Text { "{number.zero_pad(4)}-{date}.txt" }
 
 // Returns a statement's number from its file's name, or none if it's some other file.
 pub fn number_in(name: Str) -> Int? {
