@@ -9,7 +9,7 @@ import ./delivery { Delivery }
 import ./ledger { Ledger, Run }
 import ./plan { Problem }
 import ./statement { Statement }
-import ./survey { Proposal, Survey }
+import ./survey { Findings, Proposal, Survey }
 
 // What's the same for every customer in a run.
 pub type Job {
@@ -41,13 +41,13 @@ pub fn Job.customers(self) -> List<Text> {
   names
 }
 
-// Prints what a delivery would do.
-pub fn Job.preview(edit self, customer: Str) {
+// Prints what a delivery would do, or what adopting and then a delivery would.
+pub fn Job.preview(edit self, customer: Str, adopts: Bool) {
   claim never uses files except [files.read]
 
   home = open_if_there(@deliveries, customer)
   tree = open_if_there(@deliveries, "{customer}/tree")
-  records = if home is some(folder) { ledger.load(folder) } else { Ledger { files: Map() } }
+  var records = if home is some(folder) { ledger.load(folder) } else { Ledger { files: Map() } }
   if home is some(folder) {
     // Planning needs no access to the private work folder.
     delivery.check_slots(folder, records) catch io.Error { reason: :denied, .. } {}
@@ -60,8 +60,19 @@ pub fn Job.preview(edit self, customer: Str) {
     return @print_plan(Statement { heading, changes: [], problems: [problem] })
   }
 
+  found = if adopts { @find_adoptions(customer, tree, records) } else { Findings {} }
+  records.adopt(found.adoptions)
   proposal = @propose(customer, tree, records)
-  @print_plan(Statement { heading, changes: proposal.changes, problems: proposal.problems })
+
+  // Both may have failed to read the same file.
+  reported = Set.of(found.problems)
+  problems = found.problems + proposal.problems.filter(problem => not reported.has(problem))
+  @print_plan(Statement {
+    heading,
+    adoptions: found.adoptions,
+    changes: proposal.changes,
+    problems,
+  })
 }
 
 pub fn Job.deliver(edit self, customer: Str) {
@@ -132,6 +143,16 @@ pub fn Job.deliver(edit self, customer: Str) {
 fn Job.propose(edit self, customer: Str, tree: read io.Folder?, records: Ledger) -> Proposal {
   licenses = @catalog.licenses_of(customer)
   Survey { tree, ledger: records, licenses, today: @today }.propose(@catalog, edit @library)
+}
+
+fn Job.find_adoptions(
+  edit self,
+  customer: Str,
+  tree: read io.Folder?,
+  records: Ledger,
+) -> Findings {
+  licenses = @catalog.licenses_of(customer)
+  Survey { tree, ledger: records, licenses, today: @today }.find_adoptions(@catalog, edit @library)
 }
 
 fn Job.print_plan(edit self, report: Statement) {

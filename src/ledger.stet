@@ -3,7 +3,7 @@ import codec
 import io
 import json { Json }
 import time { Date }
-import ./plan { Change, Holding }
+import ./plan { Adoption, Change, Holding }
 import ./statement
 
 pub const file_name = "ledger.json"
@@ -37,6 +37,10 @@ pub fn Ledger.record(edit self, change: Change) {
     some(holding) => @files[change.path] = holding
     none => _ = @files.swap_remove(change.path)
   }
+}
+
+pub fn Ledger.adopt(edit self, adoptions: [Adoption]) {
+  for adoption in adoptions { @files[adoption.path] = adoption.holding }
 }
 
 // The ledger may have been lost or restored. The count is put right before a run is recorded, so

@@ -19,13 +19,18 @@ data Options { command: Command }
 
 type Command =
   | rights(catalog: cli.File, Scope)  // list the editions that each customer may hold
-  | plan(catalog: cli.File, deliveries: cli.File, Scope)  // show what would change in the trees
+  // show what would change in the trees
+  | plan(catalog: cli.File, deliveries: cli.File, Scope, Preview)
   // change the trees, and write statements
   | deliver(catalog: cli.File, deliveries: cli.File, Scope)
 
 data Scope {
   on: Date?,        // the day to go by, in place of today
   customer: Text?,  // just this customer
+}
+
+data Preview {
+  adopt: Bool,  // as if adopt had been run first
 }
 
 Options is cli.Cli { command as "COMMAND" }
@@ -93,11 +98,11 @@ fn for_each_customer(
   if job.has_trouble { 1 } else { exit_code }
 }
 
-fn show_plan(catalog_path: Path, deliveries_path: Path, scope: Scope) -> u8 {
+fn show_plan(catalog_path: Path, deliveries_path: Path, scope: Scope, adopts: Bool) -> u8 {
   deliveries = io.Folder.open_to_read(deliveries_path)
   _lock = deliveries.lock(shared: true)
   var job = start_job(catalog_path, deliveries, scope)
-  for_each_customer(edit job, scope, (edit running, name) => running.preview(name))
+  for_each_customer(edit job, scope, (edit running, name) => running.preview(name, adopts))
 }
 
 fn deliver(catalog_path: Path, deliveries_path: Path, scope: Scope) -> u8 {
@@ -121,7 +126,8 @@ fn main() -> u8 {
   {
     match options.command {
       :rights(source, scope) => list_rights(source.path(), scope)
-      :plan(source, deliveries, scope) => show_plan(source.path(), deliveries.path(), scope)
+      :plan(source, deliveries, scope, preview) =>
+        show_plan(source.path(), deliveries.path(), scope, preview.adopt)
       :deliver(source, deliveries, scope) => deliver(source.path(), deliveries.path(), scope)
     }
   } catch failure {

@@ -15,6 +15,9 @@ pub type Step = add(Holding) | replace(held: Holding, wanted: Holding) | remove(
 
 pub data Change { path: Text, step: Step, reasons: List<Text> }
 
+// A file that was in the tree already, and is recorded as if it had been delivered.
+pub data Adoption { path: Text, holding: Holding }
+
 // Something that a person has to look at.
 pub data Problem { path: Text, message: Text }
 
@@ -98,6 +101,15 @@ pub const clean_copy_mark = ".clean-copy-"
 // A document's paths, best first, are tax/vat.pdf, tax/vat.clean-copy-1.pdf and so on.
 pub fn path_for(document: Str, rank: Int) -> Text {
   if rank == 0 { document } else { beside(document, "{clean_copy_mark}{rank}") }
+}
+
+// Undoes `path_for`. Returns none for a name that it never gives, such as vat.clean-copy-01.pdf.
+pub fn document_at(path: Str) -> (Text, Int)? {
+  (stem, some(rest)) = path.cut_text(clean_copy_mark) else return (path, 0)
+  digits = rest.cut('.').0
+  rank = try digits.parse_digits(10)
+  document = "{stem}{rest[digits.size..]}"
+  if path_for(document, rank) == path { (document, rank) } else { none }
 }
 
 // Puts a mark in a file's name, before its extension.

@@ -22,3 +22,14 @@ test "a clean copy goes beside the customer's file, and moves back when that's g
 expect path_for("tax/vat.pdf", 0) == "tax/vat.pdf"
 expect path_for("tax/vat.en.pdf", 2) == "tax/vat.en.clean-copy-2.pdf"
 expect path_for("tax.en/vat", 1) == "tax.en/vat.clean-copy-1"
+
+test "each path that a document can be given leads back to it" (rank: Size) {
+  document = each("tax/vat.pdf", "tax/vat.en.pdf", "tax.en/vat", ".vat", "vat.", "vat.clean-copy")
+  expect document_at(path_for(document, rank)) == (document, rank)
+}
+
+test "no other name is a clean copy's" {
+  number = each("", "0", "01", "-1", "+1", "1 ", "1a", "1.en", "99999999999999999999")
+  expect document_at("vat.clean-copy-{number}.pdf") is none
+  expect document_at("vat.pdf.clean-copy-1") is none
+}

@@ -68,4 +68,10 @@ pub fn cut_short_with_notes_in_slots() {
   remove_file("out/acme/tree/trade/duty.txt")
 }
 
+// What a statement or a plan says of an adoption.
+pub fn adopted(path: Str, edition: Int) -> Text {
+  "{path}: adopted edition {edition}\n"
+    + "  This file is an exact copy of edition {edition}, so deliveries now look after it.\n"
+}
+
 pub fn times_stated(line: Str) -> Int { files_in("out/acme/statements").join("").count(line) }

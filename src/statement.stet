@@ -1,14 +1,27 @@
 // Lays out changes and their reasons, for a statement or a plan, and saves statements.
 import io
 import time { Date }
-import ./plan { Change, Problem, Step }
+import ./plan { Adoption, Change, Problem, Step }
 
-pub data Statement { heading: Text, changes: List<Change>, problems: List<Problem> }
+pub data Statement {
+  heading: Text,
+  adoptions: List<Adoption> = [],
+  changes: List<Change>,
+  problems: List<Problem>,
+}
 
-pub fn Statement.is_empty(self) -> Bool { @changes.is_empty() and @problems.is_empty() }
+pub fn Statement.is_empty(self) -> Bool {
+  @adoptions.is_empty() and @changes.is_empty() and @problems.is_empty()
+}
 
 pub fn Statement.text(self) -> Text {
   var out = "{@heading}\n"
+  for adoption in @adoptions {
+    number = adoption.holding.edition
+    out.add("{adoption.path}: adopted edition {number}\n")
+    out.add("  This file is an exact copy of edition {number}, so deliveries now look after it.\n")
+  }
+
   for change in @changes {
     out.add("{change.path}: {describe(change.step)}\n")
     for reason in change.reasons { out.add("  {reason}\n") }

@@ -1,5 +1,5 @@
 // Compares a customer's tree with their rights, and proposes the changes. It only reads.
-part survey_terms, unrecorded
+part adoptable, survey_terms, unrecorded
 
 import io
 import system { FsError }
@@ -7,7 +7,7 @@ import time { Date }
 import ./catalog { Catalog }
 import ./contents { Library }
 import ./ledger { Ledger }
-import ./plan { Change, Fingerprint, Found, Holding, Problem, Step }
+import ./plan { Adoption, Change, Fingerprint, Found, Holding, Problem, Step }
 import ./reasons
 import ./rights { Document, Edition, License }
 import ./tree_index { TreeIndex }

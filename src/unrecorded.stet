@@ -44,15 +44,21 @@ fn Survey.unrecorded_copies(
 
   if suspects.is_empty() { return Map() }
 
-  sizes = Set.of(suspects.map((_, text) => text.size))
+  learn_editions(document, suspects, edit library)
+  barred = @barred_texts(document, library.known)
+  Map.of_pairs(suspects.filter_map((path, text) => (copy path, try barred.get(text))))
+}
+
+// Reads the editions that are as long as one of these texts.
+fn learn_editions(document: Document, texts: Map<Text, Fingerprint>, edit library: Library) {
+  claim library.still_knows(old library.known)
+
+  sizes = Set.of(texts.map((_, text) => text.size))
   for edition in document.editions {
     if size_of(edition, edit library) is some(size) and sizes.has(size) {
       _ = library.learn(edition.file) catch e { pass_over_lost(e) }
     }
   }
-
-  barred = @barred_texts(document, library.known)
-  Map.of_pairs(suspects.filter_map((path, text) => (copy path, try barred.get(text))))
 }
 
 // Reads the files that have one of these sizes, and returns their contents by path.

@@ -1,0 +1,132 @@
+// Finds the files in a tree that are exact copies of editions, and can be recorded as delivered.
+part of survey
+
+pub data Findings { adoptions: List<Adoption> = [], problems: List<Problem> = [] }
+
+// The paths in a tree that a delivery could have given, as far as its folders have been listed.
+data Candidates { listed: Set<Text> = Set(), ranks: Map<Text, List<Int>> = Map() }
+
+pub fn Survey.find_adoptions(self, catalog: Catalog, edit library: Library) -> Findings {
+  tree = @tree else return Findings {}
+  var findings = Findings {}, candidates = Candidates {}
+  for name in catalog.documents.keys().sorted() {
+    findings.adoptions += {
+      paths = candidates.paths_of(tree, name)
+      @adoptions_of(tree, name, catalog.documents[name], paths, edit library)
+    } catch e {
+      findings.problems.push(not_checked(name, e))
+      continue
+    }
+  }
+
+  findings
+}
+
+// Returns the document's paths that are taken, best first. A clean copy may have any number, so
+// only a listing finds them all.
+fn Candidates.paths_of(edit self, tree: io.Folder, document: Str) -> List<Text> {
+  folder: Str = if document.cut_last('/') is (above, some(_)) { above } else { "" }
+  if not @listed.has(folder) {
+    names = tree.list_names(folder) catch e {
+      pass_over_absent(e)
+      List<Text>()
+    }
+
+    for name in names {
+      path = if folder.is_empty() { copy name } else { "{folder}/{name}" }
+      if plan.document_at(path) is some((owner, rank)) {
+        @ranks.get_or_insert(owner, []).push(rank)
+      }
+    }
+
+    @listed.add(folder)
+  }
+
+  ranks = @ranks.get(document) else return []
+  ranks.sorted().map(rank => plan.path_for(document, rank))
+}
+
+// Sizes are compared first, so most notes and editions aren't read.
+fn Survey.adoptions_of(
+  self,
+  tree: io.Folder,
+  name: Str,
+  document: Document,
+  paths: [Text],
+  edit library: Library,
+) -> List<Adoption> {
+  if paths.is_empty() { return [] }
+
+  var sizes = Set<Int>()
+  for edition in document.editions {
+    if size_of(edition, edit library) is some(size) { sizes.add(size) }
+  }
+
+  texts = @unrecorded_texts(tree, paths, sizes)
+  learn_editions(document, texts, edit library)
+  numbers = @editions_to_adopt(document, library.known)
+  var adoptions = List<Adoption>()
+  for path, text in texts {
+    edition = numbers.get(text) else continue
+    adoptions.push(Adoption { path, holding: Holding { document: name, edition, contents: text } })
+  }
+
+  adoptions
+}
+
+// Reads the regular files that have one of these sizes. Returns their contents by path, apart from
+// those that the ledger has already.
+fn Survey.unrecorded_texts(
+  self,
+  tree: io.Folder,
+  paths: [Text],
+  sizes: Set<Int>,
+) -> Map<Text, Fingerprint> {
+  var texts = Map<Text, Fingerprint>()
+  for path in paths {
+    text = {
+      size = contents.regular_size(tree.stat(path)) else continue
+      if not sizes.has(size) { continue }
+      contents.read_expecting(tree, path, size)
+    } catch e {
+      pass_over_absent(e)
+      continue
+    }
+
+    if @ledger.files.get(path)?.contents != text { texts[path] = text }
+  }
+
+  texts
+}
+
+// Takes the contents of the catalog's files, as far as they've been read. Returns the edition that
+// a file with each of the document's texts is recorded as.
+fn Survey.editions_to_adopt(
+  self,
+  document: Document,
+  known: Map<Text, Fingerprint>,
+) -> Map<Fingerprint, Int> {
+  var best = Map<Fingerprint, Int>(), has_allowed = Set<Fingerprint>()
+  for edition in document.editions {
+    text = known.get(edition.file) else continue
+    if rights.is_allowed(@licenses, document, edition, @today) {
+      best[text] = max(edition.number, best.get(text) else edition.number)
+      has_allowed.add(text)
+    }
+  }
+
+  for edition in document.editions {
+    text = known.get(edition.file) else continue
+    if not has_allowed.has(text) {
+      best[text] = max(edition.number, best.get(text) else edition.number)
+    }
+  }
+
+  best
+}
+
+// These mean that no regular file is there, short of following a link. One that's shut off may be.
+fn pass_over_absent(failure: io.Error) {
+  if failure.reason is :denied { fail failure }
+  pass_over_lost(failure)
+}
