@@ -3,10 +3,11 @@
 import file_changes
 import io
 import time { Date }
+import ./adoption
 import ./catalog { Catalog }
 import ./contents { Library }
 import ./delivery { Delivery }
-import ./ledger { Ledger, Run }
+import ./ledger { Adopted, Ledger, Run }
 import ./plan { Problem }
 import ./statement { Statement }
 import ./survey { Findings, Proposal, Survey }
@@ -125,6 +126,7 @@ pub fn Job.deliver(edit self, customer: Str) {
   }
 
   var delivery = Delivery.open(@deliveries, customer)
+  if delivery.state_adoptions() is some(owed) { @print(owed) }
   if delivery.settle([]) is some(interrupted) { @print(interrupted) }
   delivery.clear_slots()
 
@@ -138,6 +140,31 @@ pub fn Job.deliver(edit self, customer: Str) {
   delivery.carry_out(Run(@today, proposal.changes), @library, edit problems)
   if delivery.settle(problems) is some(finished) { @print(finished) }
   delivery.clear_slots()
+}
+
+// Records the exact copies of editions in the customer's tree as delivered.
+pub fn Job.adopt(edit self, customer: Str) {
+  home = open_if_there(@deliveries, customer) else return
+  var records = ledger.load(home)
+  delivery.check_slots(home, records)
+  if records.unsettled is not none {
+    message = "A delivery was cut short. Nothing is adopted until the next one has settled it."
+    problem = Problem { path: ledger.file_name, message }
+    return @print(statement.unchanged(customer, @today, [problem]))
+  }
+
+  if adoption.state(home, customer, edit records, []) is some(owed) { @print(owed) }
+
+  tree = open_if_there(home, "tree")
+  found = @find_adoptions(customer, tree, records)
+  if found.adoptions.is_empty() {
+    return @print(statement.unchanged(customer, @today, found.problems))
+  }
+
+  adoption.record(home, edit records, Adopted { date: @today, adoptions: found.adoptions })
+  if adoption.state(home, customer, edit records, found.problems) is some(finished) {
+    @print(finished)
+  }
 }
 
 fn Job.propose(edit self, customer: Str, tree: read io.Folder?, records: Ledger) -> Proposal {

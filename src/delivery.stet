@@ -9,6 +9,7 @@ import file_changes
 import io
 import json
 import time { Date }
+import ./adoption
 import ./catalog { folders_above }
 import ./contents { Library }
 import ./ledger { Ledger, Run }
@@ -66,6 +67,11 @@ pub fn check_slots(home: io.Folder, records: Ledger) {
 
 // An empty file of this name is among the slots for as long as they may hold the customer's notes.
 fn flag_name(run: Run) -> Text { "{flag_prefix}{run.id}" }
+
+// Saves the statement of an adoption that was cut short, before a delivery can take its number.
+pub fn Delivery.state_adoptions(edit self) -> Statement? {
+  adoption.state(@home, @customer, edit @records, [])
+}
 
 // Drops the paths from the ledger, so that whatever the customer puts there later is their own.
 pub fn Delivery.forget(edit self, paths: [Text]) {

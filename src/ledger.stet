@@ -11,8 +11,11 @@ pub const file_name = "ledger.json"
 pub data Ledger {
   files: Map<Text, Holding>,  // what was delivered, by its path in the tree
   statement_count: Int = 0,
-  unsettled: Run? = none,  // changes that may or may not have been made
+  unsettled: Run? = none,     // changes that may or may not have been made
+  unstated: Adopted? = none,  // adoptions that are in `files`, but whose statement may not be saved
 }
+
+pub data Adopted { date: Date, adoptions: List<Adoption> }
 
 pub data Run {
   date: Date,

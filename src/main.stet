@@ -23,6 +23,8 @@ type Command =
   | plan(catalog: cli.File, deliveries: cli.File, Scope, Preview)
   // change the trees, and write statements
   | deliver(catalog: cli.File, deliveries: cli.File, Scope)
+  // record the exact copies of editions in the trees as delivered
+  | adopt(catalog: cli.File, deliveries: cli.File, Scope)
 
 data Scope {
   on: Date?,        // the day to go by, in place of today
@@ -117,6 +119,13 @@ fn deliver(catalog_path: Path, deliveries_path: Path, scope: Scope) -> u8 {
   for_each_customer(edit job, scope, (edit running, name) => running.deliver(name))
 }
 
+fn adopt(catalog_path: Path, deliveries_path: Path, scope: Scope) -> u8 {
+  deliveries = io.Folder.open_to_edit(deliveries_path)
+  _lock = deliveries.lock()
+  var job = start_job(catalog_path, deliveries, scope)
+  for_each_customer(edit job, scope, (edit running, name) => running.adopt(name))
+}
+
 fn report(exit_code: u8, message: Str) -> u8 {
   io.report(exit_code, "holdings: {system.unquoted_line(message)}")
 }
@@ -129,6 +138,7 @@ fn main() -> u8 {
       :plan(source, deliveries, scope, preview) =>
         show_plan(source.path(), deliveries.path(), scope, preview.adopt)
       :deliver(source, deliveries, scope) => deliver(source.path(), deliveries.path(), scope)
+      :adopt(source, deliveries, scope) => adopt(source.path(), deliveries.path(), scope)
     }
   } catch failure {
     report(2, match failure {

@@ -52,7 +52,7 @@ test "a catalog whose revision was saved over the last one is refused, and chang
     add_row("editions.csv", "tax/vat.txt,4,2024-01-01,valid,vat-2")
     write_file("catalog/vat-2", "vat-4")
     before = files_in("out")
-    command = each("rights catalog", "plan catalog out", "deliver catalog out")
+    command = each("rights catalog", "plan catalog out", "deliver catalog out", "adopt catalog out")
     expect run_command("{command} --on 2024-01-01")
       == refused("editions.csv: vat-2 is the file of both editions 2 and 4 of tax/vat.txt")
     expect files_in("out") == before

@@ -1,0 +1,126 @@
+// What `adopt` saves and says, and what deliveries then do with its files.
+import server/scenarios {
+  CommandResult, main_host, read_file, remove_file, run_command, write_file,
+}
+import ./publisher { add_row, files_in }
+import ./scenes {
+  adopted, before_lapse, cut_short_with_notes_in_slots, deliver_on, lapse, set_mode, tree,
+  with_tool,
+}
+
+fn adopt_on(date: Str) -> CommandResult { run_command("adopt catalog out --on {date}") }
+
+fn has_folder(path: Str) -> Bool { main_host().edit_disk(disk => disk.is_folder("out/{path}")) }
+
+test "an adopted file is kept, updated, rolled back and removed, and a spare one dropped"
+    with scenarios {
+  with_tool(() => {
+    write_file("out/acme/tree/tax/vat.txt", "vat-2")
+    write_file("out/acme/tree/tax/vat.clean-copy-2.txt", "vat-1")
+    write_file("out/acme/tree/trade/duty.txt", "duty-1")
+    before = tree()
+    expected = "Statement 1 for acme, 2023-06-01\n"
+      + adopted("tax/vat.txt", 2)
+      + adopted("tax/vat.clean-copy-2.txt", 1)
+      + adopted("trade/duty.txt", 1)
+    expect adopt_on("2023-06-01") == CommandResult { stdout: "{expected}\n" }
+    expect files_in("out/acme/statements") == ["0001-2023-06-01.txt={expected}"]
+    expect tree() == before
+    expect adopt_on("2023-06-01") == CommandResult {}
+
+    expect deliver_on("2023-06-01").stdout.starts_with("Statement 2 for acme")
+    expect tree() == ["tax/vat.txt=vat-3", "trade/duty.txt=duty-1"]
+    expect deliver_on("2024-01-01").exit_code == 0
+    expect tree() == ["tax/vat.txt=vat-2"]
+  })
+}
+
+test "an adopted file is left alone once it's written in" with scenarios {
+  with_tool(() => {
+    write_file("out/acme/tree/trade/duty.txt", "duty-1")
+    expect adopt_on("2023-06-01").exit_code == 0
+    write_file("out/acme/tree/trade/duty.txt", "DUTY-1")
+    expect adopt_on("2024-01-01") == CommandResult {}
+    expect deliver_on("2024-01-01").stdout.contains("You've changed this file")
+    expect tree() == ["tax/vat.txt=vat-2", "trade/duty.txt=DUTY-1"]
+  })
+}
+
+test "with nothing to adopt, nothing is saved or created" with scenarios {
+  with_tool(() => {
+    add_row("licenses.csv", "C,baker,Tax,2023-01-01,,temporary")
+    add_row("licenses.csv", "D,clark,Tax,2023-01-01,,temporary")
+    write_file("out/acme/tree/tax/vat.txt", "notes")
+    write_file("out/baker/contract", "")
+    before = files_in("out")
+    expect adopt_on("2023-06-01") == CommandResult {}
+    expect files_in("out") == before
+    expect not ["acme/statements", "acme/work", "baker/tree", "clark"].any(path => has_folder(path))
+  })
+}
+
+test "a document that couldn't be checked is reported, in the statement if there is one"
+    with scenarios {
+  with_tool(() => {
+    write_file("out/acme/tree/tax/vat.txt", "vat-2")
+    write_file("out/acme/tree/trade/duty.txt", "duty-1")
+    set_mode("acme/tree/tax/vat.txt", 0)
+    trouble = """
+      tax/vat.txt: NEEDS ATTENTION
+        It couldn't be checked: out/acme/tree/tax/vat.txt: access is denied
+
+      """
+    expected = "Statement 1 for acme, 2023-06-01\n{adopted("trade/duty.txt", 1)}{trouble}"
+    expect adopt_on("2023-06-01") == CommandResult { exit_code: 1, stdout: "{expected}\n" }
+    expect adopt_on("2023-06-01")
+      == CommandResult { exit_code: 1, stdout: "No changes for acme, 2023-06-01\n{trouble}\n" }
+    expect files_in("out/acme/statements") == ["0001-2023-06-01.txt={expected}"]
+  })
+}
+
+test "after a delivery that was cut short, the customer is skipped until it's settled"
+    with scenarios {
+  before_lapse(() => {
+    cut_short_with_notes_in_slots()
+    add_row("licenses.csv", "D,baker,Tax,2023-01-01,,temporary")
+    write_file("out/baker/tree/tax/vat.txt", "vat-1")
+    write_file("out/acme/tree/tax/vat.clean-copy-5.txt", "vat-1")
+    before = files_in("out/acme")
+    expect run_command("plan catalog out --adopt --customer acme").stdout.contains("cut short")
+    expect adopt_on("2024-01-01") == CommandResult {
+      exit_code: 1,
+      stdout: """
+        No changes for acme, 2024-01-01
+        ledger.json: NEEDS ATTENTION
+          A delivery was cut short. Nothing is adopted until the next one has settled it.
+
+        Statement 1 for baker, 2024-01-01
+        {adopted("tax/vat.txt", 1)}
+
+        """,
+    }
+
+    expect files_in("out/acme") == before
+    _ = run_command(lapse)
+    expect adopt_on("2024-01-01").stdout.contains(adopted("tax/vat.clean-copy-5.txt", 1))
+  })
+}
+
+test "a customer whose work folder may hold notes is skipped" with scenarios {
+  before_lapse(() => {
+    backup = read_file("out/acme/ledger.json") else panic("it's saved")
+    cut_short_with_notes_in_slots()
+    write_file("out/acme/work/run-1", "")
+    if each(true, false) {
+      remove_file("out/acme/ledger.json")
+    } else {
+      write_file("out/acme/ledger.json", backup)
+    }
+
+    before = files_in("out")
+    result = run_command(each("adopt catalog out", "plan catalog out --adopt"))
+    expect result.exit_code == 1 and result.stdout == ""
+    expect result.stderr.ends_with("Move them out first.\n")
+    expect files_in("out") == before
+  })
+}
