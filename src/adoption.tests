@@ -124,3 +124,33 @@ test "a customer whose work folder may hold notes is skipped" with scenarios {
     expect files_in("out") == before
   })
 }
+
+test "a folder with just a tree is served only when it's named, and only for adopting"
+    with scenarios {
+  with_tool(() => {
+    write_file("out/gone/tree/tax/vat.txt", "vat-1")
+    write_file("out/gone/inner/tree/tax/vat.txt", "vat-1")
+    write_file("out/odd/tree", "a file")
+    write_file("out/bare/contract", "")
+    before = files_in("out")
+    for command in ["adopt catalog out", "plan catalog out --adopt"] {
+      expect run_command("{command} --on 2020-01-01") == CommandResult {}
+      for name in ["odd", "bare", "nobody", "gone/inner", "../out/gone", "gone/"] {
+        expect run_command("{command} --customer {name}").exit_code == 2
+      }
+    }
+
+    for command in ["plan", "deliver"] {
+      expect run_command("{command} catalog out --customer gone").exit_code == 2
+    }
+
+    planned = run_command("plan catalog out --adopt --customer gone")
+    expect planned.stdout.contains("{adopted("tax/vat.txt", 1)}tax/vat.txt: removed edition 1")
+    expect files_in("out") == before
+
+    expect run_command("adopt catalog out --customer gone").stdout
+      .starts_with("Statement 1 for gone")
+    expect deliver_on("2020-01-01").stdout.starts_with("Statement 2 for gone")
+    expect files_in("out/gone/tree").is_empty()
+  })
+}

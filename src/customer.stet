@@ -22,21 +22,22 @@ pub type Job {
   pub output_failure: io.Error? = none,
 }
 
-// A customer who has lost all their licenses still has a tree to empty.
-pub fn Job.customers(self) -> List<Text> {
+// A customer who has lost all their licenses still has a tree to empty. `newcomer` names a folder
+// that needs no ledger, if it has a tree.
+pub fn Job.customers(self, newcomer: Text?) -> List<Text> {
   var names = @catalog.licenses.keys()
   for entry in @deliveries.list() {
     if entry.stat.kind is not :folder or @catalog.licenses.has(entry.name) { continue }
 
     // A folder that's closed to this user, such as lost+found, isn't one that it has delivered to.
-    has_ledger = contents.exists(
-      @deliveries,
-      "{entry.name}/{ledger.file_name}",
-    ) catch io.Error { reason: :denied, .. } {
+    is_served = {
+      contents.exists(@deliveries, "{entry.name}/{ledger.file_name}")
+        or (entry.name == newcomer and @deliveries.stat("{entry.name}/tree")?.kind == :folder)
+    } catch io.Error { reason: :denied, .. } {
       false
     }
 
-    if has_ledger { names.push(entry.name) }
+    if is_served { names.push(entry.name) }
   }
 
   names

@@ -84,10 +84,12 @@ fn start_job(catalog_path: Path, take deliveries: io.Folder, scope: Scope) -> Jo
 fn for_each_customer(
   edit job: Job,
   scope: Scope,
+  adopts: Bool,
   serve: fn(edit Job, Str) fails io.Error | ledger.Damaged,
 ) -> u8 {
   var exit_code: u8 = 0
-  for name in scope.choose(job.customers()) {
+  newcomer = if adopts { scope.customer } else { none }
+  for name in scope.choose(job.customers(newcomer)) {
     serve(edit job, name) catch failure {
       exit_code = report(1, match failure {
         ledger.Damaged(e) => "{name}: {e.message}"
@@ -104,7 +106,7 @@ fn show_plan(catalog_path: Path, deliveries_path: Path, scope: Scope, adopts: Bo
   deliveries = io.Folder.open_to_read(deliveries_path)
   _lock = deliveries.lock(shared: true)
   var job = start_job(catalog_path, deliveries, scope)
-  for_each_customer(edit job, scope, (edit running, name) => running.preview(name, adopts))
+  for_each_customer(edit job, scope, adopts, (edit running, name) => running.preview(name, adopts))
 }
 
 fn deliver(catalog_path: Path, deliveries_path: Path, scope: Scope) -> u8 {
@@ -116,14 +118,14 @@ fn deliver(catalog_path: Path, deliveries_path: Path, scope: Scope) -> u8 {
   // The lock comes first, so that a run that had to wait doesn't go by a stale catalog or date.
   _lock = deliveries.lock()
   var job = start_job(catalog_path, deliveries, scope)
-  for_each_customer(edit job, scope, (edit running, name) => running.deliver(name))
+  for_each_customer(edit job, scope, adopts: false, (edit running, name) => running.deliver(name))
 }
 
 fn adopt(catalog_path: Path, deliveries_path: Path, scope: Scope) -> u8 {
   deliveries = io.Folder.open_to_edit(deliveries_path)
   _lock = deliveries.lock()
   var job = start_job(catalog_path, deliveries, scope)
-  for_each_customer(edit job, scope, (edit running, name) => running.adopt(name))
+  for_each_customer(edit job, scope, adopts: true, (edit running, name) => running.adopt(name))
 }
 
 fn report(exit_code: u8, message: Str) -> u8 {
