@@ -5,7 +5,7 @@ import ./model {
   Customer, Day, Delivered, Document, Edition, License, Listing, Publisher, Span, Tree, date,
 }
 import ./publisher { files_in }
-import ./scenes { with_tool }
+import ./scenes { adopted, with_tool }
 
 type Rank = Int where 0 <= it <= 1
 
@@ -113,6 +113,49 @@ fn World.run(edit self, today: Day, only: Customer?) {
   expect planned == CommandResult { exit_code, stdout: plan }
 }
 
+fn World.adopt(edit self, today: Day, only: Customer?) {
+  @publisher.write_catalog()
+  scope = if only is some(customer) { " --customer {customer.name}" } else { "" }
+  folders = Customer.all.map(customer => files_in("out/{customer.name}"))
+  statements = Customer.all.map(customer => files_in("out/{customer.name}/statements"))
+  planned = run_command("plan catalog out --adopt --on {date(today)}{scope}")
+  expect Customer.all.map(customer => files_in("out/{customer.name}")) == folders
+  result = run_command("adopt catalog out --on {date(today)}{scope}")
+
+  // `run` checks that a plain plan is what a delivery does.
+  next = run_command("plan catalog out --on {date(today)}{scope}")
+  var plan = "", report = ""
+  for at, customer in Customer.all {
+    home = "out/{customer.name}"
+    is_served = only is none or only == customer
+    adoptions = if is_served { @publisher.adoptions(customer, @trees[at], today) } else { Map() }
+    title = "for {customer.name}, {date(today)}\n"
+    body = adoptions.map((path, file) => adopted(path, file.number)).join("")
+    both = body + section(next.stdout, title)
+    if not both.is_empty() { plan.add("Plan {title}{both}\n") }
+    if adoptions.is_empty() {
+      expect files_in(home) == folders[at]
+      continue
+    }
+
+    number = statements[at].size + 1
+    text = "Statement {number} {title}{body}"
+    report.add("{text}\n")
+    expect files_in("{home}/statements")
+      == statements[at] + ["{number.zero_pad(4)}-{date(today)}.txt={text}"]
+    expect files_in("{home}/tree") == @trees[at].files()
+
+    var ledger = @trees[at].ledger()
+    for path, file in adoptions { ledger[path] = file }
+    @trees[at].set_ledger(ledger)
+    json = read_file("{home}/ledger.json") else panic("adopting saves it")
+    @backups.push(Backup { customer, saved: json, ledger })
+  }
+
+  expect result == CommandResult { stdout: report }
+  expect planned == CommandResult { exit_code: next.exit_code, stdout: plan }
+}
+
 // Returns the lines from a heading to the next blank one, or "" if there's no such heading.
 fn section(output: Str, title: Str) -> Text {
   rest = output.cut_text(title).1 else return ""
@@ -132,6 +175,29 @@ fn listings_for(spans: [Span?; 3], extra: Listing) -> List<Listing> {
   listings
 }
 
+fn World.new(
+  licenses: [License],
+  spans: [Span?; 3],
+  extra: Listing,
+  revisions: [Revision],
+) -> World {
+  originals = Document.all.map(document => Revision { document, day: 0, is_withdrawn: false })
+  editions = (originals + revisions.sorted_by(revision => revision.day)).map(revision => {
+    Edition { document: revision.document, day: revision.day, is_withdrawn: revision.is_withdrawn }
+  })
+
+  World {
+    publisher: Publisher { editions, listings: listings_for(spans, extra), licenses },
+    trees: [Tree {}, Tree {}],
+  }
+}
+
+fn World.play_all(edit self, events: [Event?]) {
+  for event in events {
+    if event is some(happening) { @play(happening) }
+  }
+}
+
 test "any history leaves the trees and statements that a simple model gives" (
   licenses: [License; 6],
   spans: [Span?; 3],
@@ -140,27 +206,39 @@ test "any history leaves the trees and statements that a simple model gives" (
   turns: [Turn; 8],
 ) with scenarios {
   set_time_limit(120s)
-  originals = Document.all.map(document => Revision { document, day: 0, is_withdrawn: false })
-  editions = (originals + revisions.sorted_by(revision => revision.day)).map(revision => {
-    Edition { document: revision.document, day: revision.day, is_withdrawn: revision.is_withdrawn }
-  })
-
-  var world = World {
-    publisher: Publisher {
-      editions,
-      listings: listings_for(spans, extra),
-      licenses: copy licenses[..],
-    },
-    trees: [Tree {}, Tree {}],
-  }
-
+  var world = World(licenses, spans, extra, revisions)
   with_tool(
     () => for turn in turns {
-      for event in turn.events {
-        if event is some(happening) { world.play(happening) }
+      world.play_all(turn.events)
+      world.run(turn.today, turn.only)
+    }
+  )
+}
+
+// A file that's put in a tree ahead of an adoption, so that most have something to find.
+data Leftover { customer: Customer, rank: Rank, edition: u8 }
+
+test "so does any history in which files are adopted between the deliveries" (
+  licenses: [License; 6],
+  spans: [Span?; 3],
+  extra: Listing,
+  revisions: [Revision; 4],
+  rounds: [([Leftover; 2], Turn, Turn); 4],
+) with scenarios {
+  set_time_limit(120s)
+  var world = World(licenses, spans, extra, revisions)
+  with_tool(
+    () => for (leftovers, adoption, delivery) in rounds {
+      for leftover in leftovers {
+        editions = world.publisher.editions
+        document = editions[Int(leftover.edition) % editions.size].document
+        world.play(:copy_edition(leftover.customer, document, leftover.rank, leftover.edition))
       }
 
-      world.run(turn.today, turn.only)
+      world.play_all(adoption.events)
+      world.adopt(adoption.today, adoption.only)
+      world.play_all(delivery.events)
+      world.run(delivery.today, delivery.only)
     }
   )
 }

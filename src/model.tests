@@ -185,6 +185,31 @@ pub fn Publisher.unrecorded(self, customer: Customer, tree: Tree, today: Day) ->
   copies
 }
 
+// Returns the files that should be adopted, by their paths, in the order of their statement.
+pub fn Publisher.adoptions(
+  self,
+  customer: Customer,
+  tree: Tree,
+  today: Day,
+) -> Map<Text, Delivered> {
+  var adoptions = Map<Text, Delivered>()
+  for document in Document.all.sorted_by(document => document.path()) {
+    // No history is long enough to make this many clean copies.
+    for rank in 0..20 {
+      text = tree.own.get(document.path(rank)) else continue
+      var alike = List<Int>()
+      for number, edition in @editions {
+        if edition.document == document and @text_of(number) == text { alike.push(number) }
+      }
+
+      number = alike.filter(n => @allows(customer, n, today)).max() else alike.max() else continue
+      adoptions[document.path(rank)] = Delivered { number, text }
+    }
+  }
+
+  adoptions
+}
+
 // Returns the tree as a delivery should leave it.
 pub fn Publisher.deliver(self, customer: Customer, before: Tree, today: Day) -> Tree {
   var after = Tree { own: before.own, altered: before.altered }
