@@ -315,8 +315,12 @@ fn Survey.places(self, name: Str, delivered_paths: [Text]) -> List<Place> {
     places.push(@inspect(name, plan.path_for(name, places.size)))
   }
 
+  // Any number of a document's copies may have been adopted.
+  var seen = Set.of(places.map(place => place.path))
   for path in delivered_paths {
-    if not places.any(place => place.path == path) { places.push(@inspect(name, path)) }
+    if seen.has(path) { continue }
+    seen.add(path)
+    places.push(@inspect(name, path))
   }
 
   places

@@ -53,3 +53,10 @@ code=0
 deliver || code=$?
 test $code = 1
 test "$(grep -c 'unrecorded copy of edition 4000,' out)" = 100000
+
+# Those are adopted, and then removed.
+timeout 20 "$PROGRAM" adopt catalog deliveries --on 2026-06-01 > out
+test "$(grep -c 'adopted edition 4000$' out)" = 100000
+deliver
+test "$(grep -c 'removed edition 4000$' out)" = 100000
+test ! -e $tree/trade

@@ -1,5 +1,6 @@
 #!/bin/sh
-# Delivers 5,000 documents, and rolls them back in runs that are killed at different times.
+# Delivers 5,000 documents, and rolls them back in runs that are killed at different times. Then
+# adopts them likewise.
 set -eu
 
 count=5000
@@ -40,3 +41,16 @@ done
 test "$(count_holding 'edition 1')" = $count
 test "$(cat deliveries/acme/statements/* | grep -c 'rolled back')" = $count
 test -z "$(ls deliveries/acme/work)"
+
+# The ledger is lost, and the files are adopted in runs that are killed at different times.
+rm deliveries/acme/ledger.json
+for seconds in 0.02 0.04 0.06 0.08 0.1 0.12 0.14 0.16 0.2 0.3; do
+  code=0
+  timeout -s KILL $seconds "$PROGRAM" adopt catalog deliveries --on 2023-01-01 > out || code=$?
+  test $code = 0 || test $code = 137
+done
+
+"$PROGRAM" adopt catalog deliveries --on 2023-01-01 > out
+test "$(cat deliveries/acme/statements/* | grep -c 'adopted edition 1')" = $count
+"$PROGRAM" deliver catalog deliveries --on 2023-01-01 > out
+test ! -s out

@@ -73,6 +73,18 @@ test -p $tree/tax/vat.clean-copy-1.txt
 cmp outside/vat.txt catalog/files/vat-3.txt
 cmp $tree/tax/vat.clean-copy-2.txt catalog/files/vat-2.txt
 
+# Adopting follows no link and opens no pipe either, and finds a copy past a free path.
+mkdir -p taken/gone/tree/tax
+cp catalog/files/duty-1.txt outside/duty.txt
+ln -s "$PWD/outside" taken/gone/tree/trade
+ln -s "$PWD/outside/vat.txt" taken/gone/tree/tax/vat.txt
+mkfifo taken/gone/tree/tax/vat.clean-copy-1.txt
+cp catalog/files/vat-1.txt taken/gone/tree/tax/vat.clean-copy-3.txt
+for command in 'plan --adopt' adopt; do
+  expect_exit 0 "$PROGRAM" $command catalog taken --customer gone --on 2026-06-01
+  test "$(grep adopted out)" = 'tax/vat.clean-copy-3.txt: adopted edition 1'
+done
+
 # A file in place of a folder is left alone.
 echo mine > $tree/trade
 deliver 1 2026-06-01
