@@ -7,9 +7,13 @@ pub data Findings { adoptions: List<Adoption> = [], problems: List<Problem> = []
 data Candidates { listed: Set<Text> = Set(), ranks: Map<Text, List<Int>> = Map() }
 
 pub fn Survey.find_adoptions(self, catalog: Catalog, edit library: Library) -> Findings {
+  claim are_exact_copies(result.adoptions, catalog, library.known)
+
   tree = @tree else return Findings {}
   var findings = Findings {}, candidates = Candidates {}
   for name in catalog.documents.keys().sorted() {
+    invariant are_exact_copies(findings.adoptions, catalog, library.known)
+
     findings.adoptions += {
       paths = candidates.paths_of(tree, name)
       @adoptions_of(tree, name, catalog.documents[name], paths, edit library)
@@ -55,6 +59,17 @@ fn Survey.adoptions_of(
   paths: [Text],
   edit library: Library,
 ) -> List<Adoption> {
+  claim library.still_knows(old library.known)
+  claim if succeeds {
+    every adoption in result {
+      adoption.holding.document == name
+        and was_read(adoption.path, adoption.holding.contents)
+        and has_text(document, adoption.holding.edition, adoption.holding.contents, library.known)
+    }
+  }
+
+  claim before contents.read_expecting(folder, _, _) { identical(folder, tree) }
+
   if paths.is_empty() { return [] }
 
   var sizes = Set<Int>()
@@ -82,6 +97,10 @@ fn Survey.unrecorded_texts(
   paths: [Text],
   sizes: Set<Int>,
 ) -> Map<Text, Fingerprint> {
+  claim if succeeds {
+    every path, text in result { was_read(path, text) }
+  }
+
   var texts = Map<Text, Fingerprint>()
   for path in paths {
     text = {
@@ -106,20 +125,44 @@ fn Survey.editions_to_adopt(
   document: Document,
   known: Map<Text, Fingerprint>,
 ) -> Map<Fingerprint, Int> {
-  var best = Map<Fingerprint, Int>(), has_allowed = Set<Fingerprint>()
-  for edition in document.editions {
-    text = known.get(edition.file) else continue
-    if rights.is_allowed(@licenses, document, edition, @today) {
-      best[text] = max(edition.number, best.get(text) else edition.number)
-      has_allowed.add(text)
+  claim every text, number in result { has_text(document, number, text, known) }
+
+  // A text that may be held is recorded as the highest allowed edition that has it.
+  claim every edition in document.editions {
+    if known.get(edition.file) is some(text)
+        and rights.is_allowed(@licenses, document, edition, @today) {
+      result.get(text) is some(number)
+        and number >= edition.number
+        and any chosen in document.editions {
+          chosen.number == number
+            and known.get(chosen.file) == text
+            and rights.is_allowed(@licenses, document, chosen, @today)
+        }
     }
   }
 
-  for edition in document.editions {
-    text = known.get(edition.file) else continue
-    if not has_allowed.has(text) {
-      best[text] = max(edition.number, best.get(text) else edition.number)
+  // Any other is recorded as the highest edition that has it.
+  claim every edition in document.editions {
+    if known.get(edition.file) is some(text) {
+      (result.get(text) is some(number) and number >= edition.number)
+        or any other in document.editions {
+          known.get(other.file) == text and rights.is_allowed(@licenses, document, other, @today)
+        }
     }
+  }
+
+  allowed =
+    document.editions.filter(edition => rights.is_allowed(@licenses, document, edition, @today))
+  var best = highest_by_text(document.editions, known)
+  best_allowed = highest_by_text(allowed, known)
+  for text, number in best_allowed {
+    invariant every done, chosen in best_allowed { _rest.has(done) or best.get(done) == chosen }
+
+    best[text] = number
+  }
+
+  prove every edition in document.editions {
+    allowed.has(edition) == rights.is_allowed(@licenses, document, edition, @today)
   }
 
   best

@@ -126,6 +126,9 @@ pub fn Job.deliver(edit self, customer: Str) {
     }
   }
 
+  // A statement that's owed for adoptions comes first.
+  claim before Delivery.carry_out(_, _, _, _) { Delivery.state_adoptions returned _ }
+
   var delivery = Delivery.open(@deliveries, customer)
   if delivery.state_adoptions() is some(owed) { @print(owed) }
   if delivery.settle([]) is some(interrupted) { @print(interrupted) }
@@ -145,6 +148,48 @@ pub fn Job.deliver(edit self, customer: Str) {
 
 // Records the exact copies of editions in the customer's tree as delivered.
 pub fn Job.adopt(edit self, customer: Str) {
+  // It writes nothing but the ledger and the statements, so no tree changes.
+  claim never uses files except [
+    files.read,
+    io.Folder.make_folders,
+    io.Folder.save,
+    io.Folder.save_new,
+    io.Folder.sync,
+  ]
+
+  claim before io.Folder.make_folders(folder, path, _, _) {
+    is_home(folder, old @deliveries, customer) and path == "statements"
+  }
+
+  claim before io.Folder.save(folder, path, _, _, _) {
+    is_home(folder, old @deliveries, customer) and path == "ledger.json"
+  }
+
+  claim before io.Folder.save_new(folder, path, _, _, _) {
+    is_home(folder, old @deliveries, customer) and path.starts_with("statements/")
+  }
+
+  // It prints only by a call whose failure doesn't end the program.
+  claim never uses Console except [io.write_stdout]
+
+  // Nothing is saved while work/ may hold the customer's notes.
+  claim before ledger.save(_, _) { delivery.check_slots returned _ }
+
+  // The search goes by this customer's licenses, and just what it finds is recorded, all at once.
+  claim before Survey.find_adoptions(basis, catalog, _) {
+    basis.licenses == ((old @catalog).licenses.get(customer) else [])
+      and basis.today == old @today
+      and identical(catalog, old @catalog)
+  }
+
+  claim before adoption.record(_, _, adopted) {
+    any Survey.find_adoptions returned found { adopted.adoptions == found.adoptions }
+  }
+
+  claim after Survey.find_adoptions returned found {
+    found.adoptions.is_empty() or adoption.record called
+  }
+
   home = open_if_there(@deliveries, customer) else return
   var records = ledger.load(home)
   delivery.check_slots(home, records)
@@ -165,6 +210,13 @@ pub fn Job.adopt(edit self, customer: Str) {
   adoption.record(home, edit records, Adopted { date: @today, adoptions: found.adoptions })
   if adoption.state(home, customer, edit records, found.problems) is some(finished) {
     @print(finished)
+  }
+}
+
+// Whether this is the customer's folder among the deliveries, and so not their tree.
+spec fn is_home(folder: io.Folder, deliveries: io.Folder, customer: Str) -> Bool {
+  any io.Folder.subfolder(parent, name) returned opened {
+    identical(parent, deliveries) and name == customer and identical(opened, folder)
   }
 }
 

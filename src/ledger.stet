@@ -43,6 +43,11 @@ pub fn Ledger.record(edit self, change: Change) {
 }
 
 pub fn Ledger.adopt(edit self, adoptions: [Adoption]) {
+  claim every adoption in adoptions { @files.has(adoption.path) }
+  claim every path, held in @files {
+    (old @files).get(path) == held or adoptions.has(Adoption { path, holding: held })
+  }
+
   for adoption in adoptions { @files[adoption.path] = adoption.holding }
 }
 

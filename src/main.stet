@@ -122,6 +122,8 @@ fn deliver(catalog_path: Path, deliveries_path: Path, scope: Scope) -> u8 {
 }
 
 fn adopt(catalog_path: Path, deliveries_path: Path, scope: Scope) -> u8 {
+  claim before Job.adopt(_, _) { catalog.parse returned _ }
+
   deliveries = io.Folder.open_to_edit(deliveries_path)
   _lock = deliveries.lock()
   var job = start_job(catalog_path, deliveries, scope)

@@ -318,6 +318,12 @@ fn Survey.places(self, name: Str, delivered_paths: [Text]) -> List<Place> {
   // Any number of a document's copies may have been adopted.
   var seen = Set.of(places.map(place => place.path))
   for path in delivered_paths {
+    invariant every other in seen {
+      any place in places { place.path == other }
+    }
+
+    invariant every place in places { seen.has(place.path) }
+
     if seen.has(path) { continue }
     seen.add(path)
     places.push(@inspect(name, path))

@@ -104,3 +104,29 @@ spec fn has_room_and_no_repeats(places: [Place]) -> Bool {
     }
   }
 }
+
+// Whether each file was read, and had the contents that were read from its edition's file.
+pub spec fn are_exact_copies(
+  adoptions: [Adoption],
+  catalog: Catalog,
+  known: Map<Text, Fingerprint>,
+) -> Bool {
+  every adoption in adoptions {
+    was_read(adoption.path, adoption.holding.contents)
+      and catalog.documents.get(adoption.holding.document) is some(document)
+      and has_text(document, adoption.holding.edition, adoption.holding.contents, known)
+  }
+}
+
+spec fn was_read(path: Str, text: Fingerprint) -> Bool {
+  any contents.read_expecting(_, opened, _) returned found { opened == path and found == text }
+}
+
+spec fn has_text(
+  document: Document,
+  number: Int,
+  text: Fingerprint,
+  known: Map<Text, Fingerprint>,
+) -> Bool {
+  any edition in document.editions { edition.number == number and known.get(edition.file) == text }
+}

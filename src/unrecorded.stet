@@ -107,15 +107,31 @@ fn Survey.barred_texts(
     }
   }
 
-  var highest = Map<Fingerprint, Int>()
-  for edition in document.editions {
-    text = known.get(edition.file) else continue
-    highest[text] = max(edition.number, highest.get(text) else edition.number)
-  }
-
+  var highest = highest_by_text(document.editions, known)
   for edition in document.editions {
     text = known.get(edition.file) else continue
     if rights.is_allowed(@licenses, document, edition, @today) { _ = highest.swap_remove(text) }
+  }
+
+  highest
+}
+
+// Returns the highest of these editions that has each text, among those whose files have been read.
+fn highest_by_text(editions: [Edition], known: Map<Text, Fingerprint>) -> Map<Fingerprint, Int> {
+  claim every edition in editions {
+    if known.get(edition.file) is some(text) {
+      result.get(text) is some(number) and number >= edition.number
+    }
+  }
+
+  claim every text, number in result {
+    any edition in editions { edition.number == number and known.get(edition.file) == text }
+  }
+
+  var highest = Map<Fingerprint, Int>()
+  for edition in editions {
+    text = known.get(edition.file) else continue
+    highest[text] = max(edition.number, highest.get(text) else edition.number)
   }
 
   highest
