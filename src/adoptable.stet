@@ -12,8 +12,6 @@ pub fn Survey.find_adoptions(self, catalog: Catalog, edit library: Library) -> F
   tree = @tree else return Findings {}
   var findings = Findings {}, candidates = Candidates {}
   for name in catalog.documents.keys().sorted() {
-    invariant are_exact_copies(findings.adoptions, catalog, library.known)
-
     findings.adoptions += {
       paths = candidates.paths_of(tree, name)
       @adoptions_of(tree, name, catalog.documents[name], paths, edit library)

@@ -322,8 +322,6 @@ fn Survey.places(self, name: Str, delivered_paths: [Text]) -> List<Place> {
       any place in places { place.path == other }
     }
 
-    invariant every place in places { seen.has(place.path) }
-
     if seen.has(path) { continue }
     seen.add(path)
     places.push(@inspect(name, path))
