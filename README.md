@@ -48,13 +48,13 @@ edition's file as well as its own.
 ## The deliveries
 
     acme/tree/          the documents and the customer's notes. Let them write only here
-    acme/statements/    one for each run that changed the tree. None is ever replaced
-    acme/ledger.json    what was delivered, with each file's SHA-256
+    acme/statements/    one for each run that changed the tree or adopted files. None is ever replaced
+    acme/ledger.json    what was delivered or adopted, with each file's SHA-256
     acme/work/          private, and empty unless a run is under way or was cut short
 
-A file that the program didn't deliver, or that has been changed since, is the customer's. If one is
-at a document's path, or any folder is, the document goes beside it, as in `vat.clean-copy-1.txt`, and
-moves back once the path is free. No link in a tree is followed.
+A file that the program didn't deliver or adopt, or that has been changed since, is the customer's. If
+one is at a document's path, or any folder is, the document goes beside it, as in `vat.clean-copy-1.txt`,
+and moves back once the path is free. No link in a tree is followed.
 
 **Only a file's bytes count as notes.** A comment or tag in a delivered file's extended attributes goes
 with the file when it's updated, rolled back or removed.
@@ -67,6 +67,49 @@ A run can be killed at any point: the next states what it had done, and plans af
 folder has to be on one local Linux disk that can exchange two files in one rename, such as ext4, XFS
 or Btrfs.
 
+## Adopting the files that are in a tree already
+`adopt` records exact copies of editions as delivered, and changes nothing in any tree. From then on
+`deliver` keeps, updates, rolls back or removes each, drops spare copies, and leaves a file alone once
+it's written in.
+
+**An exact copy that the customer put there is adopted too, and may then be removed.** Nothing tells it
+from one that was delivered. So look first, and move any that should stay theirs to another name.
+
+**To take over existing trees,** put each at `DELIVERIES/NAME/tree`, and before the first delivery run:
+
+    holdings plan CATALOG DELIVERIES --adopt    # the adoptions, and what a delivery would then change
+    holdings adopt CATALOG DELIVERIES
+    holdings deliver CATALOG DELIVERIES
+
+A customer with adoptions gets their next statement:
+
+    Statement 1 for acme, 2026-06-01
+    tax/vat.txt: adopted edition 2
+      This file is an exact copy of edition 2, so deliveries now look after it.
+
+A folder with a tree, but neither a ledger nor a row in licenses.csv, is served only if `--customer NAME`
+names it. Once files have been adopted it has a ledger, so the next delivery removes them.
+
+**To recover from a lost ledger,** or after restoring an old one, run the same three commands with
+`--customer NAME`. If a delivery has made clean copies meanwhile, those that become spare are dropped. If
+you're told that work/ may hold the customer's files, move them out first.
+
+- A regular file is adopted if it has exactly the bytes of an edition of a document, and is at that
+  document's path or any of its clean copies' paths, even past a free one. Only names that `deliver` could
+  give count, so `vat.clean-copy-01.txt` doesn't. All other files stay the customer's, unmentioned.
+- Any edition counts, even one that's withdrawn, not out yet or never licensed. If several match, it's the
+  highest that the customer may hold that day, or else the highest.
+- A file that's recorded and unchanged is skipped. One that's recorded with other bytes is adopted if it
+  matches.
+- An edition whose file is lost or shut off matches nothing. After any other failure to read, the document
+  is reported as "couldn't be checked", and none of its files is adopted.
+- With nothing to adopt, nothing is saved or created, and only trouble is printed.
+- After a delivery that was cut short, the customer is reported and skipped until `deliver` has settled it.
+- If `adopt` is cut short, a customer's files are adopted either all or not at all. If they were, the next
+  `adopt` or `deliver` saves their statement.
+
+`--on`, the exit codes, the refusal of a bad catalog and taking turns are as for `deliver`.
+
 ## Unrecorded copies
 A lost or restored ledger leaves delivered files behind as the customer's own. So `plan` and `deliver`
 look at the customer's files at each document's path, and then at its clean copies' paths, whether or not
@@ -76,7 +119,8 @@ document which they may not hold, and of none that they may. If several match, t
     tax/vat.txt: NEEDS ATTENTION
       Edition 2 was withdrawn by the publisher. This file is an unrecorded copy of edition 2, so it was left alone.
 
-The file stays, and every run reports it and exits with 1, until a person moves it. A copy isn't noticed:
+The file stays, and every run reports it and exits with 1, until a person moves or adopts it. A copy
+isn't noticed:
 - if it differs by even a byte, or the edition's file has been corrected since.
 - under any other name, or past the first of those paths that isn't the customer's. So if vat.txt is free
   or holds a delivered file, vat.clean-copy-1.txt isn't compared.
@@ -88,7 +132,7 @@ The file stays, and every run reports it and exits with 1, until a person moves 
 
 ## What's proved, and what's tested
 Proved, of the catalog: in one that's accepted, no valid edition names the same file as another edition
-of its document. `deliver` serves no customer unless it was accepted.
+of its document. `deliver` and `adopt` serve no customer unless it was accepted.
 
 Proved, of the edition that's chosen for a customer's licenses and a document's history:
 - It's the newest that any license allows, and there's none only if no license allows any.
@@ -119,6 +163,18 @@ it looks for are just those that some edition of the document has and no allowed
 highest edition that has it. Its failure loses none of the document's changes. Which files are read,
 matching them to those texts, and the report itself, are only tested.
 
+Proved, of adopting:
+- Each file that's adopted was read, and had the size and SHA-256 that were read from the file of the
+  edition that it's recorded as.
+- Among the editions whose files were read, the one that's picked for a text is the highest with that text
+  that the customer may hold, or else the highest with that text.
+- It writes nothing but ledger.json and statements/ in the customer's folder, so nothing in a tree.
+- One save of the ledger lists the adopted files and notes that their statement is owed. That note is
+  only cleared once a statement of just those adoptions has been saved, or one with its name was there.
+
+Which paths and editions are read, that every match gets the edition that was picked, and that each
+adoption ends up in exactly one statement after a cut, are only tested.
+
 Proved, of carrying out the changes: a delivery that doesn't fail hands on all of those changes, and none
 tries any others. None of their renames is made until the new files' folder has been synced, the ledger
 has been saved with that change in it, and a file that's to be taken out has been compared again.
@@ -136,11 +192,11 @@ their own tree and ledger are the ones compared, telling whose a file is, the pa
 clean copies go to, what the renames do, when work/ may be cleared, recovery after a cut, and the
 statements.
 - Generated histories of two customers are compared with a simple model: their trees, what's printed,
-  and each saved statement, with every change, reason and unrecorded copy in it.
+  and each saved statement, with every change, reason, adoption and unrecorded copy in it.
 - Simulations try kills, power cuts, full and failing disks, a lost or restored ledger, two runs at
   once, and midnight in four time zones.
 - At each point in a run, a customer saves, grows or deletes files, swaps them for links, pipes or
   folders, swaps folders for links, or shuts the program out. Denied access is only tested on a
   simulated disk.
 - Scripts try the built program on links, pipes, open files, closed output, real time zones, 5,000
-  documents, 200,000 taken names and 100,000 unrecorded copies.
+  documents, 200,000 taken names and 100,000 unrecorded copies, which are then adopted and removed.
