@@ -169,11 +169,11 @@ Proved, of adopting:
 - Among the editions whose files were read, the one that's picked for a text is the highest with that text
   that the customer may hold, or else the highest with that text.
 - It writes nothing but ledger.json and statements/ in the customer's folder, so nothing in a tree.
-- One save of the ledger lists the adopted files and notes that their statement is owed. That note is
-  only cleared once a statement of just those adoptions has been saved, or one with its name was there.
+- One save of the ledger lists the adopted files and notes that their statement is owed. The step that
+  clears that note first saves a statement of just those adoptions, or finds one there under its name.
 
-Which paths and editions are read, that every match gets the edition that was picked, and that each
-adoption ends up in exactly one statement after a cut, are only tested.
+Which paths and editions are read, that every match gets the edition that was picked, the statement's
+words, and that each adoption ends up in exactly one statement after a cut, are only tested.
 
 Proved, of carrying out the changes: a delivery that doesn't fail hands on all of those changes, and none
 tries any others. None of their renames is made until the new files' folder has been synced, the ledger

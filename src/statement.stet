@@ -36,6 +36,10 @@ pub fn Statement.text(self) -> Text {
 
 // `home` is the customer's folder.
 pub fn Statement.save(self, home: io.Folder, number: Int, date: Date) {
+  claim if succeeds {
+    io.Folder.save_new returned _ or any io.Folder.save_new failed e { e.reason is :exists }
+  }
+
   path = "statements/{file_name(number, date)}"
   home.save_new(path, @text()) catch io.Error { reason: :exists, .. } {
     // It was saved just before a cut, and may have been read since.
