@@ -1,12 +1,14 @@
 # Notes
 
 ## Open questions about the spec
-1. **Is a link in place of a document's folder a "failure to read" for `adopt`?** It isn't. No link is
-   followed, so nothing is at the document's path, and nothing is said. A file or a folder in the tree
-   that's shut off is one, since it may hide a copy, even if the document was never licensed.
+1. **What does a pin do if its edition is withdrawn, isn't out yet, or is allowed by none of the
+   customer's licenses?** Nothing, for as long as that's so, since rules 1 and 3 outrank it. The customer
+   gets the newest edition that they may hold, if any, with the usual reasons. The catalog isn't refused,
+   or a withdrawal would be held up, and the pin isn't reported. Should it be?
 
 ## Rules that must always hold
-1. I hold the newest edition that any of my licenses allows, and no edition that none allows.
+1. I hold the newest edition that any of my licenses allows, unless one that they allow is pinned for me
+   that day, and then I hold that. I hold no edition that none allows.
 2. When one of my licenses ends, I lose nothing that another still covers.
 3. I'm never sent a withdrawn edition.
 4. My own notes are never changed or lost, even those that I wrote in a delivered file.
@@ -19,12 +21,19 @@
 10. No file is adopted unless it has exactly the bytes of the edition that it's recorded as.
 11. Adopting changes nothing in any tree.
 12. Every adoption is in exactly one statement, even if a run is cut short.
+13. A pin changes nothing for any other customer or document, or on any day outside its dates.
+14. I'm told that an edition is pinned only if my pin for it is in force that day.
+15. A pin takes no right away, so it never decides which copies are reported or adopted, or as which edition.
 
 ## Other rules
 - A lasting license keeps only what was published while it was in force. An earlier edition is
   delivered during that time, but isn't kept, so a document that was never revised in it goes.
 - A withdrawal overrides a lasting right. The edition is taken out of the trees that have it, and the
-  customer gets the newest other edition that they may hold.
+  customer gets the newest other edition that they may hold, or the one that's pinned for them.
+- If the edition that a pinned one replaces is no longer allowed, the statement says that too, first.
+- A pin's reason gives the pin's own end, even if a license ends sooner or another pin follows it.
+- A pin that has ended is checked like any other, so its row has to go with its customer's or edition's.
+- A pins.csv that's empty, or is a link, stops the run. One with just its header pins nothing.
 - A delivered file that the customer has written in stays, even if they may no longer hold its
   edition. Every run then reports it, until a person moves it.
 - If a run is cut short, and the customer then does what it had planned, such as deleting a lapsed
@@ -36,6 +45,9 @@
 - An adopted file is a delivered one from then on, and no longer the customer's own or an unrecorded copy.
 - If `adopt` is cut short after it has recorded its files, their statement keeps that run's date, and
   comes before the next run's own. Meanwhile `plan` counts them as delivered.
+- For `adopt`, a link in place of a document's folder isn't a failure to read. No link is followed, so
+  nothing is at the document's path, and nothing is said. A file or a folder in the tree that's shut off
+  is one, since it may hide a copy, even if the document was never licensed.
 - `adopt` can't check a document whose folder can be entered but not listed, as any number of clean
   copies may be there.
 - `plan --adopt` gives the trouble with adopting before the delivery's, and doesn't repeat a report that
@@ -51,8 +63,8 @@
 - The deliveries folder has to exist, so that a typo or an unmounted disk doesn't start new trees.
 - A customer with a ledger and no row in licenses.csv loses all that was delivered. So does everyone
   for a document that's no longer in editions.csv.
-- If the file of the right edition is lost or shut off, every run reports it. Meanwhile the customer
-  keeps the edition that they have if it's still allowed, and otherwise has none.
+- If the file of the right edition, pinned or newest, is lost or shut off, every run reports it. Meanwhile
+  the customer keeps the edition that they have if it's still allowed, and otherwise has none.
 - If a disk is full or failing, a change that can't be made is reported, and the old edition stays.
 - If a file can't be moved into or out of a tree, the message names its path there, and not work/.
 - If an edition's file changes in the catalog, it's reissued to all who hold that edition.
