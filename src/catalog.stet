@@ -1,13 +1,14 @@
-// Reads the publisher's three tables. A slip in one could take documents from a customer who has
+// Reads the publisher's tables. A slip in one could take documents from a customer who has
 // paid for them, so anything doubtful is refused.
 import csv
 import time { Date }
 import ./plan { clean_copy_mark }
-import ./rights { Document, Edition, License, Listing, Period, Terms }
+import ./rights { Document, Edition, License, Listing, Period, Pin, Pins, Terms }
 
 pub data Catalog {
   documents: Map<Text, Document> = Map(),      // by their path in a delivery tree
   licenses: Map<Text, List<License>> = Map(),  // by customer
+  pins: Map<Text, Pins> = Map(),               // by customer
 }
 
 pub data Invalid { message: Text }
@@ -25,11 +26,14 @@ data LicenseRow {
   terms: Terms,
 }
 
+data PinRow { customer: Text, document: Text, edition: Int, start: Date?, end: Date? }
+
 EditionRow is csv.Csv
 PackageRow is csv.Csv
 LicenseRow is csv.Csv
+PinRow is csv.Csv
 
-pub fn parse(editions: Str, packages: Str, licenses: Str) -> Catalog {
+pub fn parse(editions: Str, packages: Str, licenses: Str, pins: Text? = none) -> Catalog {
   // Whoever is sent an edition's file gets no other edition of that document with it.
   claim if succeeds {
     every _, document in result.documents { has_own_files(document.editions) }
@@ -51,6 +55,10 @@ pub fn parse(editions: Str, packages: Str, licenses: Str) -> Catalog {
     catalog.add_license(row)
   })
 
+  if pins is some(text) {
+    each_row<PinRow>("pins.csv", text, row => catalog.add_pin(row))
+  }
+
   for path, document in catalog.documents { check_own_files(path, document.editions) }
   catalog
 }
@@ -66,6 +74,8 @@ spec fn has_own_files(editions: [Edition]) -> Bool {
 }
 
 pub fn Catalog.licenses_of(self, customer: Str) -> List<License> { @licenses.get(customer) else [] }
+
+pub fn Catalog.pins_of(self, customer: Str) -> Pins { @pins.get(customer) else Map() }
 
 fn refuse(message: Str) { fail Invalid { message } }
 
@@ -137,6 +147,24 @@ fn Catalog.add_license(edit self, row: LicenseRow) {
     period: period(row.start, row.end),
     terms: row.terms,
   })
+}
+
+// An edition that the customer may not hold is accepted, or a pin would hold up its withdrawal.
+fn Catalog.add_pin(edit self, row: PinRow) {
+  if not @licenses.has(row.customer) { refuse("{row.customer} isn't in licenses.csv") }
+  document = @documents.get(row.document)
+    else fail Invalid { message: "{row.document} isn't in editions.csv" }
+  if not document.editions.any(edition => edition.number == row.edition) {
+    refuse("edition {row.edition} of {row.document} isn't in editions.csv")
+  }
+
+  pin = Pin { edition: row.edition, period: period(row.start, row.end) }
+  edit pins = @pins.get_or_insert(row.customer, Map()).get_or_insert(row.document, [])
+  if pins.any(other => other.period.overlaps(pin.period)) {
+    refuse("{row.customer} has another pin for {row.document} on one of these days")
+  }
+
+  pins.push(pin)
 }
 
 // All the documents have to fit in one tree.

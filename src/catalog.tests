@@ -1,12 +1,19 @@
-import ./samples { day, license }
+import ./samples { day, license, pin }
 
 const edition_rows = "document,edition,published,status,file\ntax/vat,2,2022-03-01,withdrawn,v2\n"
 const package_rows = "package,document,start,end\nTax,tax/vat,,\n"
 const license_rows = "license,customer,package,start,end,terms\nA, acme ,Tax,2021-01-01,,lasting\n"
+const pin_header = "customer,document,edition,start,end\n"
+const pin_rows = pin_header + "acme, tax/vat ,2,2023-06-01,2023-06-30\n"
 
 // Returns why the tables are refused once these rows have been added to them.
-fn refusal(editions: Str = "", packages: Str = "", licenses: Str = "") -> Text {
-  _ = parse(edition_rows + editions, package_rows + packages, license_rows + licenses) catch e {
+fn refusal(editions: Str = "", packages: Str = "", licenses: Str = "", pins: Str = "") -> Text {
+  _ = parse(
+    edition_rows + editions,
+    package_rows + packages,
+    license_rows + licenses,
+    pin_rows + pins,
+  ) catch e {
     return e.message
   }
 
@@ -65,6 +72,67 @@ test "a doubtful package or license is refused" {
   expect refusal(licenses: "B,acme,Tax,2021-01-01,,").contains("terms")
 }
 
+test "pins are kept by customer and document, and there needn't be any" {
+  catalog = parse(edition_rows, package_rows, license_rows, pin_rows + "acme,tax/vat,2,,2022-01-01")
+  expect catalog.pins_of("acme").keys() == ["tax/vat"]
+  expect catalog.pins_of("acme")["tax/vat"]
+    == [pin(2, "2023-06-01", "2023-06-30"), pin(2, "", "2022-01-01")]
+  expect catalog.pins_of("nobody").is_empty()
+  expect parse(edition_rows, package_rows, license_rows).pins.is_empty()
+  expect parse(edition_rows, package_rows, license_rows, pin_header).pins.is_empty()
+}
+
+test "a doubtful pin is refused" {
+  expect refusal(pins: "acne,tax/vat,2,,") == "pins.csv: line 3: acne isn't in licenses.csv"
+  expect refusal(pins: "acme,tax/vta,2,,") == "pins.csv: line 3: tax/vta isn't in editions.csv"
+  expect refusal("a,1,2023-03-01,valid,a", pins: "acme,tax/vat,1,,")
+    == "pins.csv: line 3: edition 1 of tax/vat isn't in editions.csv"
+  expect refusal(pins: "acme,tax/vat,2,2024-01-02,2024-01-01")
+    == "pins.csv: line 3: the end is before the start"
+
+  expect refusal(pins: "acme,tax/vat,2,2024-01-01{each("", ",,")}")
+    == "pins.csv: a row has a different number of cells than the header, on line 3"
+
+  for (cells, column) in [(",,", "edition"), ("two,,", "edition"), ("2,2024-02-30,", "start")] {
+    message = refusal(pins: "acme,tax/vat,{cells}")
+    expect message.starts_with("pins.csv: {column}: ") and message.ends_with(", on line 3")
+  }
+}
+
+test "pins.csv needs every column, even if it has no rows" {
+  column = each("customer", "document", "edition", "start", "end")
+  expect parse(
+    edition_rows,
+    package_rows,
+    license_rows,
+    pin_header.replace(column, "note"),
+  ) fails Invalid { message: "pins.csv: line 1: the column {column} is missing" }
+  expect parse(edition_rows, package_rows, license_rows, "") fails Invalid {
+    message: "pins.csv: line 1: the column customer is missing",
+  }
+}
+
+test "two pins for one customer and document can't share a day, and the later line is named" {
+  shared = each(
+    ",",
+    ",2023-06-01",
+    "2023-06-30,",
+    "2023-01-01,2023-06-01",
+    "2023-06-01,2023-06-30",
+    "2023-06-15,2023-06-15",
+    "2023-05-01,2023-07-31",
+  )
+  expect refusal(pins: "acme,tax/vat,2,2020-01-01,2020-01-01\nacme,tax/vat,2,{shared}")
+    == "pins.csv: line 4: acme has another pin for tax/vat on one of these days"
+}
+
+test "pins may follow each other in any order, and others' may share their days" {
+  expect refusal(pins: "acme,tax/vat,2,2023-07-01,\nacme,tax/vat,2,,2023-05-31") == "accepted"
+  expect refusal("a,1,2023-03-01,valid,a", pins: "acme,a,1,,") == "accepted"
+  expect refusal(licenses: "B,baker,Tax,2021-01-01,,lasting", pins: "baker,tax/vat,2,,")
+    == "accepted"
+}
+
 test "a lost header or column isn't taken for an empty one" {
   expect parse(edition_rows, package_rows, "") fails Invalid { .. }
   expect parse(edition_rows, package_rows, "license,custo") fails Invalid { .. }
@@ -74,10 +142,10 @@ test "a lost header or column isn't taken for an empty one" {
 }
 
 test "a damaged table is read or refused, with no panic" (position: u16, new_byte: u8?) {
-  var tables = [edition_rows, package_rows, license_rows].map(text => copy text.bytes)
-  edit damaged = tables[Int(position) % 3]
-  at = Int(position) / 3 % damaged.size
+  var tables = [edition_rows, package_rows, license_rows, pin_rows].map(text => copy text.bytes)
+  edit damaged = tables[Int(position) % 4]
+  at = Int(position) / 4 % damaged.size
   if new_byte is some(byte) { damaged[at] = byte } else { damaged.truncate(at) }
   texts = tables.map(bytes => bytes.utf8_lossy())
-  _ = parse(texts[0], texts[1], texts[2]) catch _ { return }
+  _ = parse(texts[0], texts[1], texts[2], texts[3]) catch _ { return }
 }

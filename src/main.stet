@@ -55,7 +55,12 @@ fn read_catalog(folder: io.Folder) -> Catalog {
     folder.read_text("editions.csv"),
     folder.read_text("packages.csv"),
     folder.read_text("licenses.csv"),
+    read_if_there(folder, "pins.csv"),
   )
+}
+
+fn read_if_there(folder: io.Folder, name: Str) -> Text? {
+  folder.read_text(name) catch io.Error { reason: :missing, .. } { return none }
 }
 
 fn list_rights(catalog_path: Path, scope: Scope) -> u8 {

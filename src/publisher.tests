@@ -38,6 +38,10 @@ pub fn write_catalog() {
 
 pub fn add_row(name: Str, row: Str) { write_file("catalog/{name}", "{read_table(name)}{row}\n") }
 
+pub fn write_pins(rows: [Str]) {
+  write_file("catalog/pins.csv", "customer,document,edition,start,end\n{rows.join("\n")}\n")
+}
+
 pub fn withdraw(file: Str) {
   rows = read_table("editions.csv").replace("valid,{file}", "withdrawn,{file}")
   write_file("catalog/editions.csv", rows)

@@ -14,6 +14,12 @@ pub fn Period.starts_after(self, day: Date) -> Bool { @first is some(first) and 
 
 pub fn Period.ends_before(self, day: Date) -> Bool { @last is some(last) and last < day }
 
+pub fn Period.overlaps(self, other: Period) -> Bool {
+  not @precedes(other) and not other.precedes(self)
+}
+
+fn Period.precedes(self, other: Period) -> Bool { other.first is some(day) and @ends_before(day) }
+
 // A lasting license keeps what was published while it was in force. A temporary one keeps nothing.
 pub type Terms = lasting | temporary
 
@@ -26,6 +32,12 @@ pub data Edition { number: Int, published: Date, is_withdrawn: Bool, file: Text 
 pub data Listing { package: Text, period: Period }
 
 pub data Document { editions: List<Edition> = [], listings: List<Listing> = [] }
+
+// A time during which a customer stays on one edition of a document.
+pub data Pin { edition: Int, period: Period }
+
+// One customer's pins, by document.
+pub type Pins = Map<Text, List<Pin>>
 
 // Returns whether the license is in force on that day, for a package that then has the document.
 pub fn License.covers(self, document: Document, day: Date) -> Bool {

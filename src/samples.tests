@@ -1,6 +1,6 @@
 // Short ways to write the values that tests need.
 import time { Date }
-import ./rights { Document, Edition, License, Listing, Period, Terms }
+import ./rights { Document, Edition, License, Listing, Period, Pin, Terms }
 
 pub fn day(text: Str) -> Date { Date.parse(text) else panic("a test's date is valid") }
 
@@ -14,6 +14,10 @@ pub fn period(first: Str, last: Str) -> Period {
 
 pub fn license(id: Str, package: Str, first: Str, last: Str, terms: Terms) -> License {
   License { id, package, period: period(first, last), terms }
+}
+
+pub fn pin(edition: Int, first: Str, last: Str) -> Pin {
+  Pin { edition, period: period(first, last) }
 }
 
 // It's in the packages Tax and Trade. Edition N came out on 1 March 202N, for N from 1 to 4.
