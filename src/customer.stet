@@ -105,16 +105,19 @@ pub fn Job.deliver(edit self, customer: Str) {
   // It prints only by a call whose failure doesn't end the program.
   claim never uses Console except [io.write_stdout]
 
-  // It opens only this customer's folder, and sends only what their own licenses give today.
+  // It opens only this customer's folder, and sends only what their own licenses and pins give
+  // today.
   claim before Delivery.open(_, name) { name == customer }
   claim before Delivery.carry_out(_, run, library, _) {
     licenses = (old @catalog).licenses.get(customer) else []
-    survey.sends_what_is_due(run.changes, licenses, old @catalog, old @today, library.known)
+    pins = (old @catalog).pins_of(customer)
+    survey.sends_what_is_due(run.changes, licenses, pins, old @catalog, old @today, library.known)
   }
 
-  // The survey goes by those licenses too, and none of its changes is dropped.
+  // The survey goes by those licenses and pins too, and none of its changes is dropped.
   claim before Survey.propose(basis, catalog, _) {
     basis.licenses == ((old @catalog).licenses.get(customer) else [])
+      and identical(basis.pins, (old @catalog).pins_of(customer))
       and basis.today == old @today
       and identical(catalog, old @catalog)
   }
@@ -222,7 +225,8 @@ spec fn is_home(folder: io.Folder, deliveries: io.Folder, customer: Str) -> Bool
 
 fn Job.propose(edit self, customer: Str, tree: read io.Folder?, records: Ledger) -> Proposal {
   licenses = @catalog.licenses_of(customer)
-  Survey { tree, ledger: records, licenses, today: @today }.propose(@catalog, edit @library)
+  pins = @catalog.pins_of(customer)
+  Survey { tree, ledger: records, licenses, pins, today: @today }.propose(@catalog, edit @library)
 }
 
 fn Job.find_adoptions(
@@ -232,7 +236,9 @@ fn Job.find_adoptions(
   records: Ledger,
 ) -> Findings {
   licenses = @catalog.licenses_of(customer)
-  Survey { tree, ledger: records, licenses, today: @today }.find_adoptions(@catalog, edit @library)
+  pins = @catalog.pins_of(customer)
+  basis = Survey { tree, ledger: records, licenses, pins, today: @today }
+  basis.find_adoptions(@catalog, edit @library)
 }
 
 fn Job.print_plan(edit self, report: Statement) {

@@ -69,10 +69,13 @@ fn list_rights(catalog_path: Path, scope: Scope) -> u8 {
   paths = tables.documents.keys().sorted()
   for customer in scope.choose(tables.licenses.keys()) {
     licenses = tables.licenses_of(customer)
+    own_pins = tables.pins_of(customer)
     for path in paths {
       document = tables.documents[path]
-      edition = rights.newest_allowed(licenses, document, today) else continue
-      Console.print("{customer}: {path}: {reasons.why_allowed(licenses, document, edition, today)}")
+      pins = rights.pins_for(own_pins, path)
+      edition = rights.due_edition(licenses, pins, document, today) else continue
+      why = reasons.why_due(licenses, pins, document, edition, today)
+      Console.print("{customer}: {path}: {why}")
     }
   }
 

@@ -1,9 +1,29 @@
 // Puts the decisions of the rights module into words that a customer can follow.
 import time { Date }
-import ./rights { Document, Edition, License }
+import ./rights { Document, Edition, License, Pin }
+
+// Says why this edition is the one that's due. `pins` are the customer's for the document.
+pub fn why_due(
+  licenses: [License],
+  pins: [Pin],
+  document: Document,
+  edition: Edition,
+  today: Date,
+) -> Text {
+  if rights.pin_in_force(pins, today) is some(pin) and pin.edition == edition.number {
+    return why_pinned(pin)
+  }
+
+  why_allowed(licenses, document, edition, today)
+}
+
+fn why_pinned(pin: Pin) -> Text {
+  until = if pin.period.last is some(last) { " until {last}" } else { "" }
+  "Edition {pin.edition} is pinned for you{until}."
+}
 
 // Names the license that allows an edition. A license in force comes before one that has ended.
-pub fn why_allowed(licenses: [License], document: Document, edition: Edition, today: Date) -> Text {
+fn why_allowed(licenses: [License], document: Document, edition: Edition, today: Date) -> Text {
   allowing = licenses.filter(license => license.allows(document, edition, today))
   if allowing.first_where(license => license.covers(document, today)) is some(current) {
     return "Edition {edition.number} is the newest that you may hold: {title(current)} is in force."

@@ -60,7 +60,25 @@ pub fn is_allowed(licenses: [License], document: Document, edition: Edition, tod
   licenses.any(license => license.allows(document, edition, today))
 }
 
-// Returns the edition that a customer with these licenses should hold, if there is one.
+pub fn pins_for(pins: Pins, document: Str) -> List<Pin> { pins.get(document) else [] }
+
+pub fn pin_in_force(pins: [Pin], today: Date) -> Pin? {
+  pins.first_where(pin => pin.period.has(today))
+}
+
+// Returns the edition that a customer with these licenses, and these pins for the document, should
+// hold. A pin only picks among the editions that the licenses allow.
+pub fn due_edition(licenses: [License], pins: [Pin], document: Document, today: Date) -> Edition? {
+  if pin_in_force(pins, today) is some(pin)
+      and document.editions.first_where(edition => edition.number == pin.edition) is some(pinned)
+      and is_allowed(licenses, document, pinned, today) {
+    return pinned
+  }
+
+  newest_allowed(licenses, document, today)
+}
+
+// Returns the newest edition that a customer with these licenses may hold, if there is one.
 pub fn newest_allowed(licenses: [License], document: Document, today: Date) -> Edition? {
   // It's one of the document's editions, and a license allows it.
   claim if result is some(chosen) {

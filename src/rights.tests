@@ -1,4 +1,4 @@
-import ./samples { commentary, day, license, period }
+import ./samples { commentary, day, license, period, pin }
 
 fn held(licenses: [License], today: Str, document: Document = commentary()) -> Int? {
   newest_allowed(licenses, document, day(today))?.number
@@ -47,6 +47,34 @@ test "a document is covered only while it's in the package" {
   expect held([license("A", "Tax", "2021-01-01", "", :temporary)], "2025-01-01", document) is none
   expect held([license("A", "Tax", "2021-01-01", "2021-12-31", :lasting)], "2022-06-01", document)
     is none
+}
+
+fn due(pins: [Pin], today: Str, document: Document = commentary()) -> Int? {
+  licenses = [license("A", "Tax", "2022-01-01", "2023-12-31", :lasting)]
+  due_edition(licenses, pins, document, day(today))?.number
+}
+
+test "a pin is in force from its first day through its last, in whatever order pins are listed" {
+  var pins: List<Pin> = [pin(1, "2023-06-01", "2023-06-30"), pin(2, "2023-07-02", "")]
+  if each(false, true) { pins.reverse() }
+  expect due(pins, "2023-05-31") == 3
+  expect due(pins, "2023-06-01") == 1
+  expect due(pins, "2023-06-30") == 1
+  expect due(pins, "2023-07-01") == 3
+  expect due(pins, "2023-07-02") == 2
+  expect due(pins, "9999-12-31") == 2
+}
+
+test "a pin does nothing while its edition isn't out, isn't licensed or is withdrawn" {
+  expect due([pin(3, "", "")], "2023-02-28") == 2
+  expect due([pin(4, "", "")], "2025-01-01") == 3
+  expect due([pin(1, "", "")], "2021-12-31") is none
+  expect due([pin(1, "", "")], "2023-12-31") == 1
+  expect due([pin(1, "", "")], "2024-01-01") == 3
+
+  var document = commentary()
+  document.editions[1].is_withdrawn = true
+  expect due([pin(2, "", "")], "2023-06-01", document) == 3
 }
 
 expect held([], "2025-01-01") is none

@@ -9,7 +9,7 @@ import ./contents { Library }
 import ./ledger { Ledger }
 import ./plan { Adoption, Change, Fingerprint, Found, Holding, Problem, Step }
 import ./reasons
-import ./rights { Document, Edition, License }
+import ./rights { Document, Edition, License, Pins }
 import ./tree_index { TreeIndex }
 
 pub data Proposal {
@@ -19,24 +19,30 @@ pub data Proposal {
 }
 
 // What a survey goes by. `tree` is none before the customer's first delivery.
-pub data Survey { tree: read io.Folder?, ledger: read Ledger, licenses: [License], today: Date }
+pub data Survey {
+  tree: read io.Folder?,
+  ledger: read Ledger,
+  licenses: [License],
+  pins: read Pins,
+  today: Date,
+}
 
 // `size` is none unless it's a regular file of the customer's.
 data Place { path: Text, found: Found, is_folder: Bool = false, size: Int? = none }
 
 pub fn Survey.propose(self, catalog: Catalog, edit library: Library) -> Proposal {
-  claim sends_what_is_due(result.changes, @licenses, catalog, @today, library.known)
+  claim sends_what_is_due(result.changes, @licenses, @pins, catalog, @today, library.known)
   claim takes_what_was_delivered(result.changes, @ledger)
 
   // Nothing that's paid for is left out or lost.
   claim every name, document in catalog.documents {
-    edition = rights.newest_allowed(@licenses, document, @today)
+    edition = @due_edition(name, document)
     provides(result.changes, @ledger, name, edition, library.known) or could_not_check(name)
   }
 
   // No delivered file stays that isn't due, unless the customer has changed it.
   claim every path, held in @ledger.files {
-    is_due(held, @licenses, catalog, @today, library.known)
+    is_due(held, @licenses, @pins, catalog, @today, library.known)
       or takes_out(result.changes, path)
       or was_found_changed(path)
       or could_not_check(held.document)
@@ -55,7 +61,7 @@ pub fn Survey.propose(self, catalog: Catalog, edit library: Library) -> Proposal
   names = delivered.keys().sorted()
   var proposal = Proposal {}, index = TreeIndex.new()
   for at, name in names {
-    invariant sends_what_is_due(proposal.changes, @licenses, catalog, @today, library.known)
+    invariant sends_what_is_due(proposal.changes, @licenses, @pins, catalog, @today, library.known)
     invariant takes_what_was_delivered(proposal.changes, @ledger)
     invariant every change in proposal.changes {
       if change.step.before() is some(taken) { names[..at].has(taken.document) }
@@ -63,14 +69,14 @@ pub fn Survey.propose(self, catalog: Catalog, edit library: Library) -> Proposal
 
     invariant every done in names[..at] {
       if catalog.documents.get(done) is some(document) {
-        edition = rights.newest_allowed(@licenses, document, @today)
+        edition = @due_edition(done, document)
         provides(proposal.changes, @ledger, done, edition, library.known) or could_not_check(done)
       }
     }
 
     invariant every path, held in @ledger.files {
       not names[..at].has(held.document)
-        or is_due(held, @licenses, catalog, @today, library.known)
+        or is_due(held, @licenses, @pins, catalog, @today, library.known)
         or takes_out(proposal.changes, path)
         or was_found_changed(path)
         or could_not_check(held.document)
@@ -108,6 +114,10 @@ pub fn Survey.propose(self, catalog: Catalog, edit library: Library) -> Proposal
   proposal
 }
 
+fn Survey.due_edition(self, name: Str, document: Document) -> Edition? {
+  rights.due_edition(@licenses, rights.pins_for(@pins, name), document, @today)
+}
+
 // The ledger may have documents that the catalog has dropped.
 fn Survey.paths_by_document(self, catalog: Catalog) -> Map<Text, List<Text>> {
   claim every name, _ in catalog.documents { result.has(name) }
@@ -128,7 +138,7 @@ fn Survey.propose_document(
   edit library: Library,
   edit index: TreeIndex,
 ) -> Proposal {
-  spec due = rights.newest_allowed(@licenses, document, @today)
+  spec due = @due_edition(name, document)
   claim library.still_knows(old library.known)
   claim if succeeds {
     every change in result.changes {
@@ -157,7 +167,7 @@ fn Survey.propose_document(
   // Comparing the customer's files with the editions holds up no change.
   claim if fails { Survey.changes_for never called }
 
-  edition = rights.newest_allowed(@licenses, document, @today)
+  edition = @due_edition(name, document)
   if edition is none and delivered_paths.is_empty() {
     tree = @tree else return Proposal {}
     if index.lacks(tree, name) { return Proposal {} }
@@ -191,7 +201,7 @@ fn Survey.warnings(
   claim library.still_knows(old library.known)
 
   var problems = List<Problem>()
-  copies = @unrecorded_copies(document, places, edit library) catch e {
+  copies = @unrecorded_copies(name, document, places, edit library) catch e {
     problems.push(not_checked(name, e))
     Map<Text, Int>()
   }
@@ -371,7 +381,8 @@ fn Survey.explain(
     :remove(_) => return lines + ["This copy is spare, as the document goes under an earlier name."]
   }
 
-  lines.push(reasons.why_allowed(@licenses, document, chosen, @today))
+  pins = rights.pins_for(@pins, step.document())
+  lines.push(reasons.why_due(@licenses, pins, document, chosen, @today))
   if path != own_place.path {
     // A folder may hold nothing but delivered documents.
     lines.push(

@@ -8,16 +8,19 @@ spec fn is_chosen(holding: Holding, edition: Edition?, known: Map<Text, Fingerpr
     and known.get(chosen.file) == holding.contents
 }
 
-// Whether this is the edition that the licenses give of its document, with that edition's file.
+// Whether this is the edition that the licenses and pins give of its document, with that edition's
+// file.
 spec fn is_due(
   holding: Holding,
   licenses: [License],
+  pins: Pins,
   catalog: Catalog,
   today: Date,
   known: Map<Text, Fingerprint>,
 ) -> Bool {
+  own_pins = pins.get(holding.document) else []
   catalog.documents.get(holding.document) is some(document)
-    and is_chosen(holding, rights.newest_allowed(licenses, document, today), known)
+    and is_chosen(holding, rights.due_edition(licenses, own_pins, document, today), known)
 }
 
 // Whether some license allows this edition of its document, be it the newest or not.
@@ -29,12 +32,13 @@ spec fn may_stay(holding: Holding, licenses: [License], catalog: Catalog, today:
 pub spec fn sends_what_is_due(
   changes: [Change],
   licenses: [License],
+  pins: Pins,
   catalog: Catalog,
   today: Date,
   known: Map<Text, Fingerprint>,
 ) -> Bool {
   every change in changes {
-    if change.step.after() is some(sent) { is_due(sent, licenses, catalog, today, known) }
+    if change.step.after() is some(sent) { is_due(sent, licenses, pins, catalog, today, known) }
   }
 }
 

@@ -21,6 +21,7 @@ fn Survey.own_places(self, name: Str) -> List<Place> {
 // most notes and editions aren't read.
 fn Survey.unrecorded_copies(
   self,
+  name: Str,
   document: Document,
   places: [Place],
   edit library: Library,
@@ -38,7 +39,7 @@ fn Survey.unrecorded_copies(
 
   // After a lost ledger, most are copies of the chosen edition, whose file has been read already.
   var suspects = @read_files(own, barred_sizes)
-  if rights.newest_allowed(@licenses, document, @today) is some(chosen) {
+  if @due_edition(name, document) is some(chosen) {
     suspects.retain((_, text) => library.known.get(chosen.file) != text)
   }
 
