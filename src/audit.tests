@@ -69,6 +69,19 @@ fn Audit.check_warning(self, path: Str, message: Str) {
   }
 }
 
+// Takes the lines that `rights` prints for everyone.
+pub fn Audit.check_rights(self, output: Str) {
+  for document in Document.all {
+    start = "{@customer.name}: {document.path()}: "
+    reasons = output.lines().filter_map(line => line.strip_prefix(start))
+    if @publisher.due(@customer, document, @today) is some(number) {
+      expect reasons.size == 1 and @true_grants(number).has(reasons[0])
+    } else {
+      expect reasons.is_empty()
+    }
+  }
+}
+
 fn Audit.is_allowed(self, number: Int) -> Bool { @publisher.allows(@customer, number, @today) }
 
 fn Audit.change_at(self, path: Str) -> Text? {
@@ -122,6 +135,11 @@ fn Audit.holds(self, document: Document) -> Bool {
 // Returns each true way to say why the customer may have this edition.
 fn Audit.true_grants(self, number: Int) -> List<Text> {
   edition = @publisher.editions[number]
+  if @publisher.pin_on(@customer, edition.document, @today) is some(pin) and pin.edition == number {
+    last = pin.span.last() else return ["Edition {number} is pinned for you."]
+    return ["Edition {number} is pinned for you until {date(last)}."]
+  }
+
   start = "Edition {number} is the newest that you may"
   @publisher.licenses_of(@customer).filter_map(((id, license)) => {
     title = "license {id} ({license.package.name})"

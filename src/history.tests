@@ -2,7 +2,7 @@
 import server/scenarios { CommandResult, read_file, remove_file, run_command, write_file }
 import ./audit { Audit }
 import ./model {
-  Customer, Day, Delivered, Document, Edition, License, Listing, Publisher, Span, Tree, date,
+  Customer, Day, Delivered, Document, Edition, License, Listing, Pin, Publisher, Span, Tree, date,
 }
 import ./publisher { files_in }
 import ./scenes { adopted, with_tool }
@@ -22,6 +22,7 @@ type Event =
 
 // Some events, and then a run, which may be for just one customer.
 data Turn { events: [Event?; 2], today: Day, only: Customer? }
+data PinRow { customer: Customer, edition: u8, span: Span, has_no_start: Bool }
 data Revision { document: Document, day: Day, is_withdrawn: Bool }
 
 // A customer's ledger as one run left it, on the disk and in the model.
@@ -73,6 +74,7 @@ fn World.run(edit self, today: Day, only: Customer?) {
   planned = run_command("plan catalog out --on {date(today)}{scope}")
   expect Customer.all.map(customer => files_in("out/{customer.name}")) == folders
   result = run_command("deliver catalog out --on {date(today)}{scope}")
+  rights = run_command("rights catalog --on {date(today)}{scope}")
 
   var plan = "", report = "", exit_code = 0
   for at, customer in Customer.all {
@@ -90,6 +92,7 @@ fn World.run(edit self, today: Day, only: Customer?) {
     title = "for {customer.name}, {date(today)}\n"
     body = section(result.stdout, title)
     audit.check(body)
+    audit.check_rights(rights.stdout)
     if not audit.troubled_paths().is_empty() { exit_code = 1 }
 
     // What's printed is saved just if something changed, and the earlier statements stay.
@@ -154,6 +157,24 @@ fn World.adopt(edit self, today: Day, only: Customer?) {
 
   expect result == CommandResult { stdout: report }
   expect planned == CommandResult { exit_code: next.exit_code, stdout: plan }
+}
+
+// Replaces the pins. One that shares a day with an earlier one has to be refused, and is left out.
+fn World.set_pins(edit self, rows: [PinRow]) {
+  @publisher.pins = []
+  for row in rows {
+    edition = Int(row.edition) % @publisher.editions.size
+    pin = Pin { customer: row.customer, edition, span: row.span, has_no_start: row.has_no_start }
+    has_room = @publisher.has_room_for(pin)
+    @publisher.pins.push(pin)
+    if has_room { continue }
+
+    @publisher.write_catalog()
+    result = run_command("deliver catalog out")
+    expect result.exit_code == 2
+    expect result.stderr.starts_with("holdings: pins.csv: line {@publisher.pins.size + 1}: ")
+    _ = @publisher.pins.pop()
+  }
 }
 
 // Returns the lines from a heading to the next blank one, or "" if there's no such heading.
@@ -239,6 +260,27 @@ test "so does any history in which files are adopted between the deliveries" (
       world.adopt(adoption.today, adoption.only)
       world.play_all(delivery.events)
       world.run(delivery.today, delivery.only)
+    }
+  )
+}
+
+test "and any in which pins come and go" (
+  licenses: [License; 6],
+  spans: [Span?; 3],
+  extra: Listing,
+  revisions: [Revision; 4],
+  rounds: [([PinRow; 6], [(Turn, Bool); 2]); 3],
+) with scenarios {
+  set_time_limit(120s)
+  var world = World(licenses, spans, extra, revisions)
+  with_tool(
+    () => for (pins, turns) in rounds {
+      world.set_pins(pins)
+      for (turn, adopts) in turns {
+        world.play_all(turn.events)
+        if adopts { world.adopt(turn.today, turn.only) }
+        world.run(turn.today, turn.only)
+      }
     }
   )
 }

@@ -1,5 +1,5 @@
 // The spec, in the plainest way, for a small publisher. It shares no code with the program.
-import server/scenarios { write_file }
+import server/scenarios { remove_file, write_file }
 
 // The days are in a row, so runs often fall on a period's edge or next to it.
 pub type Day = Int where 0 <= it <= 8
@@ -45,8 +45,19 @@ pub data Edition {
   worded_like: Int? = none,  // another edition, whose text this one repeats
 }
 
+pub data Pin { customer: Customer, edition: Int, span: Span, has_no_start: Bool }
+
+fn Pin.is_in_force(self, day: Day) -> Bool {
+  (@has_no_start or @span.first() <= day) and day <= (@span.last() else day)
+}
+
 // An edition's number is its position. The licenses belong to acme and baker in turn.
-pub data Publisher { editions: List<Edition>, listings: List<Listing>, licenses: List<License> }
+pub data Publisher {
+  editions: List<Edition>,
+  listings: List<Listing>,
+  licenses: List<License>,
+  pins: List<Pin> = [],
+}
 
 pub fn Publisher.text_of(self, number: Int) -> Text {
   edition = @editions[number]
@@ -81,12 +92,39 @@ pub fn Publisher.allows(self, customer: Customer, number: Int, today: Day) -> Bo
   })
 }
 
-pub fn Publisher.newest(self, customer: Customer, document: Document, today: Day) -> Int? {
+fn Publisher.newest(self, customer: Customer, document: Document, today: Day) -> Int? {
   for number, edition in reverse @editions {
     if edition.document == document and @allows(customer, number, today) { return number }
   }
 
   none
+}
+
+pub fn Publisher.pin_on(self, customer: Customer, document: Document, day: Day) -> Pin? {
+  @pins.first_where(pin => {
+    pin.customer == customer
+      and @editions[pin.edition].document == document
+      and pin.is_in_force(day)
+  })
+}
+
+pub fn Publisher.has_room_for(self, pin: Pin) -> Bool {
+  for day in 0..=8 {
+    if pin.is_in_force(day)
+        and @pin_on(pin.customer, @editions[pin.edition].document, day) is not none {
+      return false
+    }
+  }
+
+  true
+}
+
+pub fn Publisher.due(self, customer: Customer, document: Document, today: Day) -> Int? {
+  if @pin_on(customer, document, today) is some(pin) and @allows(customer, pin.edition, today) {
+    return pin.edition
+  }
+
+  @newest(customer, document, today)
 }
 
 pub fn Publisher.write_catalog(self) {
@@ -117,6 +155,16 @@ pub fn Publisher.write_catalog(self) {
   }
 
   write_file("catalog/licenses.csv", rows)
+
+  if @pins.is_empty() { return remove_file("catalog/pins.csv") }
+  rows = "customer,document,edition,start,end\n"
+  for pin in @pins {
+    path = @editions[pin.edition].document.path()
+    start = if pin.has_no_start { "" } else { date(pin.span.first()) }
+    rows.add("{pin.customer.name},{path},{pin.edition},{start},{pin.span.end_cell()}\n")
+  }
+
+  write_file("catalog/pins.csv", rows)
 }
 
 pub data Delivered { number: Int, text: Text }
@@ -215,7 +263,7 @@ pub fn Publisher.deliver(self, customer: Customer, before: Tree, today: Day) -> 
   var after = Tree { own: before.own, altered: before.altered }
   after.altered.retain((path, _) => before.own.has(path))
   for document in Document.all {
-    number = @newest(customer, document, today) else continue
+    number = @due(customer, document, today) else continue
     var rank = 0
     while before.own.has(document.path(rank)) { rank += 1 }
     after.intact[document.path(rank)] = Delivered { number, text: @text_of(number) }
