@@ -1,6 +1,6 @@
 #!/bin/sh
 # Delivers 5,000 documents, and rolls them back in runs that are killed at different times. Then
-# adopts them likewise.
+# adopts them likewise, and pins them all.
 set -eu
 
 count=5000
@@ -54,3 +54,21 @@ done
 test "$(cat deliveries/acme/statements/* | grep -c 'adopted edition 1')" = $count
 "$PROGRAM" deliver catalog deliveries --on 2023-01-01 > out
 test ! -s out
+
+# Each document is pinned at the older edition for the first half of every month in a year.
+awk -v count=$count 'BEGIN {
+  print "customer,document,edition,start,end"
+  for (month = 1; month <= 12; month++) {
+    for (n = 0; n < count; n++) {
+      printf "acme,volume-%d/%d.txt,1,2022-%02d-01,2022-%02d-15\n", n % 50, n, month, month
+    }
+  }
+}' > catalog/pins.csv
+
+# These don't deliver. That would sync the disk under crowded.sh, which runs beside this and is timed.
+timeout 20 "$PROGRAM" plan catalog deliveries --on 2022-06-16 > out
+test "$(grep -c 'updated from edition 1 to edition 2$' out)" = $count
+timeout 20 "$PROGRAM" plan catalog deliveries --on 2022-07-01 > out
+test ! -s out
+timeout 20 "$PROGRAM" rights catalog --on 2022-07-01 > out
+test "$(grep -c 'Edition 1 is pinned for you until 2022-07-15.$' out)" = $count

@@ -96,6 +96,12 @@ rm $tree/trade deliveries/baker/tree/tax/vat.txt
 deliver 0 2026-06-01
 expect_text deliveries/baker/statements/0002-2026-06-01.txt 'The file was missing from your tree.'
 
+# A pins.csv that's a link to nothing isn't taken for a missing one.
+ln -s lost.csv catalog/pins.csv
+deliver 2 2026-06-01
+expect_text err pins.csv
+rm catalog/pins.csv
+
 # Output that nobody reads holds up no customer. The pipe's only reader is closed before the run.
 mkdir unread
 mkfifo pipe
