@@ -39,6 +39,9 @@ pub fn parse(editions: Str, packages: Str, licenses: Str, pins: Text? = none) ->
     every _, document in result.documents { has_own_files(document.editions) }
   }
 
+  // On any day, at most one pin is in force for a customer and a document.
+  claim if succeeds { result.has_no_rival_pins() }
+
   var catalog = Catalog {}
   each_row<EditionRow>("editions.csv", editions, row => catalog.add_edition(row))
   catalog.check_paths()
@@ -70,6 +73,20 @@ spec fn has_own_files(editions: [Edition]) -> Bool {
       editions[earlier].file != editions[later].file
         or (editions[earlier].is_withdrawn and editions[later].is_withdrawn)
     }
+  }
+}
+
+spec fn Catalog.has_no_rival_pins(self) -> Bool {
+  every _, by_document in @pins {
+    every _, pins in by_document { rights.never_overlap(pins) }
+  }
+}
+
+spec fn Catalog.pins_on(self, customer: Text, path: Text) -> [Pin] {
+  if @pins.get(customer) is some(by_document) and by_document.get(path) is some(pins) {
+    pins
+  } else {
+    []
   }
 }
 
@@ -151,6 +168,21 @@ fn Catalog.add_license(edit self, row: LicenseRow) {
 
 // An edition that the customer may not hold is accepted, or a pin would hold up its withdrawal.
 fn Catalog.add_pin(edit self, row: PinRow) {
+  claim if succeeds and (old self).has_no_rival_pins() { @has_no_rival_pins() }
+
+  // A row pins nothing for any other customer or document.
+  claim every customer: Text {
+    every path: Text {
+      (customer == row.customer and path == row.document)
+        or @pins_on(customer, path) == (old self).pins_on(customer, path)
+    }
+  }
+
+  claim if succeeds {
+    pin = Pin { edition: row.edition, period: Period { first: row.start, last: row.end } }
+    @pins_on(row.customer, row.document) == (old self).pins_on(row.customer, row.document) + [pin]
+  }
+
   if not @licenses.has(row.customer) { refuse("{row.customer} isn't in licenses.csv") }
   document = @documents.get(row.document)
     else fail Invalid { message: "{row.document} isn't in editions.csv" }

@@ -110,14 +110,14 @@ pub fn Job.deliver(edit self, customer: Str) {
   claim before Delivery.open(_, name) { name == customer }
   claim before Delivery.carry_out(_, run, library, _) {
     licenses = (old @catalog).licenses.get(customer) else []
-    pins = (old @catalog).pins_of(customer)
+    pins = (old @catalog).pins.get(customer) else Map()
     survey.sends_what_is_due(run.changes, licenses, pins, old @catalog, old @today, library.known)
   }
 
   // The survey goes by those licenses and pins too, and none of its changes is dropped.
   claim before Survey.propose(basis, catalog, _) {
     basis.licenses == ((old @catalog).licenses.get(customer) else [])
-      and identical(basis.pins, (old @catalog).pins_of(customer))
+      and identical(basis.pins, (old @catalog).pins.get(customer) else Map())
       and basis.today == old @today
       and identical(catalog, old @catalog)
   }

@@ -10,6 +10,11 @@ pub fn why_due(
   edition: Edition,
   today: Date,
 ) -> Text {
+  // An edition is only said to be pinned by a pin of that edition that's in force.
+  claim before why_pinned(pin) {
+    pins.has(pin) and pin.edition == edition.number and rights.is_during(today, pin.period)
+  }
+
   if rights.pin_in_force(pins, today) is some(pin) and pin.edition == edition.number {
     return why_pinned(pin)
   }

@@ -15,6 +15,8 @@ pub fn Period.starts_after(self, day: Date) -> Bool { @first is some(first) and 
 pub fn Period.ends_before(self, day: Date) -> Bool { @last is some(last) and last < day }
 
 pub fn Period.overlaps(self, other: Period) -> Bool {
+  claim result or share_no_day(self, other)
+
   not @precedes(other) and not other.precedes(self)
 }
 
@@ -63,16 +65,53 @@ pub fn is_allowed(licenses: [License], document: Document, edition: Edition, tod
 pub fn pins_for(pins: Pins, document: Str) -> List<Pin> { pins.get(document) else [] }
 
 pub fn pin_in_force(pins: [Pin], today: Date) -> Pin? {
+  claim if result is some(found) { pins.has(found) and is_during(today, found.period) }
+  claim if result is none {
+    every pin in pins { not is_during(today, pin.period) }
+  }
+
   pins.first_where(pin => pin.period.has(today))
 }
 
 // Returns the edition that a customer with these licenses, and these pins for the document, should
 // hold. A pin only picks among the editions that the licenses allow.
 pub fn due_edition(licenses: [License], pins: [Pin], document: Document, today: Date) -> Edition? {
-  if pin_in_force(pins, today) is some(pin)
-      and document.editions.first_where(edition => edition.number == pin.edition) is some(pinned)
-      and is_allowed(licenses, document, pinned, today) {
-    return pinned
+  // A pin that's in force gives its edition, if a license allows that.
+  claim if never_overlap(pins) {
+    every pin in pins {
+      if is_during(today, pin.period) and allows_number(licenses, document, pin.edition, today) {
+        result is some(chosen) and chosen.number == pin.edition
+      }
+    }
+  }
+
+  // Nothing else keeps a customer from the newest, so a pin changes nothing outside its dates.
+  claim result == newest_allowed(licenses, document, today)
+    or (result is some(chosen) and any pin in pins {
+      is_during(today, pin.period) and pin.edition == chosen.number
+    })
+
+  // Whatever the pins say, nobody gets an edition that's unlicensed, withdrawn or not out yet.
+  claim if result is some(chosen) {
+    document.editions.has(chosen)
+      and not chosen.is_withdrawn
+      and chosen.published <= today
+      and any license in licenses { gives_right(license, document, chosen, today) }
+  }
+
+  // Nor does a pin ever cost a customer the document.
+  claim every edition in document.editions {
+    every license in licenses {
+      if gives_right(license, document, edition, today) { result is not none }
+    }
+  }
+
+  if pin_in_force(pins, today) is some(pin) {
+    for edition in document.editions {
+      if edition.number == pin.edition and is_allowed(licenses, document, edition, today) {
+        return edition
+      }
+    }
   }
 
   newest_allowed(licenses, document, today)
@@ -103,9 +142,19 @@ pub fn newest_allowed(licenses: [License], document: Document, today: Date) -> E
     .max_by(edition => edition.number)
 }
 
-spec fn is_during(day: Date, period: Period) -> Bool {
+pub spec fn is_during(day: Date, period: Period) -> Bool {
   (if period.first is some(first) { first <= day } else { true })
     and (if period.last is some(last) { day <= last } else { true })
+}
+
+spec fn share_no_day(one: Period, other: Period) -> Bool {
+  every day: Date { not (is_during(day, one) and is_during(day, other)) }
+}
+
+pub spec fn never_overlap(pins: [Pin]) -> Bool {
+  every later in 0..pins.size {
+    every earlier in 0..later { share_no_day(pins[earlier].period, pins[later].period) }
+  }
 }
 
 spec fn is_paid_for(document: Document, license: License, day: Date) -> Bool {

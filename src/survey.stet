@@ -36,7 +36,7 @@ pub fn Survey.propose(self, catalog: Catalog, edit library: Library) -> Proposal
 
   // Nothing that's paid for is left out or lost.
   claim every name, document in catalog.documents {
-    edition = @due_edition(name, document)
+    edition = rights.due_edition(@licenses, @pins.get(name) else [], document, @today)
     provides(result.changes, @ledger, name, edition, library.known) or could_not_check(name)
   }
 
