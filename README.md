@@ -1,8 +1,8 @@
 # holdings
 
-Keeps each customer's delivery tree at the newest editions that their licenses allow. As
-subscriptions begin and end, it adds, removes and rolls back files, and writes a statement that
-explains every change. The customer's own files are left alone.
+Keeps each customer's delivery tree at the newest editions that their licenses allow, or at those
+that are pinned for them. As subscriptions begin and end, it adds, removes and rolls back files, and
+writes a statement that explains every change. The customer's own files are left alone.
 
     stet build    # writes tmp/main
     mkdir -p tmp/deliveries
@@ -25,13 +25,14 @@ customer. It exits with 0 if all is well, with 1 if a file or a customer needs a
 are still done), and with 2 if it couldn't start, as when the catalog has a mistake.
 
 ## The catalog
-It's a folder with the editions' files and three tables. example/ is a whole one.
+It's a folder with the editions' files and three tables, or four with pins. example/ is a whole one.
 
 | Table | Columns | |
 |-|-|-|
 | editions.csv | document, edition, published, status, file | `document` is its path in a tree, and `file` its path in the catalog. A higher `edition` is newer. `status` is `valid` or `withdrawn`. |
 | packages.csv | package, document, start, end | A document may be in many packages. The dates say when, and may be blank. |
 | licenses.csv | license, customer, package, start, end, terms | `terms` is `lasting` or `temporary`. A blank `end` is open. |
+| pins.csv | customer, document, edition, start, end | It needn't be there. Either date may be blank. |
 
 A period includes its first and last days. While a license is in force, it allows every edition of
 its package's documents that's out and isn't withdrawn. After that, a lasting one allows those that
@@ -44,6 +45,30 @@ out of a package, fill in its `end`.
 same one. Withdrawn editions may share a file, and so may different documents. Only names are compared,
 so it isn't noticed if two names are hard links to one file, or a revision is saved over an older
 edition's file as well as its own.
+
+## Pinning an edition
+To keep a customer on one edition of a document, add a row to pins.csv in the catalog:
+
+    customer,document,edition,start,end
+    acme,tax/vat.txt,2,2026-06-01,2026-09-30
+
+On those days, `rights`, `plan` and `deliver` give them that edition in place of the newest:
+
+    tax/vat.txt: rolled back from edition 3 to edition 2
+      Edition 2 is pinned for you until 2026-09-30.
+
+Once the pin ends or its row goes, the next delivery gives the newest again. A pin that begins or ends
+without changing the edition gives no statement.
+
+**A pin gives no right, and takes none away.** While its edition is withdrawn, isn't out yet, or is allowed
+by none of the customer's licenses, it does nothing, and nothing warns of that. So run
+`holdings rights CATALOG --customer NAME --on DATE` for its first and last days, and look for "pinned".
+Pins don't affect which copies are reported or adopted, or as which edition.
+
+The catalog is refused, with the line, for a pin whose customer isn't in licenses.csv, whose document or
+edition isn't in editions.csv, or that ends before it starts. So it is for a missing column, and for a pin
+that shares a day with an earlier row's for that customer and document. A pins.csv that's there but can't
+be read stops the run too.
 
 ## The deliveries
 
@@ -132,22 +157,29 @@ isn't noticed:
 
 ## What's proved, and what's tested
 Proved, of the catalog: in one that's accepted, no valid edition names the same file as another edition
-of its document. `deliver` and `adopt` serve no customer unless it was accepted.
+of its document, and no two pins for one customer and document share a day. A row of pins.csv adds its
+pin to that customer and document, and to no other. `deliver` and `adopt` serve no customer unless the
+catalog was accepted.
 
-Proved, of the edition that's chosen for a customer's licenses and a document's history:
-- It's the newest that any license allows, and there's none only if no license allows any.
-- It's never withdrawn, and never one that isn't out yet.
+Proved, of the edition that's chosen for a customer's licenses, their pins and a document's history:
+- It's the pinned one, if a pin is in force that day and a license allows its edition. Otherwise it's the
+  newest that any license allows. There's none only if no license allows any.
+- Whatever the pins say, a license allows it, and it's never withdrawn or one that isn't out yet.
+- The wording for a pin is only picked for a pin of that edition that's in force that day. That the
+  customer's own pins for the document are the ones looked at for this is only tested, as are the words.
+
+Proved, of the newest edition that's allowed:
 - It's at least as new as any one of the licenses would give alone, whatever becomes of the others.
-- An edition that came out under a lasting license, or a newer one, is chosen on every later day,
-  unless it's withdrawn. Once all licenses have ended, only one from a lasting license's period is.
+- It's at least as new as any edition that has come out under a lasting license, and isn't withdrawn.
+  Once all licenses have ended, it's one from a lasting license's period.
 
 Proved, of the steps that are planned from what was found in a tree:
 - None touches a file that was found to be the customer's, or one that's right already.
 - They leave the chosen edition at the first path that isn't the customer's, and at no other.
 
 Proved, of the changes that a delivery proposes for a customer:
-- Each file that's sent is the edition chosen from that customer's own licenses for the run's date,
-  with the SHA-256 that was read from that edition's file.
+- Each file that's sent is the edition chosen from that customer's own licenses and their pins for that
+  document, for the run's date, with the SHA-256 that was read from that edition's file.
 - Every document that they may hold is sent, or else was found at its chosen edition and stays.
 - Every delivered file that isn't a chosen edition is taken out, unless it was found to have been
   changed or removed.
@@ -189,14 +221,15 @@ Checked on every run: that a copy has the bytes that were planned.
 
 The rest is only tested: reading the catalog's rows, today's date, which customers are served, that
 their own tree and ledger are the ones compared, telling whose a file is, the paths that documents and
-clean copies go to, what the renames do, when work/ may be cleared, recovery after a cut, and the
-statements.
+clean copies go to, what the renames do, when work/ may be cleared, recovery after a cut, what `rights`
+prints, and the statements.
 - Generated histories of two customers are compared with a simple model: their trees, what's printed,
-  and each saved statement, with every change, reason, adoption and unrecorded copy in it.
+  and each saved statement, with every change, reason, pin, adoption and unrecorded copy in it.
 - Simulations try kills, power cuts, full and failing disks, a lost or restored ledger, two runs at
   once, and midnight in four time zones.
 - At each point in a run, a customer saves, grows or deletes files, swaps them for links, pipes or
   folders, swaps folders for links, or shuts the program out. Denied access is only tested on a
   simulated disk.
 - Scripts try the built program on links, pipes, open files, closed output, real time zones, 5,000
-  documents, 200,000 taken names and 100,000 unrecorded copies, which are then adopted and removed.
+  documents, 60,000 pins, 200,000 taken names and 100,000 unrecorded copies, which are then adopted
+  and removed.
