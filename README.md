@@ -156,73 +156,77 @@ isn't noticed:
 - while its document is reported as "couldn't be checked".
 
 ## What's proved, and what's tested
-Proved, of the catalog: in one that's accepted, no valid edition names the same file as another edition
-of its document, and no two pins for one customer and document share a day. A row of pins.csv adds its
-pin to that customer and document, and to no other. `deliver` and `adopt` serve no customer unless the
-catalog was accepted.
+The proofs cover which edition a customer should hold, which changes are planned, and the order in which
+they're saved and made. **That the customer's notes are never lost, and that the ledger and the statements
+record just what happened, are only tested.** REVIEWS.md has the known bugs.
 
-Proved, of the edition that's chosen for a customer's licenses, their pins and a document's history:
+Proved, of the catalog:
+- `deliver` and `adopt` serve no customer unless it was accepted.
+- If it's accepted, no valid edition names the same file as another edition of its document, and no two
+  pins for one customer and document share a day.
+- Adding a pin gives it to that customer and document, and to no other. That every row of pins.csv is read
+  and added is only tested.
+
+Proved, of the edition that's chosen for a customer:
 - It's the pinned one, if a pin is in force that day and a license allows its edition. Otherwise it's the
   newest that any license allows. There's none only if no license allows any.
 - Whatever the pins say, a license allows it, and it's never withdrawn or one that isn't out yet.
-- The wording for a pin is only picked for a pin of that edition that's in force that day. That the
-  customer's own pins for the document are the ones looked at for this is only tested, as are the words.
+- It's only called pinned if a pin for that edition is in force that day. That the pin is this customer's,
+  for this document, is only tested, as are the words.
 
-Proved, of the newest edition that's allowed:
+Proved, of the edition that's chosen when no pin applies:
 - It's at least as new as any one of the licenses would give alone, whatever becomes of the others.
 - It's at least as new as any edition that has come out under a lasting license, and isn't withdrawn.
   Once all licenses have ended, it's one from a lasting license's period.
 
-Proved, of the steps that are planned from what was found in a tree:
-- None touches a file that was found to be the customer's, or one that's right already.
-- They leave the chosen edition at the first path that isn't the customer's, and at no other.
+Proved, of the changes that a delivery plans, going by what it found in the tree:
+- Each file to be sent is the edition chosen from that customer's own licenses and pins for the run's date,
+  with the SHA-256 that was read from that edition's file.
+- Every document that they may hold is to be sent, unless its chosen edition is there already and stays.
+- Every delivered file of any other edition is to be taken out, unless they've changed or removed it.
+- Nothing is to be taken out but a file that the ledger lists, and that's still as it was delivered.
+- The steps worked out for a document put its chosen edition at the first path that isn't the customer's,
+  drop any spare copy, and leave alone a file that's right already. That the plan has just those steps is
+  only tested.
 
-Proved, of the changes that a delivery proposes for a customer:
-- Each file that's sent is the edition chosen from that customer's own licenses and their pins for that
-  document, for the run's date, with the SHA-256 that was read from that edition's file.
-- Every document that they may hold is sent, or else was found at its chosen edition and stays.
-- Every delivered file that isn't a chosen edition is taken out, unless it was found to have been
-  changed or removed.
-- Nothing is taken out but a file that the ledger lists, and that was found as it was delivered.
+The exception is a document that couldn't be checked, which the plan may skip. But if the cause is a file
+that's lost or shut off, it's proved that each unchanged copy that can be read is still to be taken out if
+no license allows its edition. A file also counts as lost if a folder, a link or a pipe has its name, or a
+file has its folder's. That the document is reported, and that an allowed copy stays, are only tested.
 
-The second and third leave out a document whose check failed. If that's because a file is lost or shut
-off, each intact copy that can be read is still taken out if no license allows its edition. A file is
-lost too if a folder, a link or a pipe has its name, or a file has its folder's. That the document is
-reported, and that a copy which is allowed stays, are only tested.
+Proved, of making the changes:
+- A delivery that doesn't fail passes its whole plan to the step that makes changes, and that step tries
+  none that it wasn't given. That this step runs only once, and makes or reports each change, is only tested.
+- No change is made until the new files have been synced, the ledger has been saved with that change in it,
+  and any file that it takes out has been compared again.
+- Making the changes, and settling them after a cut, deletes files only from work/.
+- Comparing a file reads at most one byte more than was delivered.
 
-Proved, of the search for unrecorded copies: among the editions whose files were read, the texts that
-it looks for are just those that some edition of the document has and no allowed one does, each with the
-highest edition that has it. Its failure loses none of the document's changes. Which files are read,
-matching them to those texts, and the report itself, are only tested.
+Proved, of unrecorded copies: a text is looked for if an edition of the document has it and no allowed
+edition does, and only then. It goes by the highest edition that has it. Finding the files that have such
+a text, reporting them, and that a failed search holds up no change, are only tested.
 
 Proved, of adopting:
-- Each file that's adopted was read, and had the size and SHA-256 that were read from the file of the
-  edition that it's recorded as.
-- Among the editions whose files were read, the one that's picked for a text is the highest with that text
-  that the customer may hold, or else the highest with that text.
+- Each file that's picked was read, and had the size and SHA-256 of the edition that it's adopted as.
+- The edition for a text is the highest with that text that the customer may hold, or else the highest with
+  that text. That every matching file is found, and given that edition, is only tested.
 - It writes nothing but ledger.json and statements/ in the customer's folder, so nothing in a tree.
-- One save of the ledger lists the adopted files and notes that their statement is owed. The step that
+- One save of the ledger lists all the adopted paths, and notes that their statement is owed. The step that
   clears that note first saves a statement of just those adoptions, or finds one there under its name.
 
-Which paths and editions are read, that every match gets the edition that was picked, the statement's
-words, and that each adoption ends up in exactly one statement after a cut, are only tested.
+For both unrecorded copies and adopting, the proofs only count the editions whose files were read. That the
+right ones are read is only tested.
 
-Proved, of carrying out the changes: a delivery that doesn't fail hands on all of those changes, and none
-tries any others. None of their renames is made until the new files' folder has been synced, the ledger
-has been saved with that change in it, and a file that's to be taken out has been compared again.
-Making and settling the changes deletes no file but from work/. Comparing a file reads at most one byte
-more than was delivered.
-
-The compiler also checks that planning calls nothing that changes a file, that a delivery uses only
-calls that stay below an open folder and follow no link, that it prints by no call that a closed pipe
-would end it in, and that only the ledger is saved by the call that overwrites.
+The compiler also checks that `plan` calls nothing that changes a file, that a delivery stays below the
+folders that it has opened and follows no link, that a closed pipe can't end it as it prints, and that only
+the ledger is saved by the call that overwrites.
 
 Checked on every run: that a copy has the bytes that were planned.
 
 The rest is only tested: reading the catalog's rows, today's date, which customers are served, that
 their own tree and ledger are the ones compared, telling whose a file is, the paths that documents and
-clean copies go to, what the renames do, when work/ may be cleared, recovery after a cut, what `rights`
-prints, and the statements.
+clean copies go to, what the renames do, when work/ may be cleared, recovery after a cut, and what `rights`
+prints.
 - Generated histories of two customers are compared with a simple model: their trees, what's printed,
   and each saved statement, with every change, reason, pin, adoption and unrecorded copy in it.
 - Simulations try kills, power cuts, full and failing disks, a lost or restored ledger, two runs at
