@@ -100,6 +100,11 @@ pub fn Delivery.carry_out(edit self, run: Run, library: Library, edit problems: 
   // A file leaves the tree only by way of a slot, where notes in it can still be rescued.
   claim before io.Folder.remove(folder, _, _) { identical(folder, old @work) }
 
+  // No file is taken out unless Linux has just said that nobody has it open for writing.
+  claim before Delivery.apply(_, change, _) {
+    change.step.before() is none or was_found_closed(old @tree, change.path)
+  }
+
   // No change is made but those that were asked for, each just after its file was checked again.
   claim before Delivery.apply(_, change, _) { run.changes.has(change) }
   claim before Delivery.apply(_, change, _) {
@@ -150,6 +155,13 @@ pub fn Delivery.carry_out(edit self, run: Run, library: Library, edit problems: 
   })
 
   @untouched = untouched
+}
+
+spec fn was_found_closed(folder: io.Folder, path: Str) -> Bool {
+  last io.Folder.is_open_for_writing(asked_in, asked) returned answer
+    and answer == false
+    and identical(asked_in, folder)
+    and asked == path
 }
 
 // Keeps the new files from taking the room that the run's records will need. On a full disk, the
@@ -333,6 +345,9 @@ fn Delivery.was_made(self, change: Change, slot: Str) -> Bool {
 // The customer may have saved their file in the instant before it left the tree, or have it open
 // still. It then goes back, so that the slot has nothing of theirs. Returns where it went.
 fn Delivery.rescue(edit self, change: Change, slot: Str) -> Text? {
+  // The edition that it displaces is known to be closed too.
+  claim before Delivery.swap(_, _, displaced, _) { was_found_closed(old @tree, displaced) }
+
   if not @has_customers_file(change.step, slot) { return none }
 
   // A power cut can leave a file in the tree and in its slot too.
@@ -399,6 +414,8 @@ fn is_intact(folder: io.Folder, path: Str, holding: Holding) -> Bool {
 }
 
 fn is_disposable(folder: io.Folder, path: Str, holding: Holding) -> Bool {
+  claim if succeeds and result { was_found_closed(folder, path) }
+
   is_closed = (folder.is_open_for_writing(path) != true) catch e {
     pass_over_unreachable(e)
     false

@@ -1,9 +1,10 @@
 // Linux only tells root and a file's owner whether it's open for writing.
 import file_details
 import io
-import server/scenarios { CommandResult, main_host, run_command }
-import ./publisher { files_in }
-import ./scenes { before_lapse, lapse, times_stated, tree }
+import sim
+import server/scenarios { CommandResult, main_host, run_command, write_file }
+import ./publisher { files_in, withdraw }
+import ./scenes { before_lapse, kill_lapse, lapse, times_stated, tree }
 
 const root = 0
 const publisher_user = 1000
@@ -56,5 +57,83 @@ test "a file that may be open stays, and is reported until root or its owner del
     if each(true, false) { become(root) } else { give("acme/tree/tax/vat.txt", publisher_user) }
     expect run_command(lapse).exit_code == 0
     expect times_stated("tax/vat.txt: rolled back") == 1
+  })
+}
+
+const after_lapse: List<Text> = [
+  "tax/notes.txt=mine", "tax/vat.txt=vat-2", "wills/trusts.txt=trusts-1",
+]
+
+fn has_file(text: Str) -> Bool { files_in("out/acme").any(file => file.ends_with("={text}")) }
+
+test "whenever a file gets another owner, it's only deleted if it was last found closed"
+    with scenarios {
+  set_time_limit(120s)
+  as_publisher(() => {
+    (path, text) = each(("tax/vat.txt", "vat-3"), ("trade/duty.txt", "duty-1"))
+    operation = each(1..=400)
+    (result, was_there) = sim.pause_at_file_operation(
+      operation,
+      1m,
+      () => run_command(lapse),
+      _ => {
+        give("acme/tree/{path}", customer_user)
+        tree().has("{path}={text}")
+      },
+    )
+
+    if operation == 400 { expect was_there is none }  // So no operation was left out.
+    if was_there != true { return }
+    for run in [result, run_command(lapse)] {
+      expect run.exit_code == 1 and (run.stdout + run.stderr).contains(advice)
+    }
+
+    expect has_file(text)
+    become(root)
+    expect run_command(lapse).exit_code == 0
+    expect tree() == after_lapse
+    expect times_stated("tax/vat.txt: rolled back") == 1
+    expect times_stated("trade/duty.txt: removed") == 1
+  })
+}
+
+test "wherever root's run is killed, another user's deletes no file that may be open"
+    with scenarios {
+  set_time_limit(120s)
+  as_publisher(() => {
+    for path in ["tax/vat.txt", "trade/duty.txt"] { give("acme/tree/{path}", customer_user) }
+    become(root)
+    if not kill_lapse() or files_in("out/acme/statements").size > 1 { return }
+
+    become(publisher_user)
+    before = tree()
+    result = run_command(lapse)
+    expect result.exit_code == 1 and (result.stdout + result.stderr).contains(advice)
+    expect has_file("vat-3") and has_file("duty-1")
+
+    // Nor is an edition put in the tree as the customer's own, where no run would report it.
+    expect tree().all(file => before.has(file) or file == "wills/trusts.txt=trusts-1")
+    become(root)
+    expect run_command(lapse).exit_code == 0
+    expect tree() == after_lapse
+  })
+}
+
+test "each withdrawn copy that may be open is reported by every delivery" with scenarios {
+  as_publisher(() => {
+    paths = ["tax/vat.txt", "tax/vat.clean-copy-1.txt", "tax/vat.clean-copy-2.txt"]
+    for path in paths { write_file("out/acme/tree/{path}", "vat-3") }
+    expect run_command("adopt catalog out --on 2023-06-01").exit_code == 0
+    for path in paths {
+      give("acme/tree/{path}", each(publisher_user, customer_user))
+    }
+
+    withdraw("vat-3")
+    for _ in 0..2 {
+      result = run_command(lapse)
+      left = paths.filter(path => tree().has("{path}=vat-3"))
+      expect result.exit_code == if left.is_empty() { 0 } else { 1 }
+      for path in left { expect result.stdout.contains("\n{path}: NEEDS ATTENTION\n") }
+    }
   })
 }

@@ -1,24 +1,13 @@
 // A run is killed before each of its file operations in turn, and the next one has to recover.
 import io
 import json
-import sim
 import server/scenarios { main_host, power_loss, read_file, remove_file, run_command, write_file }
 import ./ledger { Ledger, Run }
 import ./publisher { add_row, files_in, withdraw }
 import ./samples { day }
-import ./scenes { before_lapse, cut_short_with_notes_in_slots, lapse, times_stated, tree }
+import ./scenes { before_lapse, cut_short_with_notes_in_slots, kill_lapse, lapse, times_stated, tree }
 
-const max_operations = 600
 const ledger_path = "out/acme/ledger.json"
-
-// Returns false if the run ended first.
-fn kill_lapse() -> Bool {
-  operation = each(1..=max_operations)
-  (_, killed) =
-    sim.pause_at_file_operation(operation, 1m, () => run_command(lapse), run => sim.kill(run))
-  if operation == max_operations { expect killed is none }  // So no operation was left out.
-  killed is not none
-}
 
 // The customer saves a file that they had open as the killed run took it out of the tree. Returns
 // false if it hadn't been taken out, or the run had gone on to find it closed.

@@ -4,6 +4,7 @@ import file_details
 import io
 import json
 import sha256
+import sim
 import server/scenarios {
   CommandResult, main_host, read_file, remove_file, run_command, write_file,
 }
@@ -46,6 +47,17 @@ pub fn before_lapse(scene: fn()) {
     expect deliver_on("2023-06-01").exit_code == 0
     scene()
   })
+}
+
+const max_operations = 600
+
+// Runs `lapse`, and kills it before each of its file operations in turn. Returns false if the run ended first.
+pub fn kill_lapse() -> Bool {
+  operation = each(1..=max_operations)
+  (_, killed) =
+    sim.pause_at_file_operation(operation, 1m, () => run_command(lapse), run => sim.kill(run))
+  if operation == max_operations { expect killed is none }  // So no operation was left out.
+  killed is not none
 }
 
 // Leaves things as if a run was killed just after it took out files that the customer had saved.

@@ -55,6 +55,19 @@ cmp $tree/tax/vat.txt catalog/files/vat-2.txt
 deliver 0 2027-01-01
 test ! -e $tree/trade
 
+# So does one that Linux won't say is closed. Root is told as little as others without CAP_LEASE.
+if [ "$(id -u)" = 0 ] && setpriv --bounding-set -lease true 2> err; then
+  mkdir owned
+  expect_exit 0 "$PROGRAM" deliver catalog owned --on 2026-06-01
+  chown 2000 owned/acme/tree/tax/vat.txt
+  exec 7>> owned/acme/tree/tax/vat.txt
+  expect_exit 1 setpriv --bounding-set -lease "$PROGRAM" deliver catalog owned --on 2027-01-01
+  echo 'my note' >&7
+  exec 7>&-
+  expect_text out "Run as root or as the file's owner."
+  expect_text owned/acme/tree/tax/vat.txt 'my note'
+fi
+
 # A link in place of a folder isn't followed.
 mkdir outside
 ln -s "$PWD/outside" $tree/trade
