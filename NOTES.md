@@ -1,14 +1,12 @@
 # Notes
 
 ## Open questions about the spec
-1. **What does a pin do if its edition is withdrawn, isn't out yet, or is allowed by none of the
-   customer's licenses?** Nothing, for as long as that's so, since rules 1 and 3 outrank it. The customer
-   gets the newest edition that they may hold, if any, with the usual reasons. The catalog isn't refused,
-   or a withdrawal would be held up, and the pin isn't reported. Should it be?
+None.
 
 ## Rules that must always hold
 1. I hold the newest edition that any of my licenses allows, unless one that they allow is pinned for me
-   that day, and then I hold that. I hold no edition that none allows.
+   that day, and then I hold that. I hold no edition that none allows, unless rule 16 keeps it there,
+   and then every delivery reports the file.
 2. When one of my licenses ends, I lose nothing that another still covers.
 3. I'm never sent a withdrawn edition.
 4. My own notes are never changed or lost, even those that I wrote in a delivered file.
@@ -24,12 +22,14 @@
 13. A pin changes nothing for any other customer or document, or on any day outside its dates.
 14. I'm told that an edition is pinned only if my pin for it is in force that day.
 15. A pin takes no right away, so it never decides which copies are reported or adopted, or as which edition.
+16. No file leaves my tree unless it's known that nobody has it open for writing.
 
 ## Other rules
 - A lasting license keeps only what was published while it was in force. An earlier edition is
   delivered during that time, but isn't kept, so a document that was never revised in it goes.
 - A withdrawal overrides a lasting right. The edition is taken out of the trees that have it, and the
   customer gets the newest other edition that they may hold, or the one that's pinned for them.
+- A pin whose edition isn't allowed does nothing, and isn't reported. The usual reasons are given.
 - If the edition that a pinned one replaces is no longer allowed, the statement says that too, first.
 - A pin's reason gives the pin's own end, even if a license ends sooner or another pin follows it.
 - A pin that has ended is checked like any other, so its row has to go with its customer's or edition's.
@@ -71,8 +71,10 @@
 - A document that the customer deletes is delivered again. One that they move or copy is theirs, and
   isn't tracked. So is every file that's there before the first run, or after a ledger is lost, unless
   it's adopted.
-- A file that's open for writing waits for a later run. Linux only tells this to root and to the
-  file's owner.
+- A file that's open for writing waits for a later run.
+- If one of a document's changes fails, its later ones wait too, and each is reported.
+- If Linux won't say whether an edition that's in work/ is open, as after another user's run was cut
+  short, it stays there. That customer's deliveries fail until root or the file's owner runs one.
 - A file that the customer saves just as it leaves the tree is put back, as `vat.yours-1.txt` if its
   name has been taken. If it can't be, it stays in work/, and that customer's runs fail until it can.
   The new name is given in a statement.

@@ -81,6 +81,10 @@ A file that the program didn't deliver or adopt, or that has been changed since,
 one is at a document's path, or any folder is, the document goes beside it, as in `vat.clean-copy-1.txt`,
 and moves back once the path is free. No link in a tree is followed.
 
+**Run `deliver` as root or as the owner of the delivered files,** including any that were adopted. Linux
+tells nobody else whether a file is open for writing. Where it won't say, the file is treated as open: it
+stays, even if it's withdrawn or unlicensed, and every delivery reports it and exits with 1.
+
 **Only a file's bytes count as notes.** A comment or tag in a delivered file's extended attributes goes
 with the file when it's updated, rolled back or removed.
 
@@ -199,6 +203,8 @@ Proved, of making the changes:
   none that it wasn't given. That this step runs only once, and makes or reports each change, is only tested.
 - No change is made until the new files have been synced, the ledger has been saved with that change in it,
   and any file that it takes out has been compared again.
+- No change takes out a file unless Linux has just said that nobody has it open for writing. The same goes
+  for an edition that makes way for notes that are put back.
 - Making the changes, and settling them after a cut, deletes files only from work/.
 - Comparing a file reads at most one byte more than was delivered.
 

@@ -19,6 +19,14 @@ import ./statement { Statement }
 const reserve_name = "reserve"
 const flag_prefix = "run-"
 
+// Linux only tells root and a file's owner whether it's open. Notes may yet be written to such a
+// file, so it's kept.
+pub data MayBeOpen { file: Text }
+
+pub fn MayBeOpen.message(self) -> Text {
+  "{@file}: Linux won't say whether it's open for writing. Run as root or as the file's owner."
+}
+
 // A customer's folder, open for a delivery.
 pub type Delivery {
   customer: Text,
@@ -179,13 +187,24 @@ fn Delivery.reserve_room(self, run: Run) {
 
 // After a failure, the document's other changes are skipped. Otherwise a spare copy could be
 // removed though the one that it gives way to never arrived.
-fn try_each(changes: [Change], edit problems: List<Problem>, act: fn(Int, Change) fails io.Error) {
-  var held_up = Set<Text>()
+fn try_each(
+  changes: [Change],
+  edit problems: List<Problem>,
+  act: fn(Int, Change) fails io.Error | MayBeOpen,
+) {
+  var failed_paths = Map<Text, Text>()  // by document
   for at, change in changes {
-    if held_up.has(change.step.document()) { continue }
-    act(at, change) catch e {
-      held_up.add(change.step.document())
-      problems.push(statement.not_done(change, e.unquoted()))
+    if failed_paths.get(change.step.document()) is some(path) {
+      problems.push(statement.not_done(change, "{path} has to be changed first."))
+      continue
+    }
+
+    act(at, change) catch failure {
+      failed_paths[change.step.document()] = change.path
+      problems.push(statement.not_done(change, match failure {
+        io.Error(e) => e.unquoted()
+        MayBeOpen(e) => e.message()
+      }))
     }
   }
 }
@@ -210,8 +229,12 @@ fn Delivery.check_unchanged(self, change: Change) {
 
   held = change.step.before() else return
   path = change.path
-  if @tree.is_open_for_writing(path) == true { fail @tree.error(path, :busy) }
+  is_open = @tree.is_open_for_writing(path)
+  if is_open == true { fail @tree.error(path, :busy) }
   if not contents.matches(@tree, path, held.contents) { fail @tree.error(path, :changed) }
+
+  // This comes last, since Linux won't say of a link or an unreadable file either.
+  if is_open is none { fail MayBeOpen { file: @tree.name_of(path) } }
 }
 
 fn Delivery.apply(self, change: Change, slot: Str) {
@@ -369,10 +392,22 @@ fn Delivery.rescue(edit self, change: Change, slot: Str) -> Text? {
   if @has_customers_file(change.step, slot) { @put_back(slot, path) } else { path }
 }
 
+// Fails for an edition that may be open. It can't be deleted, and if it went back as the
+// customer's own, no later run would report it.
 fn Delivery.has_customers_file(self, step: Step, slot: Str) -> Bool {
+  claim if succeeds and not result and step.before() is not none {
+    was_found_closed(@work, slot) or contents.exists returned false
+  }
+
   held = step.before() else return false
-  if not contents.exists(@work, slot) or is_disposable(@work, slot, held) { return false }
-  not (step.after() is some(wanted) and is_disposable(@work, slot, wanted))
+  if not contents.exists(@work, slot) { return false }
+  is_open = is_open_for_writing(@work, slot)
+  if is_open == true { return true }
+
+  is_edition = is_intact(@work, slot, held)
+    or (step.after() is some(wanted) and is_intact(@work, slot, wanted))
+  if is_edition and is_open is none { fail MayBeOpen { file: @work.name_of(slot) } }
+  not is_edition
 }
 
 // Moves a file from a slot to its path, or beside it if that has been taken, and returns where.
@@ -416,12 +451,15 @@ fn is_intact(folder: io.Folder, path: Str, holding: Holding) -> Bool {
 fn is_disposable(folder: io.Folder, path: Str, holding: Holding) -> Bool {
   claim if succeeds and result { was_found_closed(folder, path) }
 
-  is_closed = (folder.is_open_for_writing(path) != true) catch e {
-    pass_over_unreachable(e)
-    false
-  }
+  is_open_for_writing(folder, path) == false and is_intact(folder, path, holding)
+}
 
-  is_closed and is_intact(folder, path, holding)
+// Returns none if Linux won't say.
+fn is_open_for_writing(folder: io.Folder, path: Str) -> Bool? {
+  folder.is_open_for_writing(path) catch e {
+    pass_over_unreachable(e)
+    none
+  }
 }
 
 fn is_vacant(folder: io.Folder, path: Str) -> Bool {

@@ -7,6 +7,7 @@ import zone
 import ./catalog { Catalog }
 import ./contents { Library }
 import ./customer { Job }
+import ./delivery { MayBeOpen }
 import ./ledger
 import ./reasons
 import ./rights
@@ -93,7 +94,7 @@ fn for_each_customer(
   edit job: Job,
   scope: Scope,
   adopts: Bool,
-  serve: fn(edit Job, Str) fails io.Error | ledger.Damaged,
+  serve: fn(edit Job, Str) fails io.Error | ledger.Damaged | MayBeOpen,
 ) -> u8 {
   var exit_code: u8 = 0
   newcomer = if adopts { scope.customer } else { none }
@@ -101,6 +102,7 @@ fn for_each_customer(
     serve(edit job, name) catch failure {
       exit_code = report(1, match failure {
         ledger.Damaged(e) => "{name}: {e.message}"
+        MayBeOpen(e) => "{name}: {e.message()}"
         io.Error(e) => "{name}: {e.unquoted()}"
       })
     }

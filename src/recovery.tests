@@ -5,7 +5,9 @@ import server/scenarios { main_host, power_loss, read_file, remove_file, run_com
 import ./ledger { Ledger, Run }
 import ./publisher { add_row, files_in, withdraw }
 import ./samples { day }
-import ./scenes { before_lapse, cut_short_with_notes_in_slots, kill_lapse, lapse, times_stated, tree }
+import ./scenes {
+  before_lapse, cut_short_with_notes_in_slots, kill_lapse, lapse, times_stated, tree,
+}
 
 const ledger_path = "out/acme/ledger.json"
 

@@ -51,7 +51,8 @@ pub fn before_lapse(scene: fn()) {
 
 const max_operations = 600
 
-// Runs `lapse`, and kills it before each of its file operations in turn. Returns false if the run ended first.
+// Runs `lapse`, and kills it before each of its file operations in turn. Returns false if the run
+// ended first.
 pub fn kill_lapse() -> Bool {
   operation = each(1..=max_operations)
   (_, killed) =
