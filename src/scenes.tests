@@ -22,6 +22,40 @@ pub fn with_tool(scene: fn()) {
   })
 }
 
+// Has the owner's own editions and packages in cat/, and leaves licenses.csv to the scene.
+pub fn with_owners_example(scene: fn()) {
+  with_tool(() => {
+    write_file(
+      "cat/editions.csv",
+      """
+        document,edition,published,status,file
+        tax/vat.txt,1,2024-03-01,valid,f/vat-1
+        tax/vat.txt,2,2025-03-01,valid,f/vat-2
+        tax/vat.txt,3,2026-03-01,valid,f/vat-3
+        trade/duty.txt,1,2024-09-01,valid,f/duty-1
+        trade/duty.txt,2,2026-05-01,withdrawn,f/duty-2
+
+        """,
+    )
+    write_file(
+      "cat/packages.csv",
+      """
+        package,document,start,end
+        Tax,tax/vat.txt,,
+        Trade,tax/vat.txt,,
+        Trade,trade/duty.txt,,
+
+        """,
+    )
+    write_file("cat/f/vat-1", "vat one\n")
+    write_file("cat/f/vat-2", "vat two\n")
+    write_file("cat/f/vat-3", "vat three\n")
+    write_file("cat/f/duty-1", "duty one\n")
+    write_file("cat/f/duty-2", "duty two\n")
+    scene()
+  })
+}
+
 pub fn deliver_on(date: Str) -> CommandResult { run_command("deliver catalog out --on {date}") }
 
 pub fn tree() -> List<Text> { files_in("out/acme/tree") }
@@ -85,6 +119,12 @@ pub fn cut_short_with_notes_in_slots() {
 pub fn adopted(path: Str, edition: Int) -> Text {
   "{path}: adopted edition {edition}\n"
     + "  This file is an exact copy of edition {edition}, so deliveries now look after it.\n"
+}
+
+// What's said of a customer who's skipped.
+pub fn no_row(customer: Str) -> Text {
+  "holdings: {customer}: no row in licenses.csv, so nothing was removed. "
+    + "Restore their rows, or name them with --customer.\n"
 }
 
 pub fn times_stated(line: Str) -> Int { files_in("out/acme/statements").join("").count(line) }
