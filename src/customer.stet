@@ -18,6 +18,7 @@ pub type Job {
   pub library: Library,
   pub deliveries: io.Folder,
   pub today: Date,
+  pub named: Text?,  // by --customer
   pub has_trouble: Bool = false,
   pub output_failure: io.Error? = none,
 }
@@ -127,6 +128,11 @@ pub fn Job.deliver(edit self, customer: Str) {
       proposal.changes.is_empty()
         or any Delivery.carry_out(_, run, _, _) returned _ { run.changes == proposal.changes }
     }
+  }
+
+  // No change is begun for a customer who has no row, unless the run names them.
+  claim before Delivery.carry_out(_, _, _, _) {
+    (old @catalog).licenses.has(customer) or old @named == customer
   }
 
   // A statement that's owed for adoptions comes first.

@@ -5,7 +5,7 @@ import ./model {
   Customer, Day, Delivered, Document, Edition, License, Listing, Pin, Publisher, Span, Tree, date,
 }
 import ./publisher { files_in }
-import ./scenes { adopted, with_tool }
+import ./scenes { adopted, no_row, with_tool }
 
 type Rank = Int where 0 <= it <= 1
 
@@ -76,15 +76,29 @@ fn World.run(edit self, today: Day, only: Customer?) {
   result = run_command("deliver catalog out --on {date(today)}{scope}")
   rights = run_command("rights catalog --on {date(today)}{scope}")
 
-  var plan = "", report = "", exit_code = 0
+  var plan = "", report = "", errors = "", exit_code = 0
   for at, customer in Customer.all {
     home = "out/{customer.name}"
-    if only is some(other) and other != customer {
+    has_row = not @publisher.lost_rows.has(customer)
+    is_known = has_row or folders[at].any(file => file.starts_with("ledger.json="))
+    if only == customer and not is_known {
+      errors = "holdings: there's no customer called {customer.name}\n"
+      exit_code = 2
+    }
+
+    if not is_known or (only is some(other) and other != customer) {
       expect files_in(home) == folders[at]
       continue
     }
 
     after = @publisher.deliver(customer, @trees[at], today)
+    if not has_row and only is none and after.files() != @trees[at].files() {
+      expect files_in(home) == folders[at]
+      errors.add(no_row(customer.name))
+      exit_code = 1
+      continue
+    }
+
     expect files_in("{home}/tree") == after.files()
     expect files_in("{home}/work").is_empty()
 
@@ -112,8 +126,8 @@ fn World.run(edit self, today: Day, only: Customer?) {
     @trees[at] = after
   }
 
-  expect result == CommandResult { exit_code, stdout: report }
-  expect planned == CommandResult { exit_code, stdout: plan }
+  expect result == CommandResult { exit_code, stdout: report, stderr: errors }
+  expect planned == CommandResult { exit_code, stdout: plan, stderr: errors }
 }
 
 fn World.adopt(edit self, today: Day, only: Customer?) {
@@ -230,6 +244,24 @@ test "any history leaves the trees and statements that a simple model gives" (
   var world = World(licenses, spans, extra, revisions)
   with_tool(
     () => for turn in turns {
+      world.play_all(turn.events)
+      world.run(turn.today, turn.only)
+    }
+  )
+}
+
+test "and any in which customers' rows go missing and come back" (
+  licenses: [License; 6],
+  spans: [Span?; 3],
+  extra: Listing,
+  revisions: [Revision; 4],
+  turns: [(Turn, [Customer?; 2]); 8],
+) with scenarios {
+  set_time_limit(120s)
+  var world = World(licenses, spans, extra, revisions)
+  with_tool(
+    () => for (turn, lost) in turns {
+      world.publisher.lost_rows = Customer.all.filter(customer => lost.has(customer))
       world.play_all(turn.events)
       world.run(turn.today, turn.only)
     }

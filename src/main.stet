@@ -86,7 +86,8 @@ fn list_rights(catalog_path: Path, scope: Scope) -> u8 {
 fn start_job(catalog_path: Path, take deliveries: io.Folder, scope: Scope) -> Job {
   source = io.Folder.open_to_read(catalog_path)
   tables = read_catalog(source)
-  Job { catalog: tables, library: Library(source), deliveries, today: scope.today() }
+  today = scope.today()
+  Job { catalog: tables, library: Library(source), deliveries, today, named: scope.customer }
 }
 
 // One customer's trouble doesn't hold up the others. Returns the exit code.

@@ -1,7 +1,7 @@
 // A customer with no row in licenses.csv has probably lost their rows by mistake.
 import server/scenarios { CommandResult, run_command, write_file }
 import ./publisher { files_in }
-import ./scenes { no_row, with_owners_example }
+import ./scenes { before_lapse, kill_lapse, lapse, no_row, times_stated, tree, with_owners_example }
 
 test "a customer with no row is skipped until they're named" with scenarios {
   with_owners_example(() => {
@@ -54,5 +54,37 @@ test "a customer with no row is skipped until they're named" with scenarios {
     }
 
     expect run_command("deliver cat out --on 2026-06-03") == CommandResult {}
+  })
+}
+
+test "a killed run is settled for a customer who has since lost their rows, and goes no further"
+    with scenarios {
+  set_time_limit(120s)
+  before_lapse(() => {
+    if not kill_lapse() { return }
+    before = tree()
+    write_file("catalog/licenses.csv", "license,customer,package,start,end,terms\n")
+    result = run_command(lapse)
+    expect result.exit_code == 1 and result.stderr == no_row("acme")
+    expect tree() == before and files_in("out/acme/work").is_empty()
+    expect times_stated("tax/vat.txt: rolled back") == before.count(file => file.ends_with("vat-2"))
+    expect times_stated("trade/duty.txt: removed")
+      == 1 - before.count(file => file.contains("duty"))
+    expect times_stated("wills/trusts.txt: added") == before.count(file => file.contains("trusts"))
+  })
+}
+
+test "a backup among the deliveries is left as it is" with scenarios {
+  before_lapse(() => {
+    for file in files_in("out/acme") {
+      (path, text) = file.cut('=')
+      write_file("out/acme.bak/{path}", text else panic("each has its contents"))
+    }
+
+    backup = files_in("out/acme.bak")
+    result = run_command(lapse)
+    expect result.exit_code == 1 and result.stderr == no_row("acme.bak")
+    expect files_in("out/acme.bak") == backup
+    expect times_stated("tax/vat.txt: rolled back") == 1
   })
 }

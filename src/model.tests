@@ -57,6 +57,7 @@ pub data Publisher {
   listings: List<Listing>,
   licenses: List<License>,
   pins: List<Pin> = [],
+  lost_rows: List<Customer> = [],  // those whose rows are missing from licenses.csv
 }
 
 pub fn Publisher.text_of(self, number: Int) -> Text {
@@ -67,6 +68,7 @@ pub fn Publisher.text_of(self, number: Int) -> Text {
 // Returns each of the customer's licenses, with its id.
 pub fn Publisher.licenses_of(self, customer: Customer) -> List<(Text, License)> {
   var own = List<(Text, License)>()
+  if @lost_rows.has(customer) { return own }
   for at, license in @licenses {
     if Customer.all[at % 2] == customer { own.push(("L{at}", license)) }
   }
