@@ -5,8 +5,8 @@ None.
 
 ## Rules that must always hold
 1. I hold the newest edition that any of my licenses allows, unless one that they allow is pinned for me
-   that day, and then I hold that. I hold no edition that none allows, unless rule 16 keeps it there,
-   and then every delivery reports the file.
+   that day, and then I hold that. I hold no edition that none allows, unless rule 16 or 17 keeps it
+   there, and then every delivery reports the file or me.
 2. When one of my licenses ends, I lose nothing that another still covers.
 3. I'm never sent a withdrawn edition.
 4. My own notes are never changed or lost, even those that I wrote in a delivered file.
@@ -23,6 +23,7 @@ None.
 14. I'm told that an edition is pinned only if my pin for it is in force that day.
 15. A pin takes no right away, so it never decides which copies are reported or adopted, or as which edition.
 16. No file leaves my tree unless it's known that nobody has it open for writing.
+17. If I have no row in licenses.csv, no run starts removing my files unless it names me.
 
 ## Other rules
 - A lasting license keeps only what was published while it was in force. An earlier edition is
@@ -61,8 +62,10 @@ None.
   withdrawn and a valid edition share, or two valid editions of one document, a path that leaves its
   folder, and `.clean-copy-` in a document's path.
 - The deliveries folder has to exist, so that a typo or an unmounted disk doesn't start new trees.
-- A customer with a ledger and no row in licenses.csv loses all that was delivered. So does everyone
-  for a document that's no longer in editions.csv.
+- A customer with no row in licenses.csv loses all that was delivered, once `--customer` names them.
+  Until then, only the missing row is reported, and not their files. `plan --adopt` skips them too, if the
+  delivery after adopting would.
+- A document that's no longer in editions.csv is removed from everyone.
 - If the file of the right edition, pinned or newest, is lost or shut off, every run reports it. Meanwhile
   the customer keeps the edition that they have if it's still allowed, and otherwise has none.
 - If a disk is full or failing, a change that can't be made is reported, and the old edition stays.

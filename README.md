@@ -41,6 +41,14 @@ were published in its package during its period, and a temporary one allows none
 **Keep old rows,** since lasting rights are worked out from them. To end a license or take a document
 out of a package, fill in its `end`.
 
+A customer with no row at all is taken for a mistake. If a delivery would remove any of their files,
+`deliver` and `plan` skip them, serve the others, and exit with 1:
+
+    holdings: baker: no row in licenses.csv, so nothing was removed. Restore their rows, or name them with --customer.
+
+A run that was cut short is still settled first. **Losing only some of a customer's rows isn't noticed,**
+and what those rows allowed is removed.
+
 **Give each edition its own file.** A catalog is refused if two valid editions of one document name the
 same one. Withdrawn editions may share a file, and so may different documents. Only names are compared,
 so it isn't noticed if two names are hard links to one file, or a revision is saved over an older
@@ -117,7 +125,7 @@ A customer with adoptions gets their next statement:
       This file is an exact copy of edition 2, so deliveries now look after it.
 
 A folder with a tree, but neither a ledger nor a row in licenses.csv, is served only if `--customer NAME`
-names it. Once files have been adopted it has a ledger, so the next delivery removes them.
+names it. Once files have been adopted it has a ledger, so a delivery that names it removes them.
 
 **To recover from a lost ledger,** or after restoring an old one, run the same three commands with
 `--customer NAME`. If a delivery has made clean copies meanwhile, those that become spare are dropped. If
@@ -201,6 +209,8 @@ file has its folder's. That the document is reported, and that an allowed copy s
 Proved, of making the changes:
 - A delivery that doesn't fail passes its whole plan to the step that makes changes, and that step tries
   none that it wasn't given. That this step runs only once, and makes or reports each change, is only tested.
+- No change is begun for a customer with no row in licenses.csv, unless the run names them. That the name
+  is the one that `--customer` gave, and that `plan` skips them too, are only tested.
 - No change is made until the new files have been synced, the ledger has been saved with that change in it,
   and any file that it takes out has been compared again.
 - No change takes out a file unless Linux has just said that nobody has it open for writing. The same goes

@@ -4,7 +4,7 @@ import server/scenarios {
 }
 import ./publisher { add_row, files_in }
 import ./scenes {
-  adopted, before_lapse, cut_short_with_notes_in_slots, deliver_on, lapse, set_mode, tree,
+  adopted, before_lapse, cut_short_with_notes_in_slots, deliver_on, lapse, no_row, set_mode, tree,
   with_tool,
 }
 
@@ -150,7 +150,9 @@ test "a folder with just a tree is served only when it's named, and only for ado
 
     expect run_command("adopt catalog out --customer gone").stdout
       .starts_with("Statement 1 for gone")
-    expect deliver_on("2020-01-01").stdout.starts_with("Statement 2 for gone")
+    expect deliver_on("2020-01-01") == CommandResult { exit_code: 1, stderr: no_row("gone") }
+    expect run_command("deliver catalog out --customer gone").stdout
+      .starts_with("Statement 2 for gone")
     expect files_in("out/gone/tree").is_empty()
   })
 }

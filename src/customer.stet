@@ -23,7 +23,10 @@ pub type Job {
   pub output_failure: io.Error? = none,
 }
 
-// A customer who has lost all their licenses still has a tree to empty. `newcomer` names a folder
+// A delivery would remove files from a customer who has no row, and wasn't named.
+pub data NoRow {}
+
+// A customer with no row may still have a tree to report or to empty. `newcomer` names a folder
 // that needs no ledger, if it has a tree.
 pub fn Job.customers(self, newcomer: Text?) -> List<Text> {
   var names = @catalog.licenses.keys()
@@ -232,7 +235,13 @@ spec fn is_home(folder: io.Folder, deliveries: io.Folder, customer: Str) -> Bool
 fn Job.propose(edit self, customer: Str, tree: read io.Folder?, records: Ledger) -> Proposal {
   licenses = @catalog.licenses_of(customer)
   pins = @catalog.pins_of(customer)
-  Survey { tree, ledger: records, licenses, pins, today: @today }.propose(@catalog, edit @library)
+  basis = Survey { tree, ledger: records, licenses, pins, today: @today }
+  proposal = basis.propose(@catalog, edit @library)
+
+  // Old rows are kept, so having none is probably a mistake. Every change would be a removal.
+  is_doubtful = not @catalog.licenses.has(customer) and @named != customer
+  if is_doubtful and not proposal.changes.is_empty() { fail NoRow {} }
+  proposal
 }
 
 fn Job.find_adoptions(

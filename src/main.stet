@@ -6,7 +6,7 @@ import time { Date }
 import zone
 import ./catalog { Catalog }
 import ./contents { Library }
-import ./customer { Job }
+import ./customer { Job, NoRow }
 import ./delivery { MayBeOpen }
 import ./ledger
 import ./reasons
@@ -95,7 +95,7 @@ fn for_each_customer(
   edit job: Job,
   scope: Scope,
   adopts: Bool,
-  serve: fn(edit Job, Str) fails io.Error | ledger.Damaged | MayBeOpen,
+  serve: fn(edit Job, Str) fails io.Error | ledger.Damaged | MayBeOpen | NoRow,
 ) -> u8 {
   var exit_code: u8 = 0
   newcomer = if adopts { scope.customer } else { none }
@@ -104,6 +104,8 @@ fn for_each_customer(
       exit_code = report(1, match failure {
         ledger.Damaged(e) => "{name}: {e.message}"
         MayBeOpen(e) => "{name}: {e.message()}"
+        NoRow(_) => "{name}: no row in licenses.csv, so nothing was removed. "
+          + "Restore their rows, or name them with --customer."
         io.Error(e) => "{name}: {e.unquoted()}"
       })
     }

@@ -153,7 +153,7 @@ test "a file that the customer has written in stays, with a clean copy beside it
   })
 }
 
-test "a corrected file is reissued, and a customer who's been dropped loses all" with scenarios {
+test "a corrected file is reissued, and a dropped customer who's named loses all" with scenarios {
   with_tool(() => {
     expect deliver_on("2022-06-01").exit_code == 0
     write_file("catalog/vat-2", "corrected")
@@ -161,7 +161,8 @@ test "a corrected file is reissued, and a customer who's been dropped loses all"
     expect tree() == ["tax/vat.txt=corrected"]
 
     write_file("catalog/licenses.csv", "license,customer,package,start,end,terms\n")
-    expect deliver_on("2022-06-01").stdout.contains("None of your licenses covers this document.")
+    expect run_command("deliver catalog out --on 2022-06-01 --customer acme").stdout
+      .contains("None of your licenses covers this document.")
     expect tree().is_empty()
   })
 }

@@ -1,6 +1,7 @@
 // The owner's examples of adopting, word for word.
 import server/scenarios { CommandResult, run_command, write_file }
 import ./main as tool
+import ./scenes { no_row }
 
 fn expect_output(command: Str, stdout: Str) {
   expect run_command("{command} --on 2026-06-01") == CommandResult { stdout }
@@ -105,9 +106,9 @@ test "existing trees are planned for, adopted and then delivered to" with scenar
         """,
     )
 
-    expect_output(
-      "deliver cat out",
-      """
+    expect run_command("deliver cat out --on 2026-06-01") == CommandResult {
+      exit_code: 1,
+      stdout: """
         Statement 2 for acme, 2026-06-01
         tax/stamp.clean-copy-1.txt: added edition 1
           Edition 1 is the newest that you may hold: license L-1 (Tax) is in force.
@@ -117,6 +118,14 @@ test "existing trees are planned for, adopted and then delivered to" with scenar
         trade/duty.txt: removed edition 2
           Edition 2 was withdrawn by the publisher.
 
+
+        """,
+      stderr: no_row("gone"),
+    }
+
+    expect_output(
+      "deliver cat out --customer gone",
+      """
         Statement 2 for gone, 2026-06-01
         tax/vat.txt: removed edition 1
           None of your licenses covers this document.
