@@ -4,7 +4,7 @@ import io
 import sim
 import server/scenarios { CommandResult, main_host, read_file, run_command, write_file }
 import ./publisher { add_row, files_in }
-import ./scenes { before_lapse, lapse, times_stated, tree }
+import ./scenes { before_lapse, inode_of, lapse, times_stated, tree }
 
 const max_operations = 400
 const documents: List<Text> = ["tax/vat.txt", "trade/duty.txt", "wills/trusts.txt"]
@@ -165,22 +165,17 @@ test "a file that the customer deletes during a run isn't stated as the run's ch
   })
 }
 
-// Saving over the file keeps its inode, and a delivery's rename doesn't.
-fn vat_inode() -> Int? {
-  main_host().run_function(() => io.stat("out/acme/tree/tax/vat.txt")?.inode)
-}
-
 test "the customer's own copy of the next edition isn't stated as delivered" with scenarios {
   set_time_limit(120s)
   before_lapse(() => {
-    first_inode = vat_inode()
+    first_inode = inode_of("tax/vat.txt")
     run = during_lapse(_ => {
       write_file("out/acme/tree/tax/vat.txt", "vat-2")
       write_file("out/acme/tree/wills/trusts.txt", "trusts-1")
     }) else return
 
     expect_stated("wills/trusts.txt: added", run.seen.has("wills/trusts.txt=trusts-1"))
-    expect_stated("tax/vat.txt: rolled back", vat_inode() != first_inode)
+    expect_stated("tax/vat.txt: rolled back", inode_of("tax/vat.txt") != first_inode)
   })
 }
 

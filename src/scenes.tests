@@ -60,6 +60,11 @@ pub fn deliver_on(date: Str) -> CommandResult { run_command("deliver catalog out
 
 pub fn tree() -> List<Text> { files_in("out/acme/tree") }
 
+// Saving over a file keeps its inode, and a delivery's rename doesn't.
+pub fn inode_of(path: Str) -> Int? {
+  main_host().run_function(() => io.Folder.open_to_read("out/acme/tree").stat(path)?.inode)
+}
+
 // The path is below the deliveries.
 pub fn set_mode(path: Str, mode: Int) {
   main_host().edit_disk(disk => disk.ignores_modes = false)
@@ -85,15 +90,16 @@ pub fn before_lapse(scene: fn()) {
 
 const max_operations = 600
 
-// Runs `lapse`, and kills it before each of its file operations in turn. Returns false if the run
-// ended first.
-pub fn kill_lapse() -> Bool {
+// Kills the command before each of its file operations in turn. Returns false if it ended first.
+pub fn kill_run(command: Str) -> Bool {
   operation = each(1..=max_operations)
   (_, killed) =
-    sim.pause_at_file_operation(operation, 1m, () => run_command(lapse), run => sim.kill(run))
+    sim.pause_at_file_operation(operation, 1m, () => run_command(command), run => sim.kill(run))
   if operation == max_operations { expect killed is none }  // So no operation was left out.
   killed is not none
 }
+
+pub fn kill_lapse() -> Bool { kill_run(lapse) }
 
 // Leaves things as if a run was killed just after it took out files that the customer had saved.
 pub fn cut_short_with_notes_in_slots() {
