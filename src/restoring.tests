@@ -1,7 +1,11 @@
 // After a kill, a person restores a ledger or empties work/. The statements still have to be true.
-import server/scenarios { CommandResult, run_command, write_file }
+import server/scenarios { CommandResult, read_file, remove_file, run_command, write_file }
 import ./publisher { add_row, files_in, withdraw }
-import ./scenes { before_lapse, deliver_on, inode_of, kill_run, times_stated, with_owners_example }
+import ./replay { expect_true_statements }
+import ./scenes {
+  before_lapse, deliver_on, inode_of, kill_lapse, kill_run, lapse, times_stated,
+  with_owners_example,
+}
 
 test "a killed run in a restored ledger gets no statement after later ones" with scenarios {
   with_owners_example(() => {
@@ -84,5 +88,79 @@ test "an update to the same bytes isn't stated if the run was killed before it" 
     withdraw("duty-2")
     expect deliver_on("2023-07-02").exit_code == if was_updated and has_notes { 1 } else { 0 }
     expect times_stated("trade/duty.txt: updated") == if was_updated { 1 } else { 0 }
+  })
+}
+
+const ledger_path = "out/acme/ledger.json"
+
+fn back_up() -> Text { read_file(ledger_path) else panic("it's saved") }
+
+fn empty_work() {
+  for file in files_in("out/acme/work") { remove_file("out/acme/work/{file.cut('=').0}") }
+}
+
+test "wherever a run is killed, restoring its ledger after the next leaves the statements true"
+    with scenarios {
+  set_time_limit(120s)
+  before_lapse(() => {
+    if not kill_lapse() { return }
+    backup = back_up()
+
+    // The next run makes the same changes, or other ones that day, or later ones, or undoes them.
+    (date, withdraws) =
+      each(("2024-01-01", false), ("2024-01-01", true), ("2024-01-02", true), ("2023-06-01", false))
+    if withdraws { withdraw("trusts-1") }
+    expect deliver_on(date).exit_code == 0
+    expect_true_statements("acme")
+
+    write_file(ledger_path, backup)
+    result = deliver_on(date)
+    expect result.stderr == "" and not result.stdout.contains("You were changing")
+    expect_true_statements("acme")
+  })
+}
+
+test "a ledger whose run has been overtaken is planned for like any other" with scenarios {
+  set_time_limit(120s)
+  before_lapse(() => {
+    older = back_up()
+    if not kill_lapse() or files_in("out/acme/statements").size > 1 { return }
+    backup = back_up()
+    for date in ["2024-01-02", "2023-06-01"] { expect deliver_on(date).exit_code == 0 }
+
+    command = "plan catalog out --adopt --on 2024-01-03"
+    write_file(ledger_path, older)
+    expected = run_command(command)
+    write_file(ledger_path, backup)
+    expect run_command(command) == expected
+  })
+}
+
+test "wherever a run is killed, emptying work/ leaves the statements true" with scenarios {
+  set_time_limit(120s)
+  before_lapse(() => {
+    if not kill_lapse() { return }
+    empty_work()
+    if each(true, false) { withdraw("trusts-1") }
+    expect deliver_on("2024-01-02").exit_code == 0
+    expect_true_statements("acme")
+  })
+}
+
+test "wherever a run is killed, its changes are stated though an older ledger is restored, or none"
+    with scenarios {
+  set_time_limit(120s)
+  before_lapse(() => {
+    older = back_up()
+    if not kill_lapse() { return }
+    if each(true, false) { write_file(ledger_path, older) } else { remove_file(ledger_path) }
+    for _ in 0..2 {
+      _ = run_command(lapse)
+      expect_true_statements("acme")
+    }
+
+    empty_work()
+    expect run_command(lapse).stderr == ""
+    expect_true_statements("acme")
   })
 }
