@@ -10,8 +10,8 @@ None.
 2. When one of my licenses ends, I lose nothing that another still covers.
 3. I'm never sent a withdrawn edition.
 4. My own notes are never changed or lost, even those that I wrote in a delivered file.
-5. Every change to my tree is explained in exactly one statement, even if a run is cut short.
-   A saved statement is never replaced, states no change that wasn't made, and gives true reasons.
+5. Every change to my tree is in exactly one statement, and none tells of a change that wasn't made, even
+   after a kill, a full disk or a restored ledger. A saved statement is never replaced, and gives true reasons.
 6. Nothing that I put in my tree can make the program touch a file outside it.
 7. A refused catalog changes no tree.
 8. A file that's reported as an unrecorded copy is never changed or removed for it.
@@ -39,6 +39,9 @@ None.
   edition. Every run then reports it, until a person moves it.
 - If a run is cut short, and the customer then does what it had planned, such as deleting a lapsed
   file, that's stated as the run's change. The files can't show who did it.
+- If a restored ledger has a run that was cut short, and a later run has saved a statement, the cut run
+  counts for nothing. `plan`, `adopt` and `deliver` go on as with any other restored ledger.
+- If work/ is emptied after a run was cut short, the changes that the tree still shows are stated.
 - Only `adopt` rebuilds a lost ledger from the files. Until then, those that are left behind stay the
   customer's, and are reported if they're unrecorded copies.
 - Rights go by document, so a file is only compared with the editions of the document whose path it's

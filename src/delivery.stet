@@ -299,16 +299,26 @@ pub fn Delivery.settle(edit self, take problems: List<Problem>) -> Statement? {
   run = copy @records.unsettled else return none
   @sync_renames(run.changes)
 
+  // Without its slots, a run is judged by its statement if it got that far, or else by the tree.
+  has_slots = @has_slots(run)
+  stated = if has_slots { none } else { @records.stated_changes(@home).map(all => Set.of(all)) }
+
   var made = List<Change>(), has_renamed_notes = false
   for slot, change in run.changes {
     if @untouched.has(slot) { continue }
-    if (@rescue(change, "{slot}") else @new_name_of(change.path)) is some(name) {
+    rescued = if has_slots { @rescue(change, "{slot}") } else { none }
+    if (rescued else @new_name_of(change.path)) is some(name) {
       message = "You were changing this file during the delivery. Your version is at {name}."
       problems.push(Problem { path: change.path, message })
       if name != change.path { has_renamed_notes = true }
     }
 
-    if @was_made(change, "{slot}") { made.push(change) }
+    is_made = match stated {
+      some(changes) => changes.has(change)
+      none => tree_shows(@tree, change) or (has_slots and @slot_shows(change, "{slot}"))
+    }
+
+    if is_made { made.push(change) }
   }
 
   @remove_empty_folders(made, run.new_folders, edit problems)
@@ -324,6 +334,13 @@ pub fn Delivery.settle(edit self, take problems: List<Problem>) -> Statement? {
   @records.unsettled = none
   ledger.save(@home, @records)
   result
+}
+
+// Whether the slots are as this run left them. Without its flag, it hadn't begun its changes or had
+// settled them, or a person has emptied work/. A run with no id is from before there were flags.
+fn Delivery.has_slots(self, run: Run) -> Bool {
+  contents.exists(@work, flag_name(run))
+    or (run.id.is_empty() and not @work.list_names().is_empty())
 }
 
 fn Delivery.save_statement(
@@ -352,16 +369,20 @@ fn Delivery.sync_renames(self, changes: [Change]) {
   file_changes.sync_reachable(@home, folders.keys() + ["work"])
 }
 
-// The tree is asked first, since a power cut can leave half of a rename between two folders. The
-// slot decides if the customer has changed the file since.
-fn Delivery.was_made(self, change: Change, slot: Str) -> Bool {
+// Whether the tree is as the change would leave it. That's asked first, since a power cut can leave
+// half of a rename between two folders.
+fn tree_shows(tree: io.Folder, change: Change) -> Bool {
+  wanted = change.step.after() else return is_vacant(tree, change.path)
+  is_intact(tree, change.path, wanted)
+}
+
+// The slot shows that a change was made even if the customer has changed the file since.
+fn Delivery.slot_shows(self, change: Change, slot: Str) -> Bool {
   path = change.path
   match change.step {
-    :add(wanted) => is_intact(@tree, path, wanted) or not contents.exists(@work, slot)
-    :replace(held, wanted) => is_intact(@tree, path, wanted)
-      or (is_intact(@work, slot, held) and not is_intact(@tree, path, held))
-    :remove(held) =>
-      is_vacant(@tree, path) or (contents.exists(@work, slot) and not is_intact(@tree, path, held))
+    :add(_) => not contents.exists(@work, slot)
+    :replace(held, _) => is_intact(@work, slot, held) and not is_intact(@tree, path, held)
+    :remove(held) => contents.exists(@work, slot) and not is_intact(@tree, path, held)
   }
 }
 

@@ -54,11 +54,28 @@ pub fn Ledger.adopt(edit self, adoptions: [Adoption]) {
 // The ledger may have been lost or restored. The count is put right before a run is recorded, so
 // that a statement with the next number can only be that run's.
 pub fn Ledger.count_statements(edit self, home: io.Folder) {
-  last_saved = home.list_names("statements").filter_map(name => statement.number_in(name)).max()
-  @statement_count = max(@statement_count, last_saved else 0)
+  @statement_count = max(@statement_count, last_statement(home))
   if @statement_count == Int.max_value() {
     fail Damaged { message: "no statement can follow number {@statement_count}" }
   }
+}
+
+fn last_statement(home: io.Folder) -> Int {
+  names = home.list_names("statements") catch io.Error { reason: :missing, .. } { return 0 }
+  names.filter_map(name => statement.number_in(name)).max() else 0
+}
+
+// Returns the changes in the unsettled run's own statement, if that has been saved.
+pub fn Ledger.stated_changes(self, home: io.Folder) -> List<Change>? {
+  run = try @unsettled
+  statement.changes_in(home, try @statement_count.checked_add(1), run.date, run.changes)
+}
+
+// Whether a later run has saved a statement. It first settled this ledger's run, so the ledger is
+// from a backup, and the tree no longer shows what that run did.
+fn Ledger.is_overtaken(self, home: io.Folder) -> Bool {
+  last = last_statement(home)
+  last > @statement_count and (last - 1 > @statement_count or @stated_changes(home) is none)
 }
 
 pub fn save(home: io.Folder, ledger: Ledger) { home.save(file_name, json.encode(ledger)) }
@@ -69,7 +86,10 @@ pub fn load(home: io.Folder) -> Ledger {
     return Ledger { files: Map() }
   }
 
-  json.decode_saved<Ledger>(saved) catch e {
+  var ledger = json.decode_saved<Ledger>(saved) catch e {
     fail Damaged { message: "{home.name_of(file_name)} is damaged: {e}" }
   }
+
+  if ledger.unsettled is not none and ledger.is_overtaken(home) { ledger.unsettled = none }
+  ledger
 }

@@ -12,7 +12,8 @@ pub fn expect_true_statements(customer: Str) {
       if line.starts_with("  ") or change == "NEEDS ATTENTION" { continue }
 
       numbers = change.words().filter_map(word => word.to_int())
-      expect editions.swap_remove(path) == if change.starts_with("added") { none } else { numbers[0] }
+      expect editions.swap_remove(path)
+        == if change.starts_with("added") { none } else { numbers[0] }
       if not change.starts_with("removed") { editions[path] = numbers[numbers.size - 1] }
     }
   }

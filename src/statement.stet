@@ -3,6 +3,8 @@ import io
 import time { Date }
 import ./plan { Adoption, Change, Problem, Step }
 
+const attention_mark = ": NEEDS ATTENTION"
+
 pub data Statement {
   heading: Text,
   adoptions: List<Adoption> = [],
@@ -23,12 +25,12 @@ pub fn Statement.text(self) -> Text {
   }
 
   for change in @changes {
-    out.add("{change.path}: {describe(change.step)}\n")
+    out.add("{line_for(change)}\n")
     for reason in change.reasons { out.add("  {reason}\n") }
   }
 
   for problem in @problems {
-    out.add("{problem.path}: NEEDS ATTENTION\n  {problem.message}\n")
+    out.add("{problem.path}{attention_mark}\n  {problem.message}\n")
   }
 
   out
@@ -45,6 +47,26 @@ pub fn Statement.save(self, home: io.Folder, number: Int, date: Date) {
     // It was saved just before a cut, and may have been read since.
     home.sync("statements")
   }
+}
+
+// Returns those of the changes that a saved statement tells of. It's none if there's no such
+// statement, or if it tells of anything else, and so is another run's.
+pub fn changes_in(home: io.Folder, number: Int, date: Date, changes: [Change]) -> List<Change>? {
+  saved = home.read(
+    "statements/{file_name(number, date)}"
+  ) catch io.Error { reason: :missing, .. } {
+    return none
+  }
+
+  var entries = Set<Text>()
+  for at, line in saved.utf8_lossy().lines() {
+    if at > 0 and not line.starts_with("  ") and not line.ends_with(attention_mark) {
+      entries.add(line)
+    }
+  }
+
+  stated = changes.filter(change => entries.has(line_for(change)))
+  if stated.size == entries.size { stated } else { none }
 }
 
 pub fn heading(number: Int, customer: Str, date: Date) -> Text {
@@ -69,6 +91,8 @@ pub fn not_done(change: Change, cause: Str) -> Problem {
     message: "Should have {describe(change.step)}, but couldn't: {cause}",
   }
 }
+
+fn line_for(change: Change) -> Text { "{change.path}: {describe(change.step)}" }
 
 fn describe(step: Step) -> Text {
   match step {
