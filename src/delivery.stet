@@ -121,11 +121,16 @@ pub fn Delivery.carry_out(edit self, run: Run, library: Library, edit problems: 
 
   @records.count_statements(@home)
   @reserve_room(run)
-  var staged = List<Change>()
+  var staged = List<Change>(), new_inodes = Map<Text, Int>()
   try_each(run.changes, edit problems, (_, change) => {
     invariant every listed in staged { run.changes.has(listed) }
 
-    @stage(change.step, "{staged.size}", library)
+    slot = "{staged.size}"
+    @stage(change.step, slot, library)
+    if change.step.keeps_bytes() and inode_of(@work, slot) is some(inode) {
+      new_inodes[change.path] = inode
+    }
+
     staged.push(change)
   })
 
@@ -134,7 +139,7 @@ pub fn Delivery.carry_out(edit self, run: Run, library: Library, edit problems: 
 
   @work.remove(reserve_name, durable: false)
   @work.sync_tree()
-  @records.unsettled = Run { ..run, changes: staged, new_folders }
+  @records.unsettled = Run { ..run, changes: staged, new_folders, new_inodes }
   ledger.save(@home, @records) catch e {
     // Give the space back, or the other customers would find the disk full too. After another
     // kind of failure the ledger may have been saved, and then it needs the slots.
@@ -315,7 +320,7 @@ pub fn Delivery.settle(edit self, take problems: List<Problem>) -> Statement? {
 
     is_made = match stated {
       some(changes) => changes.has(change)
-      none => tree_shows(@tree, change) or (has_slots and @slot_shows(change, "{slot}"))
+      none => tree_shows(@tree, run, change) or (has_slots and @slot_shows(run, change, "{slot}"))
     }
 
     if is_made { made.push(change) }
@@ -371,16 +376,26 @@ fn Delivery.sync_renames(self, changes: [Change]) {
 
 // Whether the tree is as the change would leave it. That's asked first, since a power cut can leave
 // half of a rename between two folders.
-fn tree_shows(tree: io.Folder, change: Change) -> Bool {
+fn tree_shows(tree: io.Folder, run: Run, change: Change) -> Bool {
   wanted = change.step.after() else return is_vacant(tree, change.path)
+  if change.step.keeps_bytes() {
+    new_inode = run.new_inodes.get(change.path) else return false
+    if inode_of(tree, change.path) != new_inode { return false }
+  }
+
   is_intact(tree, change.path, wanted)
 }
 
 // The slot shows that a change was made even if the customer has changed the file since.
-fn Delivery.slot_shows(self, change: Change, slot: Str) -> Bool {
+fn Delivery.slot_shows(self, run: Run, change: Change, slot: Str) -> Bool {
   path = change.path
   match change.step {
     :add(_) => not contents.exists(@work, slot)
+    :replace(_, _) if change.step.keeps_bytes() => {
+      new_inode = run.new_inodes.get(path) else return false
+      taken = inode_of(@work, slot) else return false
+      taken != new_inode and taken != inode_of(@tree, path)
+    }
     :replace(held, _) => is_intact(@work, slot, held) and not is_intact(@tree, path, held)
     :remove(held) => contents.exists(@work, slot) and not is_intact(@tree, path, held)
   }
@@ -478,6 +493,13 @@ fn is_disposable(folder: io.Folder, path: Str, holding: Holding) -> Bool {
 // Returns none if Linux won't say.
 fn is_open_for_writing(folder: io.Folder, path: Str) -> Bool? {
   folder.is_open_for_writing(path) catch e {
+    pass_over_unreachable(e)
+    none
+  }
+}
+
+fn inode_of(folder: io.Folder, path: Str) -> Int? {
+  folder.stat(path)?.inode catch e {
     pass_over_unreachable(e)
     none
   }

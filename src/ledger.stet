@@ -23,6 +23,7 @@ pub data Run {
   id: Text = "",                       // tells it from a run in a restored ledger
   new_names: Map<Text, Text> = Map(),  // of notes that go back beside their path, by that path
   new_folders: List<Text> = [],        // those that the tree lacks for the additions
+  new_inodes: Map<Text, Int> = Map(),  // of the files that replace others with the same bytes, by path
 }
 
 pub fn Run.new(date: Date, take changes: List<Change>) -> Run {

@@ -41,6 +41,10 @@ pub fn Step.after(self) -> Holding? {
   }
 }
 
+pub fn Step.keeps_bytes(self) -> Bool {
+  self is :replace(held, wanted) and held.contents == wanted.contents
+}
+
 // Takes what's at each of a document's paths, best path first, and returns the step for each.
 pub fn steps_for(places: [Found], wanted: Holding?) -> List<Step?> {
   claim result.size == places.size
