@@ -85,7 +85,8 @@ None.
   name has been taken. If it can't be, it stays in work/, and that customer's runs fail until it can.
   The new name is given in a statement.
 - If a ledger is lost, or an older one restored, while work/ may hold the customer's notes, their runs
-  and plans fail until a person has emptied work/.
+  and plans fail until a person has emptied work/. A delivery still states the changes of the run that was
+  cut short, as far as the tree shows them.
 - A folder is removed when the removal of a document leaves it empty, or if it was made for a document
   that didn't arrive.
 - A statement's number comes after both the ledger's count and every statement in statements/, so

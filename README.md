@@ -129,7 +129,9 @@ names it. Once files have been adopted it has a ledger, so a delivery that names
 
 **To recover from a lost ledger,** or after restoring an old one, run the same three commands with
 `--customer NAME`. If a delivery has made clean copies meanwhile, those that become spare are dropped. If
-you're told that work/ may hold the customer's files, move them out first.
+you're told that work/ may hold the customer's files, a run was cut short. Run `deliver` once, which states
+what that run changed, and then move everything out of work/. Put back any statements that were archived
+since the backup too, as they show which runs came after it.
 
 - A regular file is adopted if it has exactly the bytes of an edition of a document, and is at that
   document's path or any of its clean copies' paths, even past a free one. Only names that `deliver` could

@@ -141,7 +141,11 @@ pub fn Job.deliver(edit self, customer: Str) {
   // A statement that's owed for adoptions comes first.
   claim before Delivery.carry_out(_, _, _, _) { Delivery.state_adoptions returned _ }
 
-  var delivery = Delivery.open(@deliveries, customer)
+  var delivery = Delivery.open(@deliveries, customer) catch ledger.Damaged(e) {
+    if delivery.state_unlisted_run(@deliveries, customer) is some(owed) { @print(owed) }
+    fail e
+  }
+
   if delivery.state_adoptions() is some(owed) { @print(owed) }
   if delivery.settle([]) is some(interrupted) { @print(interrupted) }
   delivery.clear_slots()

@@ -73,8 +73,33 @@ pub fn check_slots(home: io.Folder, records: Ledger) {
   }
 }
 
-// An empty file of this name is among the slots for as long as they may hold the customer's notes.
+// A file of this name is among the slots for as long as they may hold the customer's notes. It has
+// the ledger without its files, so that the run can be stated even if the ledger is lost.
 fn flag_name(run: Run) -> Text { "{flag_prefix}{run.id}" }
+
+// Saves the statement of a cut run that the ledger no longer lists, before a person empties work/.
+// They may have begun to, so this goes by the tree alone.
+pub fn state_unlisted_run(deliveries: io.Folder, customer: Str) -> Statement? {
+  home = deliveries.subfolder(customer)
+  flag = try home.list_names("work").first_where(name => name.starts_with(flag_prefix))
+  saved = home.read("work/{flag}")
+
+  // An earlier release left its flag empty.
+  records = json.decode_saved<Ledger>(saved) catch _ { return none }
+  run = try records.unsettled
+  if ledger.last_statement(home) > records.statement_count { return none }
+
+  sync_renames(home, run.changes)
+  tree = home.subfolder("tree")
+  changes = run.changes.filter(change => tree_shows(tree, run, change))
+  if changes.is_empty() { return none }
+
+  number = records.statement_count + 1
+  heading = statement.heading(number, customer, run.date)
+  result = Statement { heading, changes, problems: [] }
+  result.save(home, number, run.date)
+  result
+}
 
 // Saves the statement of an adoption that was cut short, before a delivery can take its number.
 pub fn Delivery.state_adoptions(edit self) -> Statement? {
@@ -151,8 +176,7 @@ pub fn Delivery.carry_out(edit self, run: Run, library: Library, edit problems: 
     fail e
   }
 
-  @work.create_new(flag_name(run), replacing: none).close()
-  @work.sync()
+  @work.save_new(flag_name(run), json.encode(Ledger { ..@records, files: Map() }))
   @make_parents(parents)
 
   // Settling would otherwise take the customer's own deletion, or copy, for one of these changes.
@@ -302,7 +326,7 @@ pub fn Delivery.settle(edit self, take problems: List<Problem>) -> Statement? {
   claim before io.Folder.remove(folder, _, _) { identical(folder, old @work) }
 
   run = copy @records.unsettled else return none
-  @sync_renames(run.changes)
+  sync_renames(@home, run.changes)
 
   // Without its slots, a run is judged by its statement if it got that far, or else by the tree.
   has_slots = @has_slots(run)
@@ -369,9 +393,9 @@ pub fn Delivery.clear_slots(self) {
   for slot in @work.list_names() { @work.remove(slot, durable: false) }
 }
 
-fn Delivery.sync_renames(self, changes: [Change]) {
+fn sync_renames(home: io.Folder, changes: [Change]) {
   folders = Set.of(changes.flat_map(change => folders_above("tree/{change.path}")))
-  file_changes.sync_reachable(@home, folders.keys() + ["work"])
+  file_changes.sync_reachable(home, folders.keys() + ["work"])
 }
 
 // Whether the tree is as the change would leave it. That's asked first, since a power cut can leave

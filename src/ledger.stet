@@ -23,7 +23,8 @@ pub data Run {
   id: Text = "",                       // tells it from a run in a restored ledger
   new_names: Map<Text, Text> = Map(),  // of notes that go back beside their path, by that path
   new_folders: List<Text> = [],        // those that the tree lacks for the additions
-  new_inodes: Map<Text, Int> = Map(),  // of the files that replace others with the same bytes, by path
+  // of the files that replace others with the same bytes, by path
+  new_inodes: Map<Text, Int> = Map(),
 }
 
 pub fn Run.new(date: Date, take changes: List<Change>) -> Run {
@@ -61,7 +62,7 @@ pub fn Ledger.count_statements(edit self, home: io.Folder) {
   }
 }
 
-fn last_statement(home: io.Folder) -> Int {
+pub fn last_statement(home: io.Folder) -> Int {
   names = home.list_names("statements") catch io.Error { reason: :missing, .. } { return 0 }
   names.filter_map(name => statement.number_in(name)).max() else 0
 }
