@@ -83,6 +83,24 @@ test "wherever adopt is killed, it adopts all or none, and the next run states t
   })
 }
 
+test "wherever adopt is killed, restoring its ledger after a delivery states each adoption once"
+    with scenarios {
+  set_time_limit(120s)
+  with_copies(:never_served, () => {
+    if not kill_adopt(each(1..=max_operations)) { return }
+    backup = read_file(ledger_path) else return
+    if each(true, false) { remove_file(ledger_path) }
+    date = each("2023-06-01", "2023-06-02")
+    expect deliver_on(date).exit_code == 0
+
+    for _ in 0..2 {
+      write_file(ledger_path, backup)
+      expect deliver_on(date).exit_code == 0
+      expect_stated(1)
+    }
+  })
+}
+
 test "whatever fails, the tree stays as it is and each adoption is stated once" with scenarios {
   set_time_limit(120s)
   with_copies(each(Past.all), () => {
