@@ -53,7 +53,16 @@ pub fn state(
 
   // This also covers a ledger that a killed run had saved but not yet synced.
   home.sync()
-  records.statement_count += 1
+
+  // If the ledger is from a backup, another run may have taken the next number.
+  match statement.find_adoptions(home, records.statement_count, adopted.date, adopted.adoptions) {
+    some(saved) => records.statement_count = saved
+    none => {
+      records.count_statements(home)
+      records.statement_count += 1
+    }
+  }
+
   number = records.statement_count
   heading = statement.heading(number, customer, adopted.date)
   result = Statement { heading, adoptions: adopted.adoptions, changes: [], problems }

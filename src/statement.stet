@@ -69,6 +69,18 @@ pub fn changes_in(home: io.Folder, number: Int, date: Date, changes: [Change]) -
   if stated.size == entries.size { stated } else { none }
 }
 
+// Returns the number of a saved statement of these adoptions, if there's one after `count`.
+pub fn find_adoptions(home: io.Folder, count: Int, date: Date, adoptions: [Adoption]) -> Int? {
+  body = Statement { heading: "", adoptions, changes: [], problems: [] }.text()
+  for name in home.list_names("statements") {
+    number = number_in(name) else continue
+    if number <= count or name != file_name(number, date) { continue }
+    if home.read("statements/{name}").contains(body) { return number }
+  }
+
+  none
+}
+
 pub fn heading(number: Int, customer: Str, date: Date) -> Text {
   "Statement {number} for {customer}, {date}"
 }
