@@ -1,5 +1,5 @@
 #!/bin/sh
-# On a nearly full disk, 100 documents are new, each in a new folder, and an edition is withdrawn.
+# On disks of many sizes, 100 documents are new, each in a new folder, and an edition is withdrawn.
 set -eu
 
 here=$(dirname "$0")
@@ -18,7 +18,7 @@ for n in $(seq 100); do
 done
 sed -i '/vat-3/s/valid/withdrawn/' catalog/editions.csv
 
-for free in 400; do
+for free in 6 10 16 30 60 100 150 200 300 400 500 600 700; do
   echo "With $free free blocks:"
   rm -rf d
   cp -R before d

@@ -1,0 +1,129 @@
+// An edition that two customers hold is withdrawn as new documents come, and the disk is nearly
+// full.
+import sim
+import server/scenarios { CommandResult, main_host, run_command, write_file }
+import ./publisher { add_row, files_in, withdraw }
+import ./replay { expect_true_statements }
+import ./scenes { deliver_on, kill_run, with_tool }
+
+const customers: List<Text> = ["acme", "baker"]
+const deliver = "deliver catalog out --on 2023-06-02"
+
+type Count = Int where 0 <= it <= 40
+type Kilobytes = Int where 0 <= it <= 200
+
+data Demand {
+  new_count: Count,
+  new_size: Kilobytes,
+  rollback_size: Kilobytes,
+  baker_count: Count,  // other documents of baker's, which make their ledger longer
+  baker_gets_new: Bool,
+}
+
+fn add_document(package: Str, name: Str, size: Int) {
+  add_row("editions.csv", "{name}/text.txt,1,2021-03-01,valid,{name}")
+  add_row("packages.csv", "{package},{name}/text.txt,,")
+  write_file("catalog/{name}", "text-1 {"x".repeat(size)}")
+}
+
+fn Demand.arise(self, scene: fn()) {
+  with_tool(() => {
+    add_row(
+      "licenses.csv",
+      "C,baker,{if @baker_gets_new { "Trade" } else { "Tax" }},2023-01-01,,lasting",
+    )
+    add_row("licenses.csv", "D,baker,Own,2023-01-01,,lasting")
+    for n in 0..=@baker_count { add_document("Own", "own{n}", 0) }
+    write_file("catalog/vat-2", "vat-2 {"x".repeat(@rollback_size * 1000)}")
+    expect deliver_on("2023-06-01").exit_code == 0
+
+    for n in 0..@new_count { add_document("Trade", "new{n}", @new_size * 1000) }
+    withdraw("vat-3")
+    scene()
+  })
+}
+
+fn set_free_bytes(bytes: Int) { main_host().edit_disk(disk => disk.free_bytes = bytes) }
+
+fn has(customer: Str, start: Str) -> Bool {
+  files_in("out/{customer}/tree").any(file => file.starts_with(start))
+}
+
+// Whatever fitted, it's stated, the rest is reported, and no room is left taken.
+fn Demand.expect_tidy_end(self, result: CommandResult) {
+  var missing = 0
+  for customer in customers {
+    expect_true_statements(customer)
+    expect files_in("out/{customer}/work").is_empty()
+    if has(customer, "tax/vat.txt=vat-3") { missing += 1 }
+    if customer == "baker" and not @baker_gets_new { continue }
+    missing += @new_count - files_in("out/{customer}/tree").count(file => file.starts_with("new"))
+  }
+
+  expect files_in("out").count(file => not file.cut('=').0.has('/')) == 1
+  expect result.stderr == "" and result.exit_code == min(missing, 1)
+  expect result.stdout.count("the disk is full\n") == missing
+}
+
+test "new documents never take the room that anyone's withdrawal needs" (
+  demand: Demand,
+  spare: Kilobytes,
+) with scenarios {
+  set_time_limit(120s)
+  demand.arise(() => {
+    records_size = 25_000
+    set_free_bytes((2 * demand.rollback_size + spare) * 1000 + records_size)
+    result = run_command(deliver)
+    demand.expect_tidy_end(result)
+    for customer in customers { expect has(customer, "tax/vat.txt=vat-2") }
+
+    // Nor is much more held back than the records of the new documents need.
+    fitting = (spare - 50) / (demand.new_size + 6)
+    added = files_in("out/acme/tree").count(file => file.starts_with("new"))
+    expect added >= min(fitting, demand.new_count)
+  })
+}
+
+test "however little room there is, no run gets stuck" (demand: Demand, free_bytes: u16)
+    with scenarios {
+  set_time_limit(120s)
+  demand.arise(() => {
+    set_free_bytes(Int(free_bytes))
+    for _ in 0..3 { demand.expect_tidy_end(run_command(deliver)) }
+  })
+}
+
+const crowd = Demand {
+  new_count: 3,
+  new_size: 40,
+  rollback_size: 0,
+  baker_count: 0,
+  baker_gets_new: false,
+}
+
+test "wherever a run is killed on a tight disk, the next rolls everyone back" with scenarios {
+  set_time_limit(120s)
+  crowd.arise(() => {
+    set_free_bytes(130_000)
+    if not kill_run(deliver) { return }
+    crowd.expect_tidy_end(run_command(deliver))
+    for customer in customers { expect has(customer, "tax/vat.txt=vat-2") }
+  })
+}
+
+test "whenever something else fills the disk, the statements stay true" with scenarios {
+  set_time_limit(120s)
+  crowd.arise(() => {
+    operation = each(1..=600)
+    (_, filled) =
+      sim.pause_at_file_operation(operation, 1m, () => run_command(deliver), _ => set_free_bytes(0))
+    if operation == 600 { expect filled is none }  // So no operation was left out.
+    if filled is none { return }
+
+    // If the new documents are in work/, the room that they take is enough to go on.
+    is_staged = files_in("out/acme/work").any(file => file.size > 40_000)
+    if not is_staged { set_free_bytes(30_000) }
+    crowd.expect_tidy_end(run_command(deliver))
+    for customer in customers { expect has(customer, "tax/vat.txt=vat-2") }
+  })
+}
