@@ -72,6 +72,11 @@ None.
 - If the file of the right edition, pinned or newest, is lost or shut off, every run reports it. Meanwhile
   the customer keeps the edition that they have if it's still allowed, and otherwise has none.
 - If a disk is full or failing, a change that can't be made is reported, and the old edition stays.
+- No change is made without room for its statement and the ledger.
+- On a tight disk, documents with an edition that's no longer allowed come first, for every customer in
+  the run. A customer's other changes wait, and are reported, unless they leave room for all such
+  documents of the customers after them.
+- If there's no room to list what needs attention in a statement, that's only printed.
 - If a file can't be moved into or out of a tree, the message names its path there, and not work/.
 - If an edition's file changes in the catalog, it's reissued to all who hold that edition.
 - A document that the customer deletes is delivered again. One that they move or copy is theirs, and

@@ -84,6 +84,7 @@ be read stops the run too.
     acme/statements/    one for each run that changed the tree or adopted files. None is ever replaced
     acme/ledger.json    what was delivered or adopted, with each file's SHA-256
     acme/work/          private, and empty unless a run is under way or was cut short
+    .holdings-reserve   there only while a run keeps room for later customers' rollbacks, or was cut short
 
 A file that the program didn't deliver or adopt, or that has been changed since, is the customer's. If
 one is at a document's path, or any folder is, the document goes beside it, as in `vat.clean-copy-1.txt`,
@@ -99,6 +100,10 @@ with the file when it's updated, rolled back or removed.
 Runs take turns by a lock on the deliveries folder. Anyone who can list that folder can hold the lock,
 so if customers can log in, give it mode 711. Customers who can run programs on the machine are trusted
 not to stall it: by a lease on a file, one could make a run wait 45 s each time that it's opened.
+
+On a nearly full disk, editions that are withdrawn or unlicensed are rolled back first. Other changes are
+made and stated as far as they fit, and the rest are reported. Room is counted in blocks of 4 KiB, and as if
+all the customers were on one disk.
 
 A run can be killed at any point: the next states what it had done, and plans afresh. A customer's
 folder has to be on one local Linux disk that can exchange two files in one rename, such as ext4, XFS

@@ -9,6 +9,8 @@ import ./contents { Library }
 import ./delivery { Delivery }
 import ./ledger { Adopted, Ledger, Run }
 import ./plan { Problem }
+import ./rights
+import ./room { Needs, Reserve, on_disk }
 import ./statement { Statement }
 import ./survey { Findings, Proposal, Survey }
 
@@ -81,7 +83,8 @@ pub fn Job.preview(edit self, customer: Str, adopts: Bool) {
   })
 }
 
-pub fn Job.deliver(edit self, customer: Str) {
+// `for_later` keeps room for the customers whose turn hasn't come.
+pub fn Job.deliver(edit self, customer: Str, edit for_later: Reserve) {
   // It names files only below a folder that's open already, by calls that follow no link.
   claim never uses files except [
     io.Folder.create_new,
@@ -103,6 +106,7 @@ pub fn Job.deliver(edit self, customer: Str) {
     io.File.add,
     io.File.close,
     io.File.read_with,
+    io.File.resize,
     file_changes.sync_reachable,
   ]
 
@@ -112,7 +116,7 @@ pub fn Job.deliver(edit self, customer: Str) {
   // It opens only this customer's folder, and sends only what their own licenses and pins give
   // today.
   claim before Delivery.open(_, name) { name == customer }
-  claim before Delivery.carry_out(_, run, library, _) {
+  claim before Delivery.carry_out(_, run, library, _, _, _) {
     licenses = (old @catalog).licenses.get(customer) else []
     pins = (old @catalog).pins.get(customer) else Map()
     survey.sends_what_is_due(run.changes, licenses, pins, old @catalog, old @today, library.known)
@@ -129,17 +133,17 @@ pub fn Job.deliver(edit self, customer: Str) {
   claim if succeeds {
     any Survey.propose returned proposal {
       proposal.changes.is_empty()
-        or any Delivery.carry_out(_, run, _, _) returned _ { run.changes == proposal.changes }
+        or any Delivery.carry_out(_, run, _, _, _, _) returned _ { run.changes == proposal.changes }
     }
   }
 
   // No change is begun for a customer who has no row, unless the run names them.
-  claim before Delivery.carry_out(_, _, _, _) {
+  claim before Delivery.carry_out(_, _, _, _, _, _) {
     (old @catalog).licenses.has(customer) or old @named == customer
   }
 
   // A statement that's owed for adoptions comes first.
-  claim before Delivery.carry_out(_, _, _, _) { Delivery.state_adoptions returned _ }
+  claim before Delivery.carry_out(_, _, _, _, _, _) { Delivery.state_adoptions returned _ }
 
   var delivery = Delivery.open(@deliveries, customer) catch ledger.Damaged(e) {
     if delivery.state_unlisted_run(@deliveries, customer) is some(owed) { @print(owed) }
@@ -157,9 +161,77 @@ pub fn Job.deliver(edit self, customer: Str) {
     return @print(statement.unchanged(customer, @today, problems))
   }
 
-  delivery.carry_out(Run(@today, proposal.changes), @library, edit problems)
-  if delivery.settle(problems) is some(finished) { @print(finished) }
+  urgent = @barred_documents(customer, delivery.records)
+  delivery.carry_out(Run(@today, proposal.changes), @library, urgent, edit for_later, edit problems)
+  @print(delivery.settle(problems) else statement.unchanged(customer, @today, problems))
   delivery.clear_slots()
+}
+
+// Returns the room that each customer has to leave for the urgent changes of those after them.
+pub fn Job.room_to_leave(edit self, customers: [Text]) -> Map<Text, Int> {
+  claim never uses files except [files.read]
+
+  var rooms = Map<Text, Int>(), needed = 0
+  for at, customer in reverse customers {
+    rooms[customer] = needed
+
+    // Any trouble is reported in the customer's own turn.
+    if at > 0 {
+      needed = @room_needed(customer, needed) catch _ { needed }
+    }
+  }
+
+  rooms
+}
+
+// Returns the room that a customer's urgent changes need, if `later` has to be free after them.
+fn Job.room_needed(edit self, customer: Str, later: Int) -> Int {
+  licenses = @catalog.licenses.get(customer) else return later
+  home = open_if_there(@deliveries, customer) else return later
+  var records = ledger.load(home)
+  urgent = @barred_documents(customer, records)
+  if urgent.is_empty() { return later }
+
+  // Only those documents are surveyed.
+  var needs = Needs(records)
+  records.files.retain((_, held) => urgent.has(held.document))
+  documents = Map.of_pairs(urgent.filter_map(name => (copy name, try @catalog.documents.get(name))))
+  tree = open_if_there(home, "tree")
+  basis = Survey {
+    tree,
+    ledger: records,
+    licenses,
+    pins: @catalog.pins_of(customer),
+    today: @today,
+  }
+
+  changes = basis.propose(Catalog { documents }, edit @library).changes
+  if changes.is_empty() { return later }
+
+  var sent = 0, taken = 0
+  for change in changes {
+    needs = needs.with_change(change, [])
+    sent += on_disk(change.step.after()?.contents.size else 0)
+    taken += on_disk(change.step.before()?.contents.size else 0)
+  }
+
+  max(sent + needs.peak(), max(sent - taken, 0) + needs.kept() + later)
+}
+
+// Returns the documents of which the ledger lists an edition that the customer may no longer hold.
+fn Job.barred_documents(self, customer: Str, records: Ledger) -> Set<Text> {
+  licenses = @catalog.licenses_of(customer)
+  var barred = Set<Text>()
+  for _, held in records.files {
+    is_allowed = @catalog.documents.get(held.document) is some(document)
+      and document.editions.any(edition => {
+        edition.number == held.edition and rights.is_allowed(licenses, document, edition, @today)
+      })
+
+    if not is_allowed { barred.add(held.document) }
+  }
+
+  barred
 }
 
 // Records the exact copies of editions in the customer's tree as delivered.

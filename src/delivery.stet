@@ -14,9 +14,11 @@ import ./catalog { folders_above }
 import ./contents { Library }
 import ./ledger { Ledger, Run }
 import ./plan { Change, Holding, Problem, Step }
+import ./room { Needs, Reserve }
 import ./statement { Statement }
 
 const reserve_name = "reserve"
+const blank_name = "blank"
 const flag_prefix = "run-"
 
 // Linux only tells root and a file's owner whether it's open. Notes may yet be written to such a
@@ -35,6 +37,15 @@ pub type Delivery {
   pub readonly tree: io.Folder,
   pub readonly records: Ledger,
   untouched: Set<Int> = Set(),  // the slots of changes that this run knows it didn't make
+  lists_problems: Bool = true,  // whether this run's statement has room for them
+}
+
+// The changes whose new files are in their slots, and what it takes to make and record them.
+data Staged {
+  needs: Needs,
+  changes: List<Change> = [],
+  new_folders: Set<Text> = Set(),
+  new_inodes: Map<Text, Int> = Map(),
 }
 
 pub fn Delivery.open(deliveries: io.Folder, customer: Str) -> Delivery {
@@ -91,7 +102,7 @@ pub fn state_unlisted_run(deliveries: io.Folder, customer: Str) -> Statement? {
 
   sync_renames(home, run.changes)
   tree = home.subfolder("tree")
-  changes = run.changes.filter(change => tree_shows(tree, run, change))
+  changes = in_order(run.changes.filter(change => tree_shows(tree, run, change)))
   if changes.is_empty() { return none }
 
   number = records.statement_count + 1
@@ -115,7 +126,17 @@ pub fn Delivery.forget(edit self, paths: [Text]) {
 
 // Makes as many of the changes as it can, and adds a problem for each of the others. They then
 // have to be settled.
-pub fn Delivery.carry_out(edit self, run: Run, library: Library, edit problems: List<Problem>) {
+//
+// If the disk is tight, the `urgent` documents get its room first, then the later customers'
+// reserve, and then the other documents.
+pub fn Delivery.carry_out(
+  edit self,
+  run: Run,
+  library: Library,
+  urgent: Set<Text>,
+  edit for_later: Reserve,
+  edit problems: List<Problem>,
+) {
   require @records.unsettled is none
 
   // The tree isn't touched until the new files and the list of changes are safely on the disk.
@@ -145,30 +166,52 @@ pub fn Delivery.carry_out(edit self, run: Run, library: Library, edit problems: 
   }
 
   @records.count_statements(@home)
-  @reserve_room(run)
-  var staged = List<Change>(), new_inodes = Map<Text, Int>()
-  try_each(run.changes, edit problems, (_, change) => {
-    invariant every listed in staged { run.changes.has(listed) }
+  var staged = Staged { needs: Needs(@records) }
+  var reserve = Reserve(@home.subfolder("work"), reserve_name)
+  first = run.changes.filter(change => urgent.has(change.step.document()))
+  @stage_all(first, library, edit staged, edit reserve, edit problems)
 
-    slot = "{staged.size}"
-    @stage(change.step, slot, library)
-    if change.step.keeps_bytes() and inode_of(@work, slot) is some(inode) {
-      new_inodes[change.path] = inode
+  var rest = run.changes.filter(change => not urgent.has(change.step.document()))
+  {
+    // This user may have no right to write beside the customers' folders.
+    if not rest.is_empty() {
+      for_later.fill() catch io.Error { reason: :denied, .. } {}
     }
 
-    staged.push(change)
-  })
+    // Any of the rest may fail too.
+    cause = @work.error(reserve_name, :full).unquoted()
+    worst = problems + rest.map(change => statement.not_done(change, cause))
+    problems_size = statement.unchanged(@customer, run.date, worst).text().size
+    needs = Needs { ..staged.needs, problems_size }
+    reserve.hold(needs.peak())
+    staged.needs = needs
+  } catch e {
+    @lists_problems = false
+    problems += rest.map(change => statement.not_done(change, e.unquoted()))
+    rest.clear()
+  }
 
-  parents = folders_of(staged.filter(change => change.step is :add(_)))
-  new_folders = parents.filter(folder => lacks_folder(@tree, folder))
+  @stage_all(rest, library, edit staged, edit reserve, edit problems)
+  if staged.changes.is_empty() { return }
 
-  @work.remove(reserve_name, durable: false)
+  reserve.hold(0)
   @work.sync_tree()
-  @records.unsettled = Run { ..run, changes: staged, new_folders, new_inodes }
-  ledger.save(@home, @records) catch e {
-    // Give the space back, or the other customers would find the disk full too. After another
-    // kind of failure the ledger may have been saved, and then it needs the slots.
+  @records.unsettled = Run {
+    ..run,
+    changes: staged.changes,
+    new_folders: staged.new_folders.keys(),
+    new_inodes: staged.new_inodes,
+  }
+
+  {
+    ledger.save(@home, @records)
+    @work.save_new(flag_name(run), json.encode(Ledger { ..@records, files: Map() }))
+    reserve.hold(staged.needs.to_settle())
+  } catch e {
+    // Something else has taken the room. Give the rest back, or the other customers would find the
+    // disk full too. After another kind of failure, the next run settles this one.
     if e.reason is :full {
+      @work.remove(flag_name(run))
       @records.unsettled = none
       @clear_slots()
     }
@@ -176,12 +219,11 @@ pub fn Delivery.carry_out(edit self, run: Run, library: Library, edit problems: 
     fail e
   }
 
-  @work.save_new(flag_name(run), json.encode(Ledger { ..@records, files: Map() }))
-  @make_parents(parents)
+  @make_parents(folders_of(staged.changes.filter(change => change.step is :add(_))))
 
   // Settling would otherwise take the customer's own deletion, or copy, for one of these changes.
-  var untouched = Set.of(List.filled_by(staged.size, slot => slot))
-  try_each(staged, edit problems, (slot, change) => {
+  var untouched = Set.of(List.filled_by(staged.changes.size, slot => slot))
+  try_each(staged.changes, edit problems, (slot, change) => {
     @check_unchanged(change)
     _ = untouched.swap_remove(slot)
     @apply(change, "{slot}") catch e {
@@ -201,17 +243,38 @@ spec fn was_found_closed(folder: io.Folder, path: Str) -> Bool {
     and asked == path
 }
 
-// Keeps the new files from taking the room that the run's records will need. On a full disk, the
-// changes that fit can then still be made and stated.
-fn Delivery.reserve_room(self, run: Run) {
-  records = json.encode(Ledger { ..@records, unsettled: run })
-  {
-    file = @work.create_new(reserve_name, replacing: none)
+// Stages each change that there's room to make and to record, and reserves that room.
+fn Delivery.stage_all(
+  self,
+  changes: [Change],
+  library: Library,
+  edit staged: Staged,
+  edit reserve: Reserve,
+  edit problems: List<Problem>,
+) {
+  claim every change in staged.changes { (old staged.changes).has(change) or changes.has(change) }
 
-    // The ledger is saved twice and a statement once, and the disk rounds each up to whole blocks.
-    file.add(records.repeat(3) + " ".repeat(16_384))
-    file.close()
-  } catch io.Error { reason: :full, .. } {}
+  try_each(changes, edit problems, (_, change) => {
+    invariant every listed in staged.changes {
+      (old staged.changes).has(listed) or changes.has(listed)
+    }
+
+    above: List<Text> = if change.step is :add(_) { folders_above(change.path) } else { [] }
+    folders =
+      above.filter(folder => not staged.new_folders.has(folder) and lacks_folder(@tree, folder))
+    needs = staged.needs.with_change(change, folders)
+    reserve.hold(needs.peak())
+
+    slot = "{staged.changes.size}"
+    @stage(change.step, slot, library)
+    if change.step.keeps_bytes() and inode_of(@work, slot) is some(inode) {
+      staged.new_inodes[change.path] = inode
+    }
+
+    staged.needs = needs
+    staged.new_folders.extend(folders)
+    staged.changes.push(change)
+  })
 }
 
 // After a failure, the document's other changes are skipped. Otherwise a spare copy could be
@@ -241,12 +304,18 @@ fn try_each(
 fn Delivery.stage(self, step: Step, slot: Str, library: Library) {
   claim before Library.copy_to(_, _, copied) { step.after()?.contents == copied }
 
-  // A failed change may have left part of a file in the slot.
+  // A failed change may have left a file in the slot.
   @work.remove(slot, durable: false)
   wanted = step.after() else return
-  file = @work.create_new(slot, replacing: none)
-  library.copy_to(file, wanted.contents)
-  file.close()
+  {
+    file = @work.create_new(slot, replacing: none)
+    library.copy_to(file, wanted.contents)
+    file.close()
+  } catch e {
+    // Part of a file mustn't take the room of the next.
+    if e.reason is :full { @work.remove(slot, durable: false) }
+    fail e
+  }
 }
 
 fn Delivery.check_unchanged(self, change: Change) {
@@ -322,7 +391,7 @@ fn Delivery.blame_tree(self, failure: io.Error, slot: Str, path: Str) -> io.Erro
 
 // Works out which of the unsettled changes were made, and saves their statement and the ledger.
 // If it's cut short, it can be called again.
-pub fn Delivery.settle(edit self, take problems: List<Problem>) -> Statement? {
+pub fn Delivery.settle(edit self, problems: [Problem]) -> Statement? {
   claim before io.Folder.remove(folder, _, _) { identical(folder, old @work) }
 
   run = copy @records.unsettled else return none
@@ -332,13 +401,13 @@ pub fn Delivery.settle(edit self, take problems: List<Problem>) -> Statement? {
   has_slots = @has_slots(run)
   stated = if has_slots { none } else { @records.stated_changes(@home).map(all => Set.of(all)) }
 
-  var made = List<Change>(), has_renamed_notes = false
+  var made = List<Change>(), own_problems = List<Problem>(), has_renamed_notes = false
   for slot, change in run.changes {
     if @untouched.has(slot) { continue }
     rescued = if has_slots { @rescue(change, "{slot}") } else { none }
     if (rescued else @new_name_of(change.path)) is some(name) {
       message = "You were changing this file during the delivery. Your version is at {name}."
-      problems.push(Problem { path: change.path, message })
+      own_problems.push(Problem { path: change.path, message })
       if name != change.path { has_renamed_notes = true }
     }
 
@@ -347,22 +416,28 @@ pub fn Delivery.settle(edit self, take problems: List<Problem>) -> Statement? {
       none => tree_shows(@tree, run, change) or (has_slots and @slot_shows(run, change, "{slot}"))
     }
 
-    if is_made { made.push(change) }
+    if is_made {
+      made.push(change)
+    } else if has_slots and change.step is :add(_) {
+      @empty_slot("{slot}")
+    }
   }
 
-  @remove_empty_folders(made, run.new_folders, edit problems)
+  @remove_empty_folders(made, run.new_folders, edit own_problems)
+  @work.remove(reserve_name, durable: false)
 
-  result = if made.is_empty() and not has_renamed_notes {
-    statement.unchanged(@customer, run.date, problems)
-  } else {
-    @save_statement(run.date, made, problems)
+  var result = statement.unchanged(@customer, run.date, [])
+  if not made.is_empty() or has_renamed_notes {
+    listed = if @lists_problems { problems + own_problems } else { copy own_problems }
+    result = @save_statement(run.date, in_order(made), listed)
   }
 
   @work.remove(flag_name(run))
   for change in made { @records.record(change) }
   @records.unsettled = none
+  @clear_slots()
   ledger.save(@home, @records)
-  result
+  Statement { ..result, problems: problems + own_problems }
 }
 
 // Whether the slots are as this run left them. Without its flag, it hadn't begun its changes or had
@@ -370,6 +445,19 @@ pub fn Delivery.settle(edit self, take problems: List<Problem>) -> Statement? {
 fn Delivery.has_slots(self, run: Run) -> Bool {
   contents.exists(@work, flag_name(run))
     or (run.id.is_empty() and not @work.list_names().is_empty())
+}
+
+// Frees the room of an addition that won't be made. The slot itself stays, to show that it wasn't.
+fn Delivery.empty_slot(self, slot: Str) {
+  @work.remove(blank_name, durable: false)
+  @work.create_new(blank_name, replacing: none).close()
+  _ = @work.swap(blank_name, slot, durable: false)
+  @work.remove(blank_name, durable: false)
+}
+
+// Urgent changes are made first, but a statement has them in the plan's order.
+fn in_order(changes: [Change]) -> List<Change> {
+  changes.sorted_by(change => change.step.document())
 }
 
 fn Delivery.save_statement(
@@ -490,6 +578,7 @@ fn Delivery.record_name(edit self, path: Str, name: Str) {
   if name == (@new_name_of(path) else path) { return }
   edit run = @records.unsettled else panic("notes go back only while a run is being settled")
   if name == path { _ = run.new_names.swap_remove(path) } else { run.new_names[path] = name }
+  @work.remove(reserve_name, durable: false)
   ledger.save(@home, @records)
 }
 

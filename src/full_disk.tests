@@ -1,9 +1,15 @@
 // An edition that two customers hold is withdrawn as new documents come, and the disk is nearly
 // full.
+import codec
+import json
+import sha256
 import sim
-import server/scenarios { CommandResult, main_host, run_command, write_file }
+import server/scenarios { CommandResult, main_host, power_loss, read_file, run_command, write_file }
+import ./ledger { Ledger, Run }
+import ./plan { Change, Fingerprint, Holding, Step }
 import ./publisher { add_row, files_in, withdraw }
 import ./replay { expect_true_statements }
+import ./samples { day }
 import ./scenes { deliver_on, kill_run, with_tool }
 
 const customers: List<Text> = ["acme", "baker"]
@@ -125,5 +131,32 @@ test "whenever something else fills the disk, the statements stay true" with sce
     if not is_staged { set_free_bytes(30_000) }
     crowd.expect_tidy_end(run_command(deliver))
     for customer in customers { expect has(customer, "tax/vat.txt=vat-2") }
+  })
+}
+
+// Leaves acme with a cut run, whose one addition is still in its slot, and has no reserve.
+fn cut_short_before_adding(text: Str) {
+  records = json.decode<Ledger>(read_file("out/acme/ledger.json") else panic("it's saved"))
+  contents = Fingerprint { size: text.size, sha256: codec.hex(sha256.sha256(text)) }
+  step = Step.add(Holding { document: "new.txt", edition: 1, contents })
+  changes: List<Change> = [Change { path: "new.txt", step, reasons: [] }]
+  unsettled = Run { date: day("2023-06-02"), changes, id: "1" }
+  write_file("out/acme/ledger.json", json.encode(Ledger { ..records, unsettled }))
+  write_file("out/acme/work/0", text)
+  write_file("out/acme/work/run-1", "")
+}
+
+test "an unmade addition gives up its room, and isn't stated, whatever fails" with scenarios {
+  set_time_limit(120s)
+  with_tool(() => {
+    expect deliver_on("2023-06-01").exit_code == 0
+    cut_short_before_adding("text-1 {"x".repeat(30_000)}")
+    withdraw("vat-3")
+    set_free_bytes(0)
+    _ = simulate(() => run_command(deliver))
+    power_loss()
+    expect run_command(deliver).exit_code == 0
+    expect has("acme", "tax/vat.txt=vat-2")
+    expect_true_statements("acme")
   })
 }

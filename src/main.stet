@@ -11,6 +11,10 @@ import ./delivery { MayBeOpen }
 import ./ledger
 import ./reasons
 import ./rights
+import ./room { Reserve }
+
+// It's among the deliveries, where no customer's name begins with a dot.
+const reserve_name = ".holdings-reserve"
 
 // The ledger is the only file that's ever saved over, so a statement never is.
 claim never uses io.Folder.save except [ledger.save]
@@ -93,13 +97,11 @@ fn start_job(catalog_path: Path, take deliveries: io.Folder, scope: Scope) -> Jo
 // One customer's trouble doesn't hold up the others. Returns the exit code.
 fn for_each_customer(
   edit job: Job,
-  scope: Scope,
-  adopts: Bool,
+  customers: [Text],
   serve: fn(edit Job, Str) fails io.Error | ledger.Damaged | MayBeOpen | NoRow,
 ) -> u8 {
   var exit_code: u8 = 0
-  newcomer = if adopts { scope.customer } else { none }
-  for name in scope.choose(job.customers(newcomer)) {
+  for name in customers {
     serve(edit job, name) catch failure {
       exit_code = report(1, match failure {
         ledger.Damaged(e) => "{name}: {e.message}"
@@ -119,19 +121,30 @@ fn show_plan(catalog_path: Path, deliveries_path: Path, scope: Scope, adopts: Bo
   deliveries = io.Folder.open_to_read(deliveries_path)
   _lock = deliveries.lock(shared: true)
   var job = start_job(catalog_path, deliveries, scope)
-  for_each_customer(edit job, scope, adopts, (edit running, name) => running.preview(name, adopts))
+  customers = scope.choose(job.customers(newcomer: if adopts { scope.customer } else { none }))
+  for_each_customer(edit job, customers, (edit running, name) => running.preview(name, adopts))
 }
 
 fn deliver(catalog_path: Path, deliveries_path: Path, scope: Scope) -> u8 {
   // A refused catalog changes no tree.
-  claim before Job.deliver(_, _) { catalog.parse returned _ }
+  claim before Job.deliver(_, _, _) { catalog.parse returned _ }
 
   deliveries = io.Folder.open_to_edit(deliveries_path)
 
   // The lock comes first, so that a run that had to wait doesn't go by a stale catalog or date.
   _lock = deliveries.lock()
   var job = start_job(catalog_path, deliveries, scope)
-  for_each_customer(edit job, scope, adopts: false, (edit running, name) => running.deliver(name))
+  customers = scope.choose(job.customers(newcomer: none))
+  rooms = job.room_to_leave(customers)
+  var reserve = Reserve(io.Folder.open_to_edit(deliveries_path), reserve_name)
+  reserve.discard()  // A killed run may have left one.
+  exit_code = for_each_customer(edit job, customers, (edit running, name) => {
+    reserve.set_goal(rooms[name])
+    running.deliver(name, edit reserve)
+  })
+
+  reserve.discard()
+  exit_code
 }
 
 fn adopt(catalog_path: Path, deliveries_path: Path, scope: Scope) -> u8 {
@@ -140,7 +153,8 @@ fn adopt(catalog_path: Path, deliveries_path: Path, scope: Scope) -> u8 {
   deliveries = io.Folder.open_to_edit(deliveries_path)
   _lock = deliveries.lock()
   var job = start_job(catalog_path, deliveries, scope)
-  for_each_customer(edit job, scope, adopts: true, (edit running, name) => running.adopt(name))
+  customers = scope.choose(job.customers(newcomer: scope.customer))
+  for_each_customer(edit job, customers, (edit running, name) => running.adopt(name))
 }
 
 fn report(exit_code: u8, message: Str) -> u8 {

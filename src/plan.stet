@@ -2,6 +2,7 @@
 //
 // A document normally sits at its own path. If a file of the customer's is there, such as a copy
 // that they've written in, the document goes beside it as a clean copy.
+import json { Json }
 
 pub data Fingerprint { size: Int, sha256: Text }
 
@@ -14,6 +15,8 @@ pub type Found = nothing | delivered(Holding) | customers
 pub type Step = add(Holding) | replace(held: Holding, wanted: Holding) | remove(Holding)
 
 pub data Change { path: Text, step: Step, reasons: List<Text> }
+
+pub Change is Json
 
 // A file that was in the tree already, and is recorded as if it had been delivered.
 pub data Adoption { path: Text, holding: Holding }
