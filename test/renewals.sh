@@ -1,0 +1,49 @@
+#!/bin/sh
+# 100 packages have 100 documents each, with 40 quarterly editions. Each of 300 customers has 10
+# packages, by a lasting license for each of ten years.
+set -eu
+
+mkdir -p catalog/files deliveries
+awk 'BEGIN {
+  print "document,edition,published,status,file" > "catalog/editions.csv"
+  print "package,document,start,end" > "catalog/packages.csv"
+  for (n = 0; n < 10000; n++) {
+    document = "volume-" int(n / 100) "/" n ".txt"
+    print "Package " int(n / 100) "," document ",," > "catalog/packages.csv"
+    for (edition = 1; edition <= 40; edition++) {
+      date = sprintf("%d-%02d-15", 2017 + int((edition - 1) / 4), (edition - 1) % 4 * 3 + 1)
+      print document "," edition "," date ",valid,files/" n "-" edition > "catalog/editions.csv"
+    }
+
+    print "document " n > ("catalog/files/" n "-40")
+    close("catalog/files/" n "-40")
+  }
+}'
+
+# Takes the number of years that each row is for.
+write_licenses() {
+  awk -v years="$1" 'BEGIN {
+    print "license,customer,package,start,end,terms"
+    for (year = 2017; year <= 2026; year += years) {
+      for (n = 0; n < 3000; n++) {
+        printf "L-%d-%d,c%d,Package %d,%d-01-01,%d-12-31,lasting\n",
+          n % 100, year, int(n / 10), n % 100, year, year + years - 1
+      }
+    }
+  }' > catalog/licenses.csv
+}
+
+# Every tenth customer has the same packages, so their folders can be links to the same files.
+write_licenses 1
+for n in $(seq 0 299); do
+  if [ "$n" -lt 10 ]; then
+    "$PROGRAM" deliver catalog deliveries --on 2026-12-01 --customer "c$n" > out
+  else
+    cp -Rl "deliveries/c$((n % 10))" "deliveries/c$n"
+  fi
+done
+
+timeout 60 "$PROGRAM" deliver catalog deliveries --on 2026-12-02 > out
+test ! -s out
+timeout 60 "$PROGRAM" rights catalog --on 2026-12-02 > out
+test "$(grep -c 'Edition 40 is the newest that you may hold: license L-[0-9]*-2026 ' out)" = 300000
