@@ -75,7 +75,7 @@ pub fn Audit.check_rights(self, output: Str) {
     start = "{@customer.name}: {document.path()}: "
     reasons = output.lines().filter_map(line => line.strip_prefix(start))
     if @publisher.due(@customer, document, @today) is some(number) {
-      expect reasons.size == 1 and @true_grants(number).has(reasons[0])
+      expect reasons.size == 1 and @grant(number) == reasons[0]
     } else {
       expect reasons.is_empty()
     }
@@ -108,7 +108,7 @@ fn Audit.check_reasons(self, path: Str, reasons: [Text]) {
 
   var facts = List<Text>()
   if @after.intact.get(path) is some(now) {
-    grant = rest.find_where(reason => @true_grants(now.number).has(reason))
+    grant = rest.find_where(reason => @grant(now.number) == reason)
     expect grant is not none
     if grant is some(at) { _ = rest.remove(at) }
 
@@ -132,25 +132,30 @@ fn Audit.holds(self, document: Document) -> Bool {
   @after.intact.any((_, file) => @publisher.editions[file.number].document == document)
 }
 
-// Returns each true way to say why the customer may have this edition.
-fn Audit.true_grants(self, number: Int) -> List<Text> {
+// Says why the customer may have this edition. The license that's named is the first in force, or
+// else the first that keeps it.
+fn Audit.grant(self, number: Int) -> Text? {
   edition = @publisher.editions[number]
   if @publisher.pin_on(@customer, edition.document, @today) is some(pin) and pin.edition == number {
-    last = pin.span.last() else return ["Edition {number} is pinned for you."]
-    return ["Edition {number} is pinned for you until {date(last)}."]
+    last = pin.span.last() else return "Edition {number} is pinned for you."
+    return "Edition {number} is pinned for you until {date(last)}."
   }
 
   start = "Edition {number} is the newest that you may"
-  @publisher.licenses_of(@customer).filter_map(((id, license)) => {
-    title = "license {id} ({license.package.name})"
+  for (id, license) in @publisher.licenses_of(@customer) {
     if @publisher.pays_for(license, edition.document, @today) {
-      "{start} hold: {title} is in force."
-    } else if license.is_lasting and @publisher.pays_for(license, edition.document, edition.day) {
-      "{start} keep: it was published on {date(edition.day)}, under your lasting {title}."
-    } else {
-      none
+      return "{start} hold: license {id} ({license.package.name}) is in force."
     }
-  })
+  }
+
+  for (id, license) in @publisher.licenses_of(@customer) {
+    if license.is_lasting and @publisher.pays_for(license, edition.document, edition.day) {
+      title = "license {id} ({license.package.name})"
+      return "{start} keep: it was published on {date(edition.day)}, under your lasting {title}."
+    }
+  }
+
+  none
 }
 
 // Checks why an edition is said to be no longer allowed.

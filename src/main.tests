@@ -8,7 +8,7 @@ import ./samples { day }
 import ./publisher { add_row, files_in, withdraw }
 import ./scenes {
   before_lapse, cut_short_with_notes_in_slots, deliver_on, lapse, set_mode, times_stated, tree,
-  with_tool,
+  with_owners_example, with_tool,
 }
 
 test "rights lists what each customer may hold, and why" with scenarios {
@@ -27,6 +27,40 @@ test "rights lists what each customer may hold, and why" with scenarios {
     expect run_command("rights catalog --on 2020-01-01") == CommandResult {}
     expect run_command("rights catalog --customer baker").stdout
       == "baker: tax/vat.txt: Edition 2 is the newest that you may hold: license C (Tax) is in force.\n"
+  })
+}
+
+test "among renewals, the first license in force is named, or else the first that keeps it"
+    with scenarios {
+  with_owners_example(() => {
+    write_file(
+      "cat/licenses.csv",
+      """
+        license,customer,package,start,end,terms
+        A-26,acme,Tax,2026-01-01,2026-12-31,temporary
+        A-24,acme,Trade,2024-01-01,2024-12-31,lasting
+        A-25,acme,Tax,2025-01-01,2025-12-31,lasting
+        A-25b,acme,Trade,2025-01-01,2025-12-31,lasting
+        B-24,baker,Trade,2024-01-01,2024-08-31,lasting
+        B-25,baker,Trade,2024-09-02,2025-02-28,lasting
+        B-26,baker,Trade,2025-03-02,2026-02-28,lasting
+        C-25,clark,Trade,2025-01-01,2025-12-31,lasting
+        C-26,clark,Trade,2026-01-01,2026-12-31,lasting
+        C-27,clark,Trade,2027-01-01,2027-12-31,lasting
+
+        """,
+    )
+
+    expect run_command("rights cat --on 2027-06-01") == CommandResult {
+      stdout: """
+        acme: tax/vat.txt: Edition 2 is the newest that you may keep: it was published on 2025-03-01, under your lasting license A-25 (Tax).
+        acme: trade/duty.txt: Edition 1 is the newest that you may keep: it was published on 2024-09-01, under your lasting license A-24 (Trade).
+        baker: tax/vat.txt: Edition 1 is the newest that you may keep: it was published on 2024-03-01, under your lasting license B-24 (Trade).
+        clark: tax/vat.txt: Edition 3 is the newest that you may hold: license C-27 (Trade) is in force.
+        clark: trade/duty.txt: Edition 1 is the newest that you may hold: license C-27 (Trade) is in force.
+
+        """,
+    }
   })
 }
 

@@ -1,4 +1,4 @@
-#!/bin/sh
+#!/bin/bash
 # 100 packages have 100 documents each, with 40 quarterly editions. Each of 300 customers has 10
 # packages, by a lasting license for each of ten years.
 set -eu
@@ -43,7 +43,31 @@ for n in $(seq 0 299); do
   fi
 done
 
-timeout 60 "$PROGRAM" deliver catalog deliveries --on 2026-12-02 > out
-test ! -s out
-timeout 60 "$PROGRAM" rights catalog --on 2026-12-02 > out
-test "$(grep -c 'Edition 40 is the newest that you may hold: license L-[0-9]*-2026 ' out)" = 300000
+# Saves a command's output in out, and prints its milliseconds of processor time. Other scripts run
+# beside this one, so the time on the clock would say less.
+TIMEFORMAT=%3U
+cost() {
+  seconds=$({ time timeout 60 "$PROGRAM" "$@" > out; } 2>&1) || return 1
+  echo $((10#${seconds//[.,]/}))
+}
+
+# Renewals add little, and change nothing that's printed but the year in a license's name.
+compare() {
+  write_licenses 10
+  single=$(cost "$@")
+  sed 's/-2017 (/-2026 (/' out > expected
+  write_licenses 1
+  renewed=$(cost "$@")
+  echo "$*: $single ms with one row, and $renewed ms with ten"
+  cmp out expected
+  test "$renewed" -lt 20000
+  test "$renewed" -lt $((single * 2))
+}
+
+# The licenses are in force, and then have all ended.
+for day in 2026-12-02 2027-06-01; do
+  compare deliver catalog deliveries --on $day
+  test ! -s out
+  compare rights catalog --on $day
+  test "$(grep -c 'Edition 40 is the newest that you may .*license L-[0-9]*-2026 ' out)" = 300000
+done
