@@ -10,7 +10,7 @@ import ./customer { Job, NoRow }
 import ./delivery { MayBeOpen }
 import ./ledger
 import ./reasons
-import ./rights
+import ./rights { Document, License }
 import ./room { Reserve }
 
 // It's among the deliveries, where no customer's name begins with a dot.
@@ -73,10 +73,14 @@ fn list_rights(catalog_path: Path, scope: Scope) -> u8 {
   today = scope.today()
   paths = tables.documents.keys().sorted()
   for customer in scope.choose(tables.licenses.keys()) {
-    licenses = tables.licenses_of(customer)
+    all_licenses = tables.licenses_of(customer)
+    by_package = all_licenses.group_by(license => license.package)
     own_pins = tables.pins_of(customer)
     for path in paths {
       document = tables.documents[path]
+      licenses = licenses_for(document, all_licenses, by_package)
+      if licenses.is_empty() { continue }
+
       pins = rights.pins_for(own_pins, path)
       edition = rights.due_edition(licenses, pins, document, today) else continue
       why = reasons.why_due(licenses, pins, document, edition, today)
@@ -85,6 +89,23 @@ fn list_rights(catalog_path: Path, scope: Scope) -> u8 {
   }
 
   0
+}
+
+// Returns licenses in their rows' order, leaving out only those whose packages never had the
+// document.
+fn licenses_for(
+  document: Document,
+  all_licenses: [License],
+  by_package: Map<Text, List<License>>,
+) -> [License] {
+  var found: [License] = []
+  for listing in document.listings {
+    own = by_package.get(listing.package) else continue
+    if not found.is_empty() { return all_licenses }
+    found = own
+  }
+
+  found
 }
 
 fn start_job(catalog_path: Path, take deliveries: io.Folder, scope: Scope) -> Job {

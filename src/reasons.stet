@@ -29,12 +29,12 @@ fn why_pinned(pin: Pin) -> Text {
 
 // Names the license that allows an edition. A license in force comes before one that has ended.
 fn why_allowed(licenses: [License], document: Document, edition: Edition, today: Date) -> Text {
-  allowing = licenses.filter(license => license.allows(document, edition, today))
-  if allowing.first_where(license => license.covers(document, today)) is some(current) {
+  if licenses.first_where(license => license.covers(document, today)) is some(current) {
     return "Edition {edition.number} is the newest that you may hold: {title(current)} is in force."
   }
 
-  keeper = allowing.first() else panic("only an allowed edition is explained")
+  keeper = licenses.first_where(license => license.allows(document, edition, today))
+    else panic("only an allowed edition is explained")
   "Edition {edition.number} is the newest that you may keep: it was published on "
     + "{edition.published}, under your lasting {title(keeper)}."
 }
@@ -52,7 +52,7 @@ pub fn why_not_allowed(licenses: [License], document: Document, number: Int, tod
   }
 
   lapses = licenses
-    .filter(license => document.listings.any(listing => listing.package == license.package))
+    .filter(license => document.is_listed_in(license.package))
     .map(license => why_lapsed(license, today))
   if lapses.is_empty() { return "None of your licenses covers this document." }
   "Edition {number}, of {edition.published}, is no longer allowed: {lapses.join("; ")}."

@@ -41,6 +41,11 @@ pub data Pin { edition: Int, period: Period }
 // One customer's pins, by document.
 pub type Pins = Map<Text, List<Pin>>
 
+// Whether the package has ever had the document.
+pub fn Document.is_listed_in(self, package: Str) -> Bool {
+  @listings.any(listing => listing.package == package)
+}
+
 // Returns whether the license is in force on that day, for a package that then has the document.
 pub fn License.covers(self, document: Document, day: Date) -> Bool {
   claim result == is_paid_for(document, self, day)
@@ -71,6 +76,22 @@ pub fn pin_in_force(pins: [Pin], today: Date) -> Pin? {
   }
 
   pins.first_where(pin => pin.period.has(today))
+}
+
+pub fn packages_of(licenses: [License]) -> Set<Text> {
+  claim has_packages_of(result, licenses)
+
+  Set.of(licenses.map(license => license.package))
+}
+
+pub spec fn has_packages_of(packages: Set<Text>, licenses: [License]) -> Bool {
+  every license in licenses { packages.has(license.package) }
+}
+
+// A customer has no right to a document that was never in one of their packages. That rules out
+// most of a large catalog, in a time that doesn't grow with their renewals.
+pub fn Document.is_listed_in_any(self, packages: Set<Text>) -> Bool {
+  @listings.any(listing => packages.has(listing.package))
 }
 
 // Returns the edition that a customer with these licenses, and these pins for the document, should
@@ -137,9 +158,18 @@ pub fn newest_allowed(licenses: [License], document: Document, today: Date) -> E
   // Whatever the licenses say, nobody gets an edition that's withdrawn or not out yet.
   claim if result is some(chosen) { not chosen.is_withdrawn and chosen.published <= today }
 
-  document.editions
-    .filter(edition => is_allowed(licenses, document, edition, today))
-    .max_by(edition => edition.number)
+  // Rows are usually in the order of time, and then the first edition that's allowed rules out the
+  // rest.
+  var newest: Edition? = none
+  for license in reverse licenses {
+    if not document.is_listed_in(license.package) { continue }
+    for edition in reverse document.editions {
+      if newest is some(best) and best.number >= edition.number { continue }
+      if license.allows(document, edition, today) { newest = edition }
+    }
+  }
+
+  newest
 }
 
 pub spec fn is_during(day: Date, period: Period) -> Bool {

@@ -59,6 +59,7 @@ pub fn Survey.propose(self, catalog: Catalog, edit library: Library) -> Proposal
 
   delivered = @paths_by_document(catalog)
   names = delivered.keys().sorted()
+  packages = rights.packages_of(@licenses)
   var proposal = Proposal {}, index = TreeIndex.new()
   for at, name in names {
     invariant sends_what_is_due(proposal.changes, @licenses, @pins, catalog, @today, library.known)
@@ -94,7 +95,14 @@ pub fn Survey.propose(self, catalog: Catalog, edit library: Library) -> Proposal
     document = catalog.documents.get(name) else Document {}
 
     // Trouble with one document mustn't hold up another's withdrawal.
-    part = @propose_document(name, document, delivered[name], edit library, edit index) catch e {
+    part = @propose_document(
+      name,
+      document,
+      delivered[name],
+      packages,
+      edit library,
+      edit index,
+    ) catch e {
       changes = if may_pass(e.reason) { [] } else { @take_back(name, document, delivered[name]) }
       Proposal { changes, problems: [not_checked(name, e)] }
     }
@@ -135,9 +143,11 @@ fn Survey.propose_document(
   name: Str,
   document: Document,
   delivered_paths: [Text],
+  packages: Set<Text>,
   edit library: Library,
   edit index: TreeIndex,
 ) -> Proposal {
+  proved require rights.has_packages_of(packages, @licenses)
   spec due = @due_edition(name, document)
   claim library.still_knows(old library.known)
   claim if succeeds {
@@ -167,7 +177,7 @@ fn Survey.propose_document(
   // Comparing the customer's files with the editions holds up no change.
   claim if fails { Survey.changes_for never called }
 
-  edition = @due_edition(name, document)
+  edition = if document.is_listed_in_any(packages) { @due_edition(name, document) } else { none }
   if edition is none and delivered_paths.is_empty() {
     tree = @tree else return Proposal {}
     if index.lacks(tree, name) { return Proposal {} }
