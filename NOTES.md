@@ -41,7 +41,8 @@ None.
   file, that's stated as the run's change. The files can't show who did it.
 - If a restored ledger has a run that was cut short, and a later run has saved a statement, the cut run
   counts for nothing. `plan`, `adopt` and `deliver` go on as with any other restored ledger.
-- If work/ is emptied after a run was cut short, the changes that the tree still shows are stated.
+- If work/ is emptied after a run was cut short, the changes that the tree still shows are stated. One whose
+  file the customer has changed since is left out.
 - Only `adopt` rebuilds a lost ledger from the files. Until then, those that are left behind stay the
   customer's, and are reported if they're unrecorded copies.
 - Rights go by document, so a file is only compared with the editions of the document whose path it's

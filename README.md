@@ -103,7 +103,8 @@ not to stall it: by a lease on a file, one could make a run wait 45 s each time 
 
 On a nearly full disk, editions that are withdrawn or unlicensed are rolled back first. Other changes are
 made and stated as far as they fit, and the rest are reported. Room is counted in blocks of 4 KiB, and as if
-all the customers were on one disk.
+all the customers were on one disk. It's only kept for later customers if the program may write in the
+deliveries folder itself.
 
 A run can be killed at any point: the next states what it had done, and plans afresh. A customer's
 folder has to be on one local Linux disk that can exchange two files in one rename, such as ext4, XFS
@@ -177,7 +178,8 @@ isn't noticed:
 ## What's proved, and what's tested
 The proofs cover which edition a customer should hold, which changes are planned, and the order in which
 they're saved and made. **That the customer's notes are never lost, and that the ledger and the statements
-record just what happened, are only tested.** REVIEWS.md has the known bugs.
+record just what happened, are only tested.** REVIEWS.md has the reviews' findings, of which bug 3 is
+still open.
 
 Proved, of the catalog:
 - `deliver` and `adopt` serve no customer unless it was accepted.
@@ -248,15 +250,19 @@ Checked on every run: that a copy has the bytes that were planned.
 
 The rest is only tested: reading the catalog's rows, today's date, which customers are served, that
 their own tree and ledger are the ones compared, telling whose a file is, the paths that documents and
-clean copies go to, what the renames do, when work/ may be cleared, recovery after a cut, and what `rights`
-prints.
+clean copies go to, what the renames do, when work/ may be cleared, recovery after a cut, how a tight disk's
+room is shared out, and what `rights` prints, with the licenses that it goes by.
 - Generated histories of two customers are compared with a simple model: their trees, what's printed,
-  and each saved statement, with every change, reason, pin, adoption and unrecorded copy in it.
+  and each saved statement, with every change, reason, pin, adoption and unrecorded copy in it. In some,
+  customers' rows go missing.
+- After a kill at each point, with the ledger then lost or restored or work/ emptied, and on disks with any
+  amount of room, the statements are replayed, and have to end at the real tree.
 - Simulations try kills, power cuts, full and failing disks, a lost or restored ledger, two runs at
   once, and midnight in four time zones.
 - At each point in a run, a customer saves, grows or deletes files, swaps them for links, pipes or
-  folders, swaps folders for links, or shuts the program out. Denied access is only tested on a
-  simulated disk.
+  folders, swaps folders for links, or shuts the program out, or a file gets another owner. Denied access
+  is only tested on a simulated disk.
 - Scripts try the built program on links, pipes, open files, closed output, real time zones, 5,000
   documents, 60,000 pins, 200,000 taken names and 100,000 unrecorded copies, which are then adopted
-  and removed.
+  and removed. Others try 300 customers with ten years of renewals, and 13 sizes of a nearly full disk,
+  for which a tracer counts the blocks.
