@@ -51,13 +51,24 @@ cost() {
   echo $((10#${seconds//[.,]/}))
 }
 
+# A run of under a second can take half as long again by chance, so it's tried a few times.
+least_cost() {
+  least=$(cost "$@") || return 1
+  for _ in 1 2 3; do
+    if [ "$least" -gt 2000 ]; then break; fi
+    next=$(cost "$@") || return 1
+    least=$((next < least ? next : least))
+  done
+  echo "$least"
+}
+
 # Renewals add little, and change nothing that's printed but the year in a license's name.
 compare() {
   write_licenses 10
-  single=$(cost "$@")
+  single=$(least_cost "$@")
   sed 's/-2017 (/-2026 (/' out > expected
   write_licenses 1
-  renewed=$(cost "$@")
+  renewed=$(least_cost "$@")
   echo "$*: $single ms with one row, and $renewed ms with ten"
   cmp out expected
   test "$renewed" -lt 20000
