@@ -8,8 +8,9 @@ import ./catalog { Catalog }
 import ./contents { Library }
 import ./delivery { Delivery }
 import ./ledger { Adopted, Ledger, Run }
-import ./plan { Problem }
-import ./rights
+import ./plan { Change, Problem }
+import ./reasons
+import ./rights { Document }
 import ./room { Needs, Reserve, on_disk }
 import ./statement { Statement }
 import ./survey { Findings, Proposal, Survey }
@@ -161,7 +162,7 @@ pub fn Job.deliver(edit self, customer: Str, edit for_later: Reserve) {
     return @print(statement.unchanged(customer, @today, problems))
   }
 
-  urgent = @barred_documents(customer, delivery.records)
+  urgent = Set.of(@barred_documents(customer, delivery.records).keys())
   delivery.carry_out(Run(@today, proposal.changes), @library, urgent, edit for_later, edit problems)
   @print(delivery.settle(problems) else statement.unchanged(customer, @today, problems))
   delivery.clear_slots()
@@ -184,51 +185,49 @@ pub fn Job.room_to_leave(edit self, customers: [Text]) -> Map<Text, Int> {
   rooms
 }
 
-// Returns the room that a customer's urgent changes need, if `later` has to be free after them.
+// Returns the room that a customer's urgent changes need, if `later` has to be free after them. It
+// goes by their ledger, so that no tree is read twice.
 fn Job.room_needed(edit self, customer: Str, later: Int) -> Int {
-  licenses = @catalog.licenses.get(customer) else return later
+  if not @catalog.licenses.has(customer) { return later }
   home = open_if_there(@deliveries, customer) else return later
-  var records = ledger.load(home)
-  urgent = @barred_documents(customer, records)
-  if urgent.is_empty() { return later }
+  records = ledger.load(home)
+  barred = @barred_documents(customer, records)
+  if barred.is_empty() { return later }
 
-  // Only those documents are surveyed.
-  var needs = Needs(records)
-  records.files.retain((_, held) => urgent.has(held.document))
-  documents = Map.of_pairs(urgent.filter_map(name => (copy name, try @catalog.documents.get(name))))
-  tree = open_if_there(home, "tree")
-  basis = Survey {
-    tree,
-    ledger: records,
-    licenses,
-    pins: @catalog.pins_of(customer),
-    today: @today,
-  }
+  // It's no more than if those documents were sent afresh, and all their files were removed.
+  documents =
+    Map.of_pairs(barred.filter_map((name, _) => (copy name, try @catalog.documents.get(name))))
+  licenses = @catalog.licenses_of(customer)
+  pins = @catalog.pins_of(customer)
+  afresh = Survey { tree: none, ledger: Ledger { files: Map() }, licenses, pins, today: @today }
 
-  changes = basis.propose(Catalog { documents }, edit @library).changes
-  if changes.is_empty() { return later }
-
-  var sent = 0, taken = 0
-  for change in changes {
+  var needs = Needs(records), sent = 0, taken = 0
+  for change in afresh.propose(Catalog { documents }, edit @library).changes {
     needs = needs.with_change(change, [])
     sent += on_disk(change.step.after()?.contents.size else 0)
-    taken += on_disk(change.step.before()?.contents.size else 0)
+  }
+
+  for path, held in records.files {
+    why = barred.get(held.document) else continue
+    needs = needs.with_change(Change { path, step: :remove(held), reasons: [why] }, [])
+    taken += on_disk(held.contents.size)
   }
 
   max(sent + needs.peak(), max(sent - taken, 0) + needs.kept() + later)
 }
 
-// Returns the documents of which the ledger lists an edition that the customer may no longer hold.
-fn Job.barred_documents(self, customer: Str, records: Ledger) -> Set<Text> {
+// Returns the documents of which the ledger lists an edition that the customer may no longer hold,
+// each with the reason.
+fn Job.barred_documents(self, customer: Str, records: Ledger) -> Map<Text, Text> {
   licenses = @catalog.licenses_of(customer)
-  var barred = Set<Text>()
+  var barred = Map<Text, Text>()
   for _, held in records.files {
-    is_allowed = @catalog.documents.get(held.document) is some(document)
-      and document.editions.any(edition => {
-        edition.number == held.edition and rights.is_allowed(licenses, document, edition, @today)
-      })
+    // Any number of a document's copies may have been adopted.
+    if barred.has(held.document) { continue }
 
-    if not is_allowed { barred.add(held.document) }
+    document = @catalog.documents.get(held.document) else Document {}
+    why = reasons.why_not_allowed(licenses, document, held.edition, @today) else continue
+    barred[held.document] = why
   }
 
   barred
