@@ -264,5 +264,5 @@ room is shared out, and what `rights` prints, with the licenses that it goes by.
   is only tested on a simulated disk.
 - Scripts try the built program on links, pipes, open files, closed output, real time zones, 5,000
   documents, 60,000 pins, 200,000 taken names and 100,000 unrecorded copies, which are then adopted
-  and removed. Others try 300 customers with ten years of renewals, and 13 sizes of a nearly full disk,
-  for which a tracer counts the blocks.
+  and removed. Others try ten years of renewals, and 13 sizes of a nearly full disk, for which a tracer
+  counts the blocks. slow/renewals.sh, which the gate doesn't run, delivers to 300 such customers.

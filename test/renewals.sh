@@ -3,6 +3,10 @@
 # packages, by a lasting license for each of ten years.
 set -eu
 
+# Deliveries to all of them would load the machine under crowded.sh, which runs beside this and is
+# timed. slow/renewals.sh makes those.
+tree_count=${TREE_COUNT:-50}
+
 mkdir -p catalog/files deliveries
 awk 'BEGIN {
   print "document,edition,published,status,file" > "catalog/editions.csv"
@@ -20,12 +24,12 @@ awk 'BEGIN {
   }
 }'
 
-# Takes the number of years that each row is for.
+# Takes the number of years that each row is for, and the number of customers.
 write_licenses() {
-  awk -v years="$1" 'BEGIN {
+  awk -v years="$1" -v count="$2" 'BEGIN {
     print "license,customer,package,start,end,terms"
     for (year = 2017; year <= 2026; year += years) {
-      for (n = 0; n < 3000; n++) {
+      for (n = 0; n < count * 10; n++) {
         printf "L-%d-%d,c%d,Package %d,%d-01-01,%d-12-31,lasting\n",
           n % 100, year, int(n / 10), n % 100, year, year + years - 1
       }
@@ -34,8 +38,8 @@ write_licenses() {
 }
 
 # Every tenth customer has the same packages, so their folders can be links to the same files.
-write_licenses 1
-for n in $(seq 0 299); do
+write_licenses 1 10
+for n in $(seq 0 $((tree_count - 1))); do
   if [ "$n" -lt 10 ]; then
     "$PROGRAM" deliver catalog deliveries --on 2026-12-01 --customer "c$n" > out
   else
@@ -63,11 +67,14 @@ least_cost() {
 }
 
 # Renewals add little, and change nothing that's printed but the year in a license's name.
+# Takes the number of customers, and then the command.
 compare() {
-  write_licenses 10
+  count=$1
+  shift
+  write_licenses 10 "$count"
   single=$(least_cost "$@")
   sed 's/-2017 (/-2026 (/' out > expected
-  write_licenses 1
+  write_licenses 1 "$count"
   renewed=$(least_cost "$@")
   echo "$*: $single ms with one row, and $renewed ms with ten"
   cmp out expected
@@ -77,8 +84,8 @@ compare() {
 
 # The licenses are in force, and then have all ended.
 for day in 2026-12-02 2027-06-01; do
-  compare deliver catalog deliveries --on $day
+  compare "$tree_count" deliver catalog deliveries --on $day
   test ! -s out
-  compare rights catalog --on $day
+  compare 300 rights catalog --on $day
   test "$(grep -c 'Edition 40 is the newest that you may .*license L-[0-9]*-2026 ' out)" = 300000
 done
