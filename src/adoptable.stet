@@ -30,7 +30,7 @@ fn Candidates.paths_of(edit self, tree: io.Folder, document: Str) -> List<Text> 
   folder: Str = if document.cut_last('/') is (above, some(_)) { above } else { "" }
   if not @listed.has(folder) {
     names = tree.list_names(folder) catch e {
-      pass_over_absent(e)
+      ignore_lost(e)
       List<Text>()
     }
 
@@ -106,7 +106,7 @@ fn Survey.unrecorded_texts(
       if not sizes.has(size) { continue }
       contents.read_expecting(tree, path, size)
     } catch e {
-      pass_over_absent(e)
+      ignore_lost(e)
       continue
     }
 
@@ -164,10 +164,4 @@ fn Survey.editions_to_adopt(
   }
 
   best
-}
-
-// These mean that no regular file is there, short of following a link. One that's shut off may be.
-fn pass_over_absent(failure: io.Error) {
-  if failure.reason is :denied { fail failure }
-  pass_over_lost(failure)
 }

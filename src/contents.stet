@@ -3,6 +3,7 @@ import codec
 import io
 import sha256
 import system
+import ./failures
 import ./plan { Fingerprint }
 
 // Reads a file a piece at a time, and passes each piece on.
@@ -41,7 +42,7 @@ pub fn matches(folder: io.Folder, path: Str, contents: Fingerprint) -> Bool {
 
   // The file may have gone, grown or been swapped since that look.
   (read_expecting(folder, path, contents.size) == contents) catch e {
-    if e.reason is not :missing | :is_folder | :not_file { fail e }
+    failures.ignore_no_file(e)
     false
   }
 }

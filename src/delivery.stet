@@ -14,6 +14,7 @@ import ./catalog { folders_above }
 import ./contents { Library }
 import ./ledger { Ledger, Run }
 import ./plan { Change, Holding, Problem, Step }
+import ./probes { inode_of, is_disposable, is_intact, is_vacant, lacks_folder, was_found_closed }
 import ./room { Needs, Reserve }
 import ./statement { Statement }
 
@@ -234,13 +235,6 @@ pub fn Delivery.carry_out(
   })
 
   @untouched = untouched
-}
-
-spec fn was_found_closed(folder: io.Folder, path: Str) -> Bool {
-  last io.Folder.is_open_for_writing(asked_in, asked) returned answer
-    and answer == false
-    and identical(asked_in, folder)
-    and asked == path
 }
 
 // Stages each change that there's room to make and to record, and reserves that room.
@@ -523,11 +517,7 @@ fn Delivery.rescue(edit self, change: Change, slot: Str) -> Text? {
 
   // A power cut can leave a file in the tree and in its slot too.
   path = change.path
-  in_tree = @tree.stat(@new_name_of(path) else path) catch e {
-    pass_over_unreachable(e)
-    none
-  }
-
+  in_tree = probes.stat(@tree, @new_name_of(path) else path)
   if in_tree is some(there) and @work.stat(slot) is some(taken) and there.is_same_file(taken) {
     return none
   }
@@ -549,7 +539,7 @@ fn Delivery.has_customers_file(self, step: Step, slot: Str) -> Bool {
 
   held = step.before() else return false
   if not contents.exists(@work, slot) { return false }
-  is_open = is_open_for_writing(@work, slot)
+  is_open = probes.is_open_for_writing(@work, slot)
   if is_open == true { return true }
 
   is_edition = is_intact(@work, slot, held)
@@ -583,54 +573,6 @@ fn Delivery.record_name(edit self, path: Str, name: Str) {
 }
 
 fn Delivery.new_name_of(self, path: Str) -> Text? { (try @records.unsettled).new_names.get(path) }
-
-// A path that the customer has shut off, or that's too long, stays so however often it's tried. It
-// mustn't keep a run unsettled, and hold up every later one, so the questions below answer no.
-fn pass_over_unreachable(failure: io.Error) {
-  if failure.reason is not :denied | :link | :not_folder | :invalid { fail failure }
-}
-
-fn is_intact(folder: io.Folder, path: Str, holding: Holding) -> Bool {
-  contents.matches(folder, path, holding.contents) catch e {
-    pass_over_unreachable(e)
-    false
-  }
-}
-
-fn is_disposable(folder: io.Folder, path: Str, holding: Holding) -> Bool {
-  claim if succeeds and result { was_found_closed(folder, path) }
-
-  is_open_for_writing(folder, path) == false and is_intact(folder, path, holding)
-}
-
-// Returns none if Linux won't say.
-fn is_open_for_writing(folder: io.Folder, path: Str) -> Bool? {
-  folder.is_open_for_writing(path) catch e {
-    pass_over_unreachable(e)
-    none
-  }
-}
-
-fn inode_of(folder: io.Folder, path: Str) -> Int? {
-  folder.stat(path)?.inode catch e {
-    pass_over_unreachable(e)
-    none
-  }
-}
-
-fn is_vacant(folder: io.Folder, path: Str) -> Bool {
-  (not contents.exists(folder, path)) catch e {
-    pass_over_unreachable(e)
-    false
-  }
-}
-
-fn lacks_folder(tree: io.Folder, path: Str) -> Bool {
-  (tree.stat(path)?.kind != :folder) catch e {
-    pass_over_unreachable(e)
-    false
-  }
-}
 
 // Removes the folders that removals have emptied, and those made for additions that never came.
 fn Delivery.remove_empty_folders(

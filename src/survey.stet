@@ -6,6 +6,7 @@ import system { FsError }
 import time { Date }
 import ./catalog { Catalog }
 import ./contents { Library }
+import ./failures { ignore_lost, ignore_lost_or_shut_off, is_fault }
 import ./ledger { Ledger }
 import ./plan { Adoption, Change, Fingerprint, Found, Holding, Problem, Step }
 import ./reasons
@@ -103,7 +104,8 @@ pub fn Survey.propose(self, catalog: Catalog, edit library: Library) -> Proposal
       edit library,
       edit index,
     ) catch e {
-      changes = if may_pass(e.reason) { [] } else { @take_back(name, document, delivered[name]) }
+      // A fault mustn't cost the customer a document that the next run could have rolled back.
+      changes = if is_fault(e) { [] } else { @take_back(name, document, delivered[name]) }
       Proposal { changes, problems: [not_checked(name, e)] }
     }
 
@@ -235,11 +237,6 @@ fn Survey.warnings(
 
 fn not_checked(name: Str, failure: io.Error) -> Problem {
   Problem { path: name, message: "It couldn't be checked: {failure.unquoted()}" }
-}
-
-// A passing fault mustn't cost the customer a document that the next run could have rolled back.
-fn may_pass(reason: FsError) -> Bool {
-  reason is not :missing | :denied | :link | :not_folder | :is_folder | :not_file | :invalid
 }
 
 // For a document that can't be put right, removes the copies that the customer may not hold.

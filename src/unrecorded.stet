@@ -8,7 +8,7 @@ fn Survey.own_places(self, name: Str) -> List<Place> {
   var places = List<Place>()
   loop {
     place = @inspect(name, plan.path_for(name, places.size)) catch e {
-      pass_over_lost(e)
+      ignore_lost_or_shut_off(e)
       return places
     }
 
@@ -57,7 +57,7 @@ fn learn_editions(document: Document, texts: Map<Text, Fingerprint>, edit librar
   sizes = Set.of(texts.map((_, text) => text.size))
   for edition in document.editions {
     if size_of(edition, edit library) is some(size) and sizes.has(size) {
-      _ = library.learn(edition.file) catch e { pass_over_lost(e) }
+      _ = library.learn(edition.file) catch e { ignore_lost_or_shut_off(e) }
     }
   }
 }
@@ -69,7 +69,7 @@ fn Survey.read_files(self, places: [Place], sizes: Set<Int>) -> Map<Text, Finger
   for place in places {
     if place.size is some(size) and sizes.has(size) {
       texts[place.path] = contents.read_expecting(tree, place.path, size) catch e {
-        pass_over_lost(e)
+        ignore_lost_or_shut_off(e)
         continue
       }
     }
@@ -140,12 +140,7 @@ fn highest_by_text(editions: [Edition], known: Map<Text, Fingerprint>) -> Map<Fi
 
 fn size_of(edition: Edition, edit library: Library) -> Int? {
   library.size_of(edition.file) catch e {
-    pass_over_lost(e)
+    ignore_lost_or_shut_off(e)
     none
   }
-}
-
-// A file that's lost or shut off matches nothing. After any other failure, nobody can say.
-fn pass_over_lost(failure: io.Error) {
-  if may_pass(failure.reason) { fail failure }
 }
