@@ -5,6 +5,8 @@
 // and the tree. The changes are listed in the ledger before any is made, so afterward the tree
 // and the slots show which were. A run that was cut short is never carried on, since its editions
 // may have been withdrawn by then. It's only settled, and the next run plans afresh.
+part rescue, slots
+
 import file_changes
 import io
 import json
@@ -19,7 +21,6 @@ import ./room { Needs, Reserve }
 import ./statement { Statement }
 
 const reserve_name = "reserve"
-const blank_name = "blank"
 const flag_prefix = "run-"
 
 // Linux only tells root and a file's owner whether it's open. Notes may yet be written to such a
@@ -312,77 +313,6 @@ fn Delivery.stage(self, step: Step, slot: Str, library: Library) {
   }
 }
 
-fn Delivery.check_unchanged(self, change: Change) {
-  claim if succeeds and change.step.before() is some(held) {
-    any contents.matches(folder, path, expected) returned true {
-      identical(folder, @tree) and path == change.path and expected == held.contents
-    }
-  }
-
-  held = change.step.before() else return
-  path = change.path
-  is_open = @tree.is_open_for_writing(path)
-  if is_open == true { fail @tree.error(path, :busy) }
-  if not contents.matches(@tree, path, held.contents) { fail @tree.error(path, :changed) }
-
-  // This comes last, since Linux won't say of a link or an unreadable file either.
-  if is_open is none { fail MayBeOpen { file: @tree.name_of(path) } }
-}
-
-fn Delivery.apply(self, change: Change, slot: Str) {
-  path = change.path
-  match change.step {
-    :add(_) => {
-      @make_parent(path)
-      @move_in(slot, path, durable: false)
-    }
-    :replace(_, _) => @swap(slot, path, durable: false)
-    :remove(_) => @tree.rename_new(path, slot, durable: false, into: @work)
-  }
-}
-
-fn folders_of(changes: [Change]) -> List<Text> {
-  Set.of(changes.flat_map(change => folders_above(change.path))).keys()
-}
-
-// Makes the folders for all the additions together, which is much quicker than syncing each in
-// turn.
-fn Delivery.make_parents(self, folders: [Text]) {
-  if folders.is_empty() { return }
-  for folder in folders {
-    // A folder that can't be made is tried again for its change, and reported there.
-    @tree.make_folders(folder, durable: false) catch _ {}
-  }
-
-  file_changes.sync_reachable(@home, folders.map(folder => "tree/{folder}") + ["tree"])
-}
-
-// A new folder is synced first, or a power cut could lose it along with what was moved into it.
-fn Delivery.make_parent(self, path: Str) {
-  (folder, some(_)) = path.cut_last('/') else return
-  if @tree.stat(folder)?.kind != :folder { @tree.make_folders(folder) }
-}
-
-fn Delivery.move_in(self, slot: Str, path: Str, durable: Bool) {
-  @work.rename_new(slot, path, durable: durable, into: @tree) catch e {
-    fail @blame_tree(e, slot, path)
-  }
-}
-
-fn Delivery.swap(self, slot: Str, path: Str, durable: Bool) {
-  is_swapped = @home.swap("work/{slot}", "tree/{path}", durable: durable) catch e {
-    fail @blame_tree(e, slot, path)
-  }
-
-  if not is_swapped { fail @tree.error(path, :unsupported) }
-}
-
-// A rename that's refused names its source, whichever end is at fault. The slots are private, so
-// it's the path in the tree that a person should look at.
-fn Delivery.blame_tree(self, failure: io.Error, slot: Str, path: Str) -> io.Error {
-  if failure.path == @work.name_of(slot) { @tree.error(path, failure.reason) } else { failure }
-}
-
 // Works out which of the unsettled changes were made, and saves their statement and the ledger.
 // If it's cut short, it can be called again.
 pub fn Delivery.settle(edit self, problems: [Problem]) -> Statement? {
@@ -441,14 +371,6 @@ fn Delivery.has_slots(self, run: Run) -> Bool {
     or (run.id.is_empty() and not @work.list_names().is_empty())
 }
 
-// Frees the room of an addition that won't be made. The slot itself stays, to show that it wasn't.
-fn Delivery.empty_slot(self, slot: Str) {
-  @work.remove(blank_name, durable: false)
-  @work.create_new(blank_name, replacing: none).close()
-  _ = @work.swap(blank_name, slot, durable: false)
-  @work.remove(blank_name, durable: false)
-}
-
 // Urgent changes are made first, but a statement has them in the plan's order.
 fn in_order(changes: [Change]) -> List<Change> {
   changes.sorted_by(change => change.step.document())
@@ -465,19 +387,6 @@ fn Delivery.save_statement(
   result = Statement { heading: statement.heading(number, @customer, date), changes, problems }
   result.save(@home, number, date)
   result
-}
-
-// Deletes the editions that have left the tree, and any that never went in.
-pub fn Delivery.clear_slots(self) {
-  require @records.unsettled is none
-  claim before io.Folder.remove(folder, _, _) { identical(folder, @work) }
-
-  for slot in @work.list_names() { @work.remove(slot, durable: false) }
-}
-
-fn sync_renames(home: io.Folder, changes: [Change]) {
-  folders = Set.of(changes.flat_map(change => folders_above("tree/{change.path}")))
-  file_changes.sync_reachable(home, folders.keys() + ["work"])
 }
 
 // Whether the tree is as the change would leave it. That's asked first, since a power cut can leave
@@ -506,73 +415,6 @@ fn Delivery.slot_shows(self, run: Run, change: Change, slot: Str) -> Bool {
     :remove(held) => contents.exists(@work, slot) and not is_intact(@tree, path, held)
   }
 }
-
-// The customer may have saved their file in the instant before it left the tree, or have it open
-// still. It then goes back, so that the slot has nothing of theirs. Returns where it went.
-fn Delivery.rescue(edit self, change: Change, slot: Str) -> Text? {
-  // The edition that it displaces is known to be closed too.
-  claim before Delivery.swap(_, _, displaced, _) { was_found_closed(old @tree, displaced) }
-
-  if not @has_customers_file(change.step, slot) { return none }
-
-  // A power cut can leave a file in the tree and in its slot too.
-  path = change.path
-  in_tree = probes.stat(@tree, @new_name_of(path) else path)
-  if in_tree is some(there) and @work.stat(slot) is some(taken) and there.is_same_file(taken) {
-    return none
-  }
-
-  if change.step.after() is some(wanted) and is_disposable(@tree, path, wanted) {
-    @record_name(path, path)
-    @swap(slot, path, durable: true)
-  }
-
-  if @has_customers_file(change.step, slot) { @put_back(slot, path) } else { path }
-}
-
-// Fails for an edition that may be open. It can't be deleted, and if it went back as the
-// customer's own, no later run would report it.
-fn Delivery.has_customers_file(self, step: Step, slot: Str) -> Bool {
-  claim if succeeds and not result and step.before() is not none {
-    was_found_closed(@work, slot) or contents.exists returned false
-  }
-
-  held = step.before() else return false
-  if not contents.exists(@work, slot) { return false }
-  is_open = probes.is_open_for_writing(@work, slot)
-  if is_open == true { return true }
-
-  is_edition = is_intact(@work, slot, held)
-    or (step.after() is some(wanted) and is_intact(@work, slot, wanted))
-  if is_edition and is_open is none { fail MayBeOpen { file: @work.name_of(slot) } }
-  not is_edition
-}
-
-// Moves a file from a slot to its path, or beside it if that has been taken, and returns where.
-fn Delivery.put_back(edit self, slot: Str, path: Str) -> Text {
-  @make_parent(path)
-  var attempt = 0
-  loop {
-    name = if attempt == 0 { copy path } else { plan.beside(path, ".yours-{attempt}") }
-    attempt += 1
-    if contents.exists(@tree, name) { continue }
-
-    @record_name(path, name)
-    @move_in(slot, name, durable: true) catch io.Error { reason: :exists, .. } { continue }
-    return name
-  }
-}
-
-// Saves where the notes from a path are about to go, so that it can be stated after a cut.
-fn Delivery.record_name(edit self, path: Str, name: Str) {
-  if name == (@new_name_of(path) else path) { return }
-  edit run = @records.unsettled else panic("notes go back only while a run is being settled")
-  if name == path { _ = run.new_names.swap_remove(path) } else { run.new_names[path] = name }
-  @work.remove(reserve_name, durable: false)
-  ledger.save(@home, @records)
-}
-
-fn Delivery.new_name_of(self, path: Str) -> Text? { (try @records.unsettled).new_names.get(path) }
 
 // Removes the folders that removals have emptied, and those made for additions that never came.
 fn Delivery.remove_empty_folders(
