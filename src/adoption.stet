@@ -54,20 +54,14 @@ pub fn state(
   // This also covers a ledger that a killed run had saved but not yet synced.
   home.sync()
 
-  // If the ledger is from a backup, another run may have taken the next number.
+  // A statement that's saved already keeps its number. If there's none and the ledger is from a
+  // backup, another run may have taken the next.
   match statement.find_adoptions(home, records.statement_count, adopted.date, adopted.adoptions) {
-    some(saved) => records.statement_count = saved
-    none => {
-      records.count_statements(home)
-      records.statement_count += 1
-    }
+    some(number) => records.statement_count = number - 1
+    none => records.count_statements(home)
   }
 
-  number = records.statement_count
-  heading = statement.heading(number, customer, adopted.date)
-  result = Statement { heading, adoptions: adopted.adoptions, changes: [], problems }
-  result.save(home, number, adopted.date)
-
+  result = records.issue_statement(home, customer, adopted.date, adopted.adoptions, [], problems)
   records.unstated = none
   ledger.save(home, records)
   result

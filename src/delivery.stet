@@ -10,7 +10,6 @@ part rescue, slots
 import file_changes
 import io
 import json
-import time { Date }
 import ./adoption
 import ./catalog { folders_above }
 import ./contents { Library }
@@ -98,20 +97,15 @@ pub fn state_unlisted_run(deliveries: io.Folder, customer: Str) -> Statement? {
   saved = home.read("work/{flag}")
 
   // An earlier release left its flag empty.
-  records = json.decode_saved<Ledger>(saved) catch _ { return none }
-  run = try records.unsettled
+  var records = json.decode_saved<Ledger>(saved) catch _ { return none }
+  run = copy try records.unsettled
   if ledger.last_statement(home) > records.statement_count { return none }
 
   sync_renames(home, run.changes)
   tree = home.subfolder("tree")
   changes = in_order(run.changes.filter(change => tree_shows(tree, run, change)))
   if changes.is_empty() { return none }
-
-  number = records.statement_count + 1
-  heading = statement.heading(number, customer, run.date)
-  result = Statement { heading, changes, problems: [] }
-  result.save(home, number, run.date)
-  result
+  records.issue_statement(home, customer, run.date, changes: changes)
 }
 
 // Saves the statement of an adoption that was cut short, before a delivery can take its number.
@@ -353,7 +347,13 @@ pub fn Delivery.settle(edit self, problems: [Problem]) -> Statement? {
   var result = statement.unchanged(@customer, run.date, [])
   if not made.is_empty() or has_renamed_notes {
     listed = if @lists_problems { problems + own_problems } else { copy own_problems }
-    result = @save_statement(run.date, in_order(made), listed)
+    result = @records.issue_statement(
+      @home,
+      @customer,
+      run.date,
+      changes: in_order(made),
+      problems: listed,
+    )
   }
 
   @work.remove(flag_name(run))
@@ -374,19 +374,6 @@ fn Delivery.has_slots(self, run: Run) -> Bool {
 // Urgent changes are made first, but a statement has them in the plan's order.
 fn in_order(changes: [Change]) -> List<Change> {
   changes.sorted_by(change => change.step.document())
-}
-
-fn Delivery.save_statement(
-  edit self,
-  date: Date,
-  take changes: List<Change>,
-  take problems: List<Problem>,
-) -> Statement {
-  @records.statement_count += 1
-  number = @records.statement_count
-  result = Statement { heading: statement.heading(number, @customer, date), changes, problems }
-  result.save(@home, number, date)
-  result
 }
 
 // Whether the tree is as the change would leave it. That's asked first, since a power cut can leave

@@ -3,8 +3,8 @@ import codec
 import io
 import json { Json }
 import time { Date }
-import ./plan { Adoption, Change, Holding }
-import ./statement
+import ./plan { Adoption, Change, Holding, Problem }
+import ./statement { Statement }
 
 pub const file_name = "ledger.json"
 
@@ -60,6 +60,24 @@ pub fn Ledger.count_statements(edit self, home: io.Folder) {
   if @statement_count == Int.max_value() {
     fail Damaged { message: "no statement can follow number {@statement_count}" }
   }
+}
+
+// Saves a statement under the next number, unless a run that was cut short has done so. The new
+// count is left for the caller to save.
+pub fn Ledger.issue_statement(
+  edit self,
+  home: io.Folder,
+  customer: Str,
+  date: Date,
+  take adoptions: List<Adoption> = [],
+  take changes: List<Change> = [],
+  take problems: List<Problem> = [],
+) -> Statement {
+  @statement_count += 1
+  heading = statement.heading(@statement_count, customer, date)
+  result = Statement { heading, adoptions, changes, problems }
+  result.save(home, @statement_count, date)
+  result
 }
 
 pub fn last_statement(home: io.Folder) -> Int {
