@@ -6,6 +6,7 @@ import time { Date }
 import ./adoption
 import ./catalog { Catalog }
 import ./contents { Library }
+import ./cut_run
 import ./delivery { Delivery }
 import ./ledger { Adopted, Ledger, Run }
 import ./plan { Change, Problem }
@@ -22,9 +23,11 @@ pub type Job {
   pub deliveries: io.Folder,
   pub today: Date,
   pub named: Text?,  // by --customer
-  pub has_trouble: Bool = false,
-  pub output_failure: io.Error? = none,
+  pub output: Output = Output {},
 }
+
+// Whether anything that was printed needs attention, and why any of it was lost.
+pub data Output { has_trouble: Bool = false, failure: io.Error? = none }
 
 // A delivery would remove files from a customer who has no row, and wasn't named.
 pub data NoRow {}
@@ -56,17 +59,22 @@ pub fn Job.preview(edit self, customer: Str, adopts: Bool) {
 
   home = open_if_there(@deliveries, customer)
   tree = open_if_there(@deliveries, "{customer}/tree")
-  var records = if home is some(folder) { ledger.load(folder) } else { Ledger { files: Map() } }
+  var records = if home is some(folder) {
+    cut_run.current_ledger(folder)
+  } else {
+    Ledger { files: Map() }
+  }
+
   if home is some(folder) {
     // Planning needs no access to the private work folder.
-    delivery.check_slots(folder, records) catch io.Error { reason: :denied, .. } {}
+    cut_run.check_slots(folder, records) catch io.Error { reason: :denied, .. } {}
   }
 
   heading = "Plan for {customer}, {@today}"
   if records.unsettled is not none {
     message = "A delivery was cut short. There's no plan until the next one has settled it."
     problem = Problem { path: ledger.file_name, message }
-    return @print_plan(Statement { heading, changes: [], problems: [problem] })
+    return @output.print_plan(Statement { heading, changes: [], problems: [problem] })
   }
 
   found = if adopts { @find_adoptions(customer, tree, records) } else { Findings {} }
@@ -76,7 +84,7 @@ pub fn Job.preview(edit self, customer: Str, adopts: Bool) {
   // Both may have failed to read the same file.
   reported = Set.of(found.problems)
   problems = found.problems + proposal.problems.filter(problem => not reported.has(problem))
-  @print_plan(Statement {
+  @output.print_plan(Statement {
     heading,
     adoptions: found.adoptions,
     changes: proposal.changes,
@@ -116,7 +124,7 @@ pub fn Job.deliver(edit self, customer: Str, edit for_later: Reserve) {
 
   // It opens only this customer's folder, and sends only what their own licenses and pins give
   // today.
-  claim before Delivery.open(_, name) { name == customer }
+  claim before Delivery.open(_, name, _) { name == customer }
   claim before Delivery.carry_out(_, run, library, _, _, _) {
     licenses = (old @catalog).licenses.get(customer) else []
     pins = (old @catalog).pins.get(customer) else Map()
@@ -146,25 +154,19 @@ pub fn Job.deliver(edit self, customer: Str, edit for_later: Reserve) {
   // A statement that's owed for adoptions comes first.
   claim before Delivery.carry_out(_, _, _, _, _, _) { Delivery.state_adoptions returned _ }
 
-  var delivery = Delivery.open(@deliveries, customer) catch ledger.Damaged(e) {
-    if delivery.state_unlisted_run(@deliveries, customer) is some(owed) { @print(owed) }
-    fail e
-  }
-
-  if delivery.state_adoptions() is some(owed) { @print(owed) }
-  if delivery.settle([]) is some(interrupted) { @print(interrupted) }
-  delivery.clear_slots()
-
+  var delivery = Delivery.open(@deliveries, customer, owed => @output.print(owed))
   proposal = @propose(customer, delivery.tree, delivery.records)
-  var problems = proposal.problems
   delivery.forget(proposal.gone)
   if proposal.changes.is_empty() {
-    return @print(statement.unchanged(customer, @today, problems))
+    return @output.print(statement.unchanged(customer, @today, proposal.problems))
   }
 
+  run = Run(@today, proposal.changes)
   urgent = Set.of(@barred_documents(customer, delivery.records).keys())
-  delivery.carry_out(Run(@today, proposal.changes), @library, urgent, edit for_later, edit problems)
-  @print(delivery.settle(problems) else statement.unchanged(customer, @today, problems))
+  attempt = delivery.carry_out(run, @library, urgent, edit for_later, proposal.problems)
+  @output.print(
+    delivery.settle(attempt) else statement.unchanged(customer, @today, attempt.problems)
+  )
   delivery.clear_slots()
 }
 
@@ -190,7 +192,7 @@ pub fn Job.room_to_leave(edit self, customers: [Text]) -> Map<Text, Int> {
 fn Job.room_needed(edit self, customer: Str, later: Int) -> Int {
   if not @catalog.licenses.has(customer) { return later }
   home = open_if_there(@deliveries, customer) else return later
-  records = ledger.load(home)
+  records = cut_run.current_ledger(home)
   barred = @barred_documents(customer, records)
   if barred.is_empty() { return later }
 
@@ -260,7 +262,7 @@ pub fn Job.adopt(edit self, customer: Str) {
   claim never uses Console except [io.write_stdout]
 
   // Nothing is saved while work/ may hold the customer's notes.
-  claim before ledger.save(_, _) { delivery.check_slots returned _ }
+  claim before ledger.save(_, _) { cut_run.check_slots returned _ }
 
   // The search goes by this customer's licenses, and just what it finds is recorded, all at once.
   claim before Survey.find_adoptions(basis, catalog, _) {
@@ -278,25 +280,25 @@ pub fn Job.adopt(edit self, customer: Str) {
   }
 
   home = open_if_there(@deliveries, customer) else return
-  var records = ledger.load(home)
-  delivery.check_slots(home, records)
+  var records = cut_run.current_ledger(home)
+  cut_run.check_slots(home, records)
   if records.unsettled is not none {
     message = "A delivery was cut short. Nothing is adopted until the next one has settled it."
     problem = Problem { path: ledger.file_name, message }
-    return @print(statement.unchanged(customer, @today, [problem]))
+    return @output.print(statement.unchanged(customer, @today, [problem]))
   }
 
-  if adoption.state(home, customer, edit records, []) is some(owed) { @print(owed) }
+  if adoption.state(home, customer, edit records, []) is some(owed) { @output.print(owed) }
 
   tree = open_if_there(home, "tree")
   found = @find_adoptions(customer, tree, records)
   if found.adoptions.is_empty() {
-    return @print(statement.unchanged(customer, @today, found.problems))
+    return @output.print(statement.unchanged(customer, @today, found.problems))
   }
 
   adoption.record(home, edit records, Adopted { date: @today, adoptions: found.adoptions })
   if adoption.state(home, customer, edit records, found.problems) is some(finished) {
-    @print(finished)
+    @output.print(finished)
   }
 }
 
@@ -331,15 +333,15 @@ fn Job.find_adoptions(
   basis.find_adoptions(@catalog, edit @library)
 }
 
-fn Job.print_plan(edit self, report: Statement) {
+fn Output.print_plan(edit self, report: Statement) {
   if not report.problems.is_empty() { @has_trouble = true }
   if not report.is_empty() { Console.print(report.text()) }
 }
 
-fn Job.print(edit self, report: Statement) {
+fn Output.print(edit self, report: Statement) {
   if not report.problems.is_empty() { @has_trouble = true }
   if not report.is_empty() {
-    io.write_stdout("{report.text()}\n") catch e { @output_failure = e }
+    io.write_stdout("{report.text()}\n") catch e { @failure = e }
   }
 }
 

@@ -35,7 +35,11 @@ pub fn Run.new(date: Date, take changes: List<Change>) -> Run {
 
 pub Ledger is Json { is_saved = true }
 
+// The ledger's file can't be decoded.
 pub data Damaged { message: Text }
+
+// The last statement has the highest number that there is.
+pub data NoNumberLeft { last: Int }
 
 pub fn Ledger.record(edit self, change: Change) {
   match change.step.after() {
@@ -57,9 +61,7 @@ pub fn Ledger.adopt(edit self, adoptions: [Adoption]) {
 // that a statement with the next number can only be that run's.
 pub fn Ledger.count_statements(edit self, home: io.Folder) {
   @statement_count = max(@statement_count, last_statement(home))
-  if @statement_count == Int.max_value() {
-    fail Damaged { message: "no statement can follow number {@statement_count}" }
-  }
+  if @statement_count == Int.max_value() { fail NoNumberLeft { last: @statement_count } }
 }
 
 // Saves a statement under the next number, unless a run that was cut short has done so. The new
@@ -85,31 +87,16 @@ pub fn last_statement(home: io.Folder) -> Int {
   names.filter_map(name => statement.number_in(name)).max() else 0
 }
 
-// Returns the changes in the unsettled run's own statement, if that has been saved.
-pub fn Ledger.stated_changes(self, home: io.Folder) -> List<Change>? {
-  run = try @unsettled
-  statement.changes_in(home, try @statement_count.checked_add(1), run.date, run.changes)
-}
-
-// Whether a later run has saved a statement. It first settled this ledger's run, so the ledger is
-// from a backup, and the tree no longer shows what that run did.
-fn Ledger.is_overtaken(self, home: io.Folder) -> Bool {
-  last = last_statement(home)
-  last > @statement_count and (last - 1 > @statement_count or @stated_changes(home) is none)
-}
-
 pub fn save(home: io.Folder, ledger: Ledger) { home.save(file_name, json.encode(ledger)) }
 
-// `home` is the customer's folder, which holds the tree.
+// `home` is the customer's folder, which holds the tree. The ledger may be from a backup, so the
+// commands read it through `cut_run.current_ledger`.
 pub fn load(home: io.Folder) -> Ledger {
   saved = home.read(file_name) catch io.Error { reason: :missing, .. } {
     return Ledger { files: Map() }
   }
 
-  var ledger = json.decode_saved<Ledger>(saved) catch e {
+  json.decode_saved<Ledger>(saved) catch e {
     fail Damaged { message: "{home.name_of(file_name)} is damaged: {e}" }
   }
-
-  if ledger.unsettled is not none and ledger.is_overtaken(home) { ledger.unsettled = none }
-  ledger
 }

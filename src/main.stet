@@ -7,8 +7,9 @@ import zone
 import ./catalog { Catalog }
 import ./contents { Library }
 import ./customer { Job, NoRow }
+import ./cut_run { UnlistedSlots }
 import ./delivery { MayBeOpen }
-import ./ledger
+import ./ledger { Damaged, NoNumberLeft }
 import ./reasons
 import ./rights { Document, License }
 import ./room { Reserve }
@@ -119,13 +120,18 @@ fn start_job(catalog_path: Path, take deliveries: io.Folder, scope: Scope) -> Jo
 fn for_each_customer(
   edit job: Job,
   customers: [Text],
-  serve: fn(edit Job, Str) fails io.Error | ledger.Damaged | MayBeOpen | NoRow,
+  serve: fn(
+    edit Job,
+    Str,
+  ) fails io.Error | Damaged | NoNumberLeft | UnlistedSlots | MayBeOpen | NoRow,
 ) -> u8 {
   var exit_code: u8 = 0
   for name in customers {
     serve(edit job, name) catch failure {
       exit_code = report(1, match failure {
-        ledger.Damaged(e) => "{name}: {e.message}"
+        Damaged(e) => "{name}: {e.message}"
+        NoNumberLeft(e) => "{name}: no statement can follow number {e.last}"
+        UnlistedSlots(e) => "{name}: {e.message}"
         MayBeOpen(e) => "{name}: {e.message()}"
         NoRow(_) => "{name}: no row in licenses.csv, so nothing was removed. "
           + "Restore their rows, or name them with --customer."
@@ -134,8 +140,8 @@ fn for_each_customer(
     }
   }
 
-  if job.output_failure is some(e) { return report(1, "output was lost: {e.unquoted()}") }
-  if job.has_trouble { 1 } else { exit_code }
+  if job.output.failure is some(e) { return report(1, "output was lost: {e.unquoted()}") }
+  if job.output.has_trouble { 1 } else { exit_code }
 }
 
 fn show_plan(catalog_path: Path, deliveries_path: Path, scope: Scope, adopts: Bool) -> u8 {
