@@ -49,6 +49,10 @@ pub fn matches(folder: io.Folder, path: Str, contents: Fingerprint) -> Bool {
 
 pub fn exists(folder: io.Folder, path: Str) -> Bool { folder.stat(path) is not none }
 
+pub fn open_if_there(parent: io.Folder, path: Str) -> io.Folder? {
+  parent.subfolder(path) catch io.Error { reason: :missing, .. } { return none }
+}
+
 pub fn regular_size(stat: io.Stat?) -> Int? {
   if stat?.kind == :file { stat?.size } else { none }
 }

@@ -5,14 +5,12 @@ import io
 import time { Date }
 import ./adoption
 import ./catalog { Catalog }
-import ./contents { Library }
+import ./contents { Library, open_if_there }
 import ./cut_run
 import ./delivery { Delivery }
 import ./ledger { Adopted, Ledger, Run }
-import ./plan { Change, Problem }
-import ./reasons
-import ./rights { Document }
-import ./room { Needs, Reserve, on_disk }
+import ./plan { Problem }
+import ./room { LaterRollbacks }
 import ./statement { Statement }
 import ./survey { Findings, Proposal, Survey }
 
@@ -92,8 +90,8 @@ pub fn Job.preview(edit self, customer: Str, adopts: Bool) {
   })
 }
 
-// `for_later` keeps room for the customers whose turn hasn't come.
-pub fn Job.deliver(edit self, customer: Str, edit for_later: Reserve) {
+// Brings the customer's tree up to date, and states the changes.
+pub fn Job.deliver(edit self, customer: Str, edit for_later: LaterRollbacks) {
   // It names files only below a folder that's open already, by calls that follow no link.
   claim never uses files except [
     io.Folder.create_new,
@@ -154,6 +152,7 @@ pub fn Job.deliver(edit self, customer: Str, edit for_later: Reserve) {
   // A statement that's owed for adoptions comes first.
   claim before Delivery.carry_out(_, _, _, _, _, _) { Delivery.state_adoptions returned _ }
 
+  for_later.begin_turn(customer)
   var delivery = Delivery.open(@deliveries, customer, owed => @output.print(owed))
   proposal = @propose(customer, delivery.tree, delivery.records)
   delivery.forget(proposal.gone)
@@ -162,77 +161,12 @@ pub fn Job.deliver(edit self, customer: Str, edit for_later: Reserve) {
   }
 
   run = Run(@today, proposal.changes)
-  urgent = Set.of(@barred_documents(customer, delivery.records).keys())
+  urgent = room.urgent_documents(@catalog, customer, delivery.records, @today)
   attempt = delivery.carry_out(run, @library, urgent, edit for_later, proposal.problems)
   @output.print(
     delivery.settle(attempt) else statement.unchanged(customer, @today, attempt.problems)
   )
   delivery.clear_slots()
-}
-
-// Returns the room that each customer has to leave for the urgent changes of those after them.
-pub fn Job.room_to_leave(edit self, customers: [Text]) -> Map<Text, Int> {
-  claim never uses files except [files.read]
-
-  var rooms = Map<Text, Int>(), needed = 0
-  for at, customer in reverse customers {
-    rooms[customer] = needed
-
-    // Any trouble is reported in the customer's own turn.
-    if at > 0 {
-      needed = @room_needed(customer, needed) catch _ { needed }
-    }
-  }
-
-  rooms
-}
-
-// Returns the room that a customer's urgent changes need, if `later` has to be free after them. It
-// goes by their ledger, so that no tree is read twice.
-fn Job.room_needed(edit self, customer: Str, later: Int) -> Int {
-  if not @catalog.licenses.has(customer) { return later }
-  home = open_if_there(@deliveries, customer) else return later
-  records = cut_run.current_ledger(home)
-  barred = @barred_documents(customer, records)
-  if barred.is_empty() { return later }
-
-  // It's no more than if those documents were sent afresh, and all their files were removed.
-  documents =
-    Map.of_pairs(barred.filter_map((name, _) => (copy name, try @catalog.documents.get(name))))
-  licenses = @catalog.licenses_of(customer)
-  pins = @catalog.pins_of(customer)
-  afresh = Survey { tree: none, ledger: Ledger { files: Map() }, licenses, pins, today: @today }
-
-  var needs = Needs(records), sent = 0, taken = 0
-  for change in afresh.propose(Catalog { documents }, edit @library).changes {
-    needs = needs.with_change(change, [])
-    sent += on_disk(change.step.after()?.contents.size else 0)
-  }
-
-  for path, held in records.files {
-    why = barred.get(held.document) else continue
-    needs = needs.with_change(Change { path, step: :remove(held), reasons: [why] }, [])
-    taken += on_disk(held.contents.size)
-  }
-
-  max(sent + needs.peak(), max(sent - taken, 0) + needs.kept() + later)
-}
-
-// Returns the documents of which the ledger lists an edition that the customer may no longer hold,
-// each with the reason.
-fn Job.barred_documents(self, customer: Str, records: Ledger) -> Map<Text, Text> {
-  licenses = @catalog.licenses_of(customer)
-  var barred = Map<Text, Text>()
-  for _, held in records.files {
-    // Any number of a document's copies may have been adopted.
-    if barred.has(held.document) { continue }
-
-    document = @catalog.documents.get(held.document) else Document {}
-    why = reasons.why_not_allowed(licenses, document, held.edition, @today) else continue
-    barred[held.document] = why
-  }
-
-  barred
 }
 
 // Records the exact copies of editions in the customer's tree as delivered.
@@ -343,8 +277,4 @@ fn Output.print(edit self, report: Statement) {
   if not report.is_empty() {
     io.write_stdout("{report.text()}\n") catch e { @failure = e }
   }
-}
-
-fn open_if_there(parent: io.Folder, path: Str) -> io.Folder? {
-  parent.subfolder(path) catch io.Error { reason: :missing, .. } { return none }
 }

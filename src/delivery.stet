@@ -16,7 +16,7 @@ import ./cut_run { flag_name }
 import ./ledger { Ledger, Run }
 import ./plan { Change, Holding, Problem, Step }
 import ./probes { inode_of, is_disposable, is_intact, is_vacant, lacks_folder, was_found_closed }
-import ./room { Needs, Reserve }
+import ./room { LaterRollbacks, Needs, Reserve }
 import ./statement { Statement }
 
 const reserve_name = "reserve"
@@ -125,7 +125,7 @@ pub fn Delivery.carry_out(
   run: Run,
   library: Library,
   urgent: Set<Text>,
-  edit for_later: Reserve,
+  edit for_later: LaterRollbacks,
   take problems: List<Problem>,
 ) -> Attempt {
   require @records.unsettled is none
@@ -165,10 +165,7 @@ pub fn Delivery.carry_out(
 
   var rest = run.changes.filter(change => not urgent.has(change.step.document()))
   {
-    // This user may have no right to write beside the customers' folders.
-    if not rest.is_empty() {
-      for_later.fill() catch io.Error { reason: :denied, .. } {}
-    }
+    if not rest.is_empty() { for_later.hold() }
 
     // Any of the rest may fail too.
     cause = @work.error(reserve_name, :full).unquoted()

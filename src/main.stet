@@ -12,10 +12,7 @@ import ./delivery { MayBeOpen }
 import ./ledger { Damaged, NoNumberLeft }
 import ./reasons
 import ./rights { Document, License }
-import ./room { Reserve }
-
-// It's among the deliveries, where no customer's name begins with a dot.
-const reserve_name = ".holdings-reserve"
+import ./room { LaterRollbacks }
 
 // The ledger is the only file that's ever saved over, so a statement never is.
 claim never uses io.Folder.save except [ledger.save]
@@ -162,15 +159,13 @@ fn deliver(catalog_path: Path, deliveries_path: Path, scope: Scope) -> u8 {
   _lock = deliveries.lock()
   var job = start_job(catalog_path, deliveries, scope)
   customers = scope.choose(job.customers(newcomer: none))
-  rooms = job.room_to_leave(customers)
-  var reserve = Reserve(io.Folder.open_to_edit(deliveries_path), reserve_name)
-  reserve.discard()  // A killed run may have left one.
+  top = io.Folder.open_to_edit(deliveries_path)
+  var for_later = LaterRollbacks(top, customers, job.catalog, job.today, edit job.library)
   exit_code = for_each_customer(edit job, customers, (edit running, name) => {
-    reserve.set_goal(rooms[name])
-    running.deliver(name, edit reserve)
+    running.deliver(name, edit for_later)
   })
 
-  reserve.discard()
+  for_later.release()
   exit_code
 }
 

@@ -1,8 +1,17 @@
 // Works out the room that a run needs on the disk, and keeps other files from taking it.
 import io
 import json
+import time { Date }
+import ./catalog { Catalog }
+import ./contents { Library }
+import ./cut_run
 import ./ledger { Ledger }
-import ./plan { Change }
+import ./plan { Change, Holding }
+import ./reasons
+import ./rights { Document }
+
+// It's among the deliveries, where no customer's name begins with a dot.
+const rollbacks_reserve_name = ".holdings-reserve"
 
 // A file takes whole blocks, and a new folder takes one.
 const block_size = 4096
@@ -10,9 +19,158 @@ const block_size = 4096
 // A statement's heading, or a run's own fields in the ledger, are no longer than this.
 const heading_size = 500
 
+// In a JSON list, each name has two quotes and a comma.
+const list_item_overhead = 3
+
 const max_write_size = 1 << 20
 
-pub fn on_disk(size: Int) -> Int { size.round_up(block_size) }
+fn on_disk(size: Int) -> Int { size.round_up(block_size) }
+
+// Returns the documents of which the ledger lists an edition that the customer may no longer hold.
+pub fn urgent_documents(
+  catalog: Catalog,
+  customer: Str,
+  records: Ledger,
+  today: Date,
+) -> Set<Text> {
+  Set.of(why_urgent(catalog, customer, records, today).keys())
+}
+
+// Returns the reason for each urgent document.
+fn why_urgent(catalog: Catalog, customer: Str, records: Ledger, today: Date) -> Map<Text, Text> {
+  licenses = catalog.licenses_of(customer)
+  var urgent = Map<Text, Text>()
+  for _, held in records.files {
+    // Any number of a document's copies may have been adopted.
+    if urgent.has(held.document) { continue }
+
+    document = catalog.documents.get(held.document) else Document {}
+    why = reasons.why_not_allowed(licenses, document, held.edition, today) else continue
+    urgent[held.document] = why
+  }
+
+  urgent
+}
+
+// Keeps room for the urgent changes of the customers whose turn hasn't come.
+pub type LaterRollbacks {
+  reserve: Reserve,
+  to_leave: Map<Text, Int>,  // the bytes that each customer has to leave for those after them
+}
+
+// `customers` are in the order of their turns. No room is taken yet.
+pub fn LaterRollbacks.new(
+  take deliveries: io.Folder,
+  customers: [Text],
+  catalog: Catalog,
+  today: Date,
+  edit library: Library,
+) -> LaterRollbacks {
+  to_leave = room_to_leave(deliveries, customers, catalog, today, edit library)
+  var reserve = Reserve(deliveries, rollbacks_reserve_name)
+  reserve.discard()  // A killed run may have left one.
+  LaterRollbacks { reserve, to_leave }
+}
+
+// Gives back the room that was kept for this customer.
+pub fn LaterRollbacks.begin_turn(edit self, customer: Str) {
+  @reserve.set_goal(@to_leave[customer])
+}
+
+pub fn LaterRollbacks.hold(edit self) {
+  // This user may have no right to write beside the customers' folders.
+  @reserve.fill() catch io.Error { reason: :denied, .. } {}
+}
+
+pub fn LaterRollbacks.release(edit self) { @reserve.discard() }
+
+fn room_to_leave(
+  deliveries: io.Folder,
+  customers: [Text],
+  catalog: Catalog,
+  today: Date,
+  edit library: Library,
+) -> Map<Text, Int> {
+  claim never uses files except [files.read]
+
+  var to_leave = Map<Text, Int>(), needed = 0
+  for at, customer in reverse customers {
+    to_leave[customer] = needed
+
+    // Nobody comes before the first, and a customer with no row is skipped.
+    if at == 0 or not catalog.licenses.has(customer) { continue }
+
+    // Any trouble is reported in the customer's own turn.
+    records = {
+      home = contents.open_if_there(deliveries, customer) else continue
+      cut_run.current_ledger(home)
+    } catch _ {
+      continue
+    }
+
+    rollbacks = estimate_rollbacks(catalog, customer, records, today, edit library) else continue
+    needed = rollbacks.room_needed(needed)
+  }
+
+  to_leave
+}
+
+// What one customer's urgent changes take. The sizes are those on the disk.
+data Rollbacks { needs: Needs, sent_size: Int = 0, taken_size: Int = 0 }
+
+// Returns none if nothing is urgent. It goes by the ledger, so that no tree is read twice, and
+// counts each urgent document as if it were sent afresh, and all its files were removed.
+fn estimate_rollbacks(
+  catalog: Catalog,
+  customer: Str,
+  records: Ledger,
+  today: Date,
+  edit library: Library,
+) -> Rollbacks? {
+  urgent = why_urgent(catalog, customer, records, today)
+  if urgent.is_empty() { return none }
+
+  licenses = catalog.licenses_of(customer)
+  own_pins = catalog.pins_of(customer)
+  var estimate = Rollbacks { needs: Needs(records) }
+  for name, _ in urgent {
+    document = catalog.documents.get(name) else continue
+    pins = rights.pins_for(own_pins, name)
+    edition = rights.due_edition(licenses, pins, document, today) else continue
+
+    // An edition that can't be read won't be sent.
+    text = library.learn(edition.file) catch _ { continue }
+    sent = Holding { document: name, edition: edition.number, contents: text }
+    why = reasons.why_due(licenses, pins, document, edition, today)
+    estimate.count(Change { path: name, step: :add(sent), reasons: [why] })
+  }
+
+  for path, held in records.files {
+    why = urgent.get(held.document) else continue
+    estimate.count(Change { path, step: :remove(held), reasons: [why] })
+  }
+
+  estimate
+}
+
+fn Rollbacks.count(edit self, change: Change) {
+  @needs = @needs.with_change(change, [])
+  if change.step.after() is some(sent) { @sent_size += on_disk(sent.contents.size) }
+  if change.step.before() is some(taken) { @taken_size += on_disk(taken.contents.size) }
+}
+
+// Returns the room that has to be left before this customer's turn, if `later` has to be left after
+// it. The two needs come one after the other, so the larger is taken and not their sum.
+fn Rollbacks.room_needed(self, later: Int) -> Int {
+  // Until the run is settled, the old files are in their slots, so the new ones need all their
+  // room.
+  during_turn = @sent_size + @needs.peak()
+
+  // Then the old files are gone. Their room makes up for the new ones, but isn't promised to
+  // others.
+  after_turn = max(@sent_size - @taken_size, 0) + @needs.kept() + later
+  max(during_turn, after_turn)
+}
 
 // What a run has to write besides the new files. The sizes are in bytes.
 pub data Needs {
@@ -25,7 +183,8 @@ pub data Needs {
 pub fn Needs.new(records: Ledger) -> Needs { Needs { ledger_size: json.encode(records).size } }
 
 pub fn Needs.with_change(self, change: Change, new_folders: [Text]) -> Needs {
-  names_size = change.path.size + new_folders.sum(folder => folder.size + 3)
+  // The run may list the path again, as with a new inode, and lists each new folder.
+  names_size = change.path.size + new_folders.sum(folder => folder.size + list_item_overhead)
   Needs {
     ..self,
     changes_size: @changes_size + json.encode(change).size + names_size,
