@@ -5,7 +5,10 @@
 // and the tree. The changes are listed in the ledger before any is made, so afterward the tree
 // and the slots show which were. A run that was cut short is never carried on, since its editions
 // may have been withdrawn by then. It's only settled, and the next run plans afresh.
-part rescue, settling, slots
+//
+// This file has the order of the steps. staging.stet fills the slots, slots.stet makes the renames,
+// settling.stet records what was done, and rescue.stet puts back any notes that were taken out.
+part rescue, settling, slots, staging
 
 import file_changes
 import io
@@ -16,10 +19,8 @@ import ./cut_run { flag_name }
 import ./ledger { Ledger, Run }
 import ./plan { Change, Holding, Problem, Step }
 import ./probes { inode_of, is_disposable, is_intact, is_vacant, lacks_folder, was_found_closed }
-import ./room { LaterRollbacks, Needs, Reserve }
+import ./room { Budget, LaterRollbacks }
 import ./statement { Statement }
-
-const reserve_name = "reserve"
 
 // Linux only tells root and a file's owner whether it's open. Notes may yet be written to such a
 // file, so it's kept.
@@ -43,14 +44,6 @@ pub data Attempt {
   problems: List<Problem> = [],
   has_room_for_problems: Bool = true,  // in its saved statement
   untouched: Set<Int> = Set(),         // the slots of the changes that it certainly didn't make
-}
-
-// The changes whose new files are in their slots, and what it takes to make and record them.
-data Staged {
-  needs: Needs,
-  changes: List<Change> = [],
-  new_folders: Set<Text> = Set(),
-  new_inodes: Map<Text, Int> = Map(),
 }
 
 // Opens a customer's folder, and finishes with any run that was cut short. The statements that were
@@ -117,9 +110,6 @@ pub fn Delivery.forget(edit self, paths: [Text]) {
 
 // Makes as many of the changes as it can, and adds a problem for each of the others. They then
 // have to be settled.
-//
-// If the disk is tight, the `urgent` documents get its room first, then the later customers'
-// reserve, and then the other documents.
 pub fn Delivery.carry_out(
   edit self,
   run: Run,
@@ -157,62 +147,45 @@ pub fn Delivery.carry_out(
   }
 
   @records.count_statements(@home)
-  var attempt = Attempt { problems }
-  var staged = Staged { needs: Needs(@records) }
-  var reserve = Reserve(@home.subfolder("work"), reserve_name)
-  first = run.changes.filter(change => urgent.has(change.step.document()))
-  @stage_all(first, library, edit staged, edit reserve, edit attempt.problems)
-
-  var rest = run.changes.filter(change => not urgent.has(change.step.document()))
-  {
-    if not rest.is_empty() { for_later.hold() }
-
-    // Any of the rest may fail too.
-    cause = @work.error(reserve_name, :full).unquoted()
-    worst = attempt.problems + rest.map(change => statement.not_done(change, cause))
-    problems_size = statement.unchanged(@customer, run.date, worst).text().size
-    needs = Needs { ..staged.needs, problems_size }
-    reserve.hold(needs.peak())
-    staged.needs = needs
-  } catch e {
-    attempt.has_room_for_problems = false
-    attempt.problems += rest.map(change => statement.not_done(change, e.unquoted()))
-    rest.clear()
-  }
-
-  @stage_all(rest, library, edit staged, edit reserve, edit attempt.problems)
+  var attempt = Attempt { problems }, budget = Budget(@home.subfolder("work"), @records)
+  staged = @stage_run(run, library, urgent, edit budget, edit for_later, edit attempt)
   if staged.changes.is_empty() { return attempt }
 
-  reserve.hold(0)
-  @work.sync_tree()
-  @records.unsettled = Run {
-    ..run,
-    changes: staged.changes,
-    new_folders: staged.new_folders.keys(),
-    new_inodes: staged.new_inodes,
-  }
+  @list_run(staged, edit budget)
+  @make_changes(staged.changes, edit attempt)
+  attempt
+}
 
+// Puts the slots, the list of their changes and the flag safely on the disk, in that order.
+fn Delivery.list_run(edit self, run: Run, edit budget: Budget) {
+  budget.give_way_to_list()
+  @work.sync_tree()
+  @records.unsettled = run
   {
     ledger.save(@home, @records)
     @work.save_new(flag_name(run), cut_run.flag_text(@records))
-    reserve.hold(staged.needs.to_settle())
+    budget.hold_for_settling()
   } catch e {
-    // Something else has taken the room. Give the rest back, or the other customers would find the
-    // disk full too. After another kind of failure, the next run settles this one.
-    if e.reason is :full {
-      @work.remove(flag_name(run))
-      @records.unsettled = none
-      @clear_slots()
-    }
-
+    // After any other failure, the next run settles this one.
+    if e.reason is :full { @abandon(run) }
     fail e
   }
+}
 
-  @make_parents(folders_of(staged.changes.filter(change => change.step is :add(_))))
+// Gives up a run that hasn't made a change, as something else has taken its room. If its slots
+// stayed, the other customers would find the disk full too.
+fn Delivery.abandon(edit self, run: Run) {
+  @work.remove(flag_name(run))
+  @records.unsettled = none
+  @clear_slots()
+}
+
+fn Delivery.make_changes(self, changes: [Change], edit attempt: Attempt) {
+  @make_parents(folders_of(changes.filter(change => change.step is :add(_))))
 
   // Settling would otherwise take the customer's own deletion, or copy, for one of these changes.
-  var untouched = Set.of(List.filled_by(staged.changes.size, slot => slot))
-  try_each(staged.changes, edit attempt.problems, (slot, change) => {
+  var untouched = Set.of(List.filled_by(changes.size, slot => slot))
+  try_each(changes, edit attempt.problems, (slot, change) => {
     @check_unchanged(change)
     _ = untouched.swap_remove(slot)
     @apply(change, "{slot}") catch e {
@@ -222,41 +195,7 @@ pub fn Delivery.carry_out(
     }
   })
 
-  Attempt { ..attempt, untouched }
-}
-
-// Stages each change that there's room to make and to record, and reserves that room.
-fn Delivery.stage_all(
-  self,
-  changes: [Change],
-  library: Library,
-  edit staged: Staged,
-  edit reserve: Reserve,
-  edit problems: List<Problem>,
-) {
-  claim every change in staged.changes { (old staged.changes).has(change) or changes.has(change) }
-
-  try_each(changes, edit problems, (_, change) => {
-    invariant every listed in staged.changes {
-      (old staged.changes).has(listed) or changes.has(listed)
-    }
-
-    above: List<Text> = if change.step is :add(_) { folders_above(change.path) } else { [] }
-    folders =
-      above.filter(folder => not staged.new_folders.has(folder) and lacks_folder(@tree, folder))
-    needs = staged.needs.with_change(change, folders)
-    reserve.hold(needs.peak())
-
-    slot = "{staged.changes.size}"
-    @stage(change.step, slot, library)
-    if change.step.keeps_bytes() and inode_of(@work, slot) is some(inode) {
-      staged.new_inodes[change.path] = inode
-    }
-
-    staged.needs = needs
-    staged.new_folders.extend(folders)
-    staged.changes.push(change)
-  })
+  attempt.untouched = untouched
 }
 
 // After a failure, the document's other changes are skipped. Otherwise a spare copy could be
@@ -280,22 +219,5 @@ fn try_each(
         MayBeOpen(e) => e.message()
       }))
     }
-  }
-}
-
-fn Delivery.stage(self, step: Step, slot: Str, library: Library) {
-  claim before Library.copy_to(_, _, copied) { step.after()?.contents == copied }
-
-  // A failed change may have left a file in the slot.
-  @work.remove(slot, durable: false)
-  wanted = step.after() else return
-  {
-    file = @work.create_new(slot, replacing: none)
-    library.copy_to(file, wanted.contents)
-    file.close()
-  } catch e {
-    // Part of a file mustn't take the room of the next.
-    if e.reason is :full { @work.remove(slot, durable: false) }
-    fail e
   }
 }

@@ -62,7 +62,7 @@ fn Delivery.record_name(edit self, path: Str, name: Str) {
   if name == (@new_name_of(path) else path) { return }
   edit run = @records.unsettled else panic("notes go back only while a run is being settled")
   if name == path { _ = run.new_names.swap_remove(path) } else { run.new_names[path] = name }
-  @work.remove(reserve_name, durable: false)
+  room.release_budget(@work)
   ledger.save(@home, @records)
 }
 

@@ -1,4 +1,9 @@
-// Works out the room that a run needs on the disk, and keeps other files from taking it.
+// Shares out the room on a tight disk. An edition that may no longer be held has to go, so its
+// document is urgent. Room goes first to a customer's urgent documents, then to those of the
+// customers after them, and only then to their other documents.
+//
+// Room is held by filling a file, so that nothing else can take it. `Budget` has one for a run's
+// statement and ledger, and `LaterRollbacks` has another for the customers who are still to come.
 import io
 import json
 import time { Date }
@@ -9,6 +14,10 @@ import ./ledger { Ledger }
 import ./plan { Change, Holding }
 import ./reasons
 import ./rights { Document }
+import ./statement { Statement }
+
+// It's in a customer's work/.
+const budget_reserve_name = "reserve"
 
 // It's among the deliveries, where no customer's name begins with a dot.
 const rollbacks_reserve_name = ".holdings-reserve"
@@ -52,6 +61,91 @@ fn why_urgent(catalog: Catalog, customer: Str, records: Ledger, today: Date) -> 
   urgent
 }
 
+// Holds the room for one run's records, from its first change until it's settled.
+pub type Budget { needs: Needs, reserve: Reserve }
+
+pub fn Budget.new(take work: io.Folder, records: Ledger) -> Budget {
+  Budget { needs: Needs(records), reserve: Reserve(work, budget_reserve_name) }
+}
+
+// Takes the room to record a change, and then calls `stage`. The change only counts if both work.
+pub fn Budget.add_change(
+  edit self,
+  change: Change,
+  new_folders: [Text],
+  stage: fn() fails io.Error,
+) {
+  needs = @needs.with_change(change, new_folders)
+  @reserve.hold(needs.peak())
+  stage()
+  @needs = needs
+}
+
+// Takes the room that comes before the changes that aren't urgent: that of the later customers, and
+// enough to state every problem. `so_far` has those up to now. Returns the failure if it can't.
+pub fn Budget.hold_for_rest(
+  edit self,
+  rest: [Change],
+  take so_far: Statement,
+  edit for_later: LaterRollbacks,
+) -> io.Error? {
+  if not rest.is_empty() {
+    for_later.hold() catch e { return e }
+  }
+
+  // Any of the rest may fail too.
+  cause = @reserve.folder.error(budget_reserve_name, :full).unquoted()
+  problems = so_far.problems + rest.map(change => statement.not_done(change, cause))
+  needs = Needs { ..@needs, problems_size: Statement { ..so_far, problems }.text().size }
+  @reserve.hold(needs.peak()) catch e { return e }
+  @needs = needs
+  none
+}
+
+// Gives the room back, so that the run's changes can be listed in the ledger and the flag.
+pub fn Budget.give_way_to_list(edit self) { @reserve.hold(0) }
+
+pub fn Budget.hold_for_settling(edit self) { @reserve.hold(@needs.to_settle()) }
+
+// Gives the room back for good, just before the records need it. The run that took it may have been
+// cut short, so this goes by the file's name.
+pub fn release_budget(work: io.Folder) { work.remove(budget_reserve_name, durable: false) }
+
+// What a run has to write besides the new files. The sizes are in bytes.
+data Needs {
+  ledger_size: Int,
+  changes_size: Int = heading_size,  // in JSON, which is longer than in a statement
+  problems_size: Int = 0,
+  folder_count: Int = 0,
+}
+
+fn Needs.new(records: Ledger) -> Needs { Needs { ledger_size: json.encode(records).size } }
+
+fn Needs.with_change(self, change: Change, new_folders: [Text]) -> Needs {
+  // The run may list the path again, as with a new inode, and lists each new folder.
+  names_size = change.path.size + new_folders.sum(folder => folder.size + list_item_overhead)
+  Needs {
+    ..self,
+    changes_size: @changes_size + json.encode(change).size + names_size,
+    folder_count: @folder_count + new_folders.size,
+  }
+}
+
+// What the records still take once the run is over. statements/ itself may have to grow.
+fn Needs.kept(self) -> Int {
+  statement = on_disk(@changes_size + @problems_size) + 2 * block_size
+  statement + @longest_ledger() - on_disk(@ledger_size)
+}
+
+// The most that's needed at once. A ledger is saved beside the last one.
+fn Needs.peak(self) -> Int { @kept() + @longest_ledger() + @folder_count * block_size }
+
+// What's still needed once the ledger lists the changes. The flag in work/ is as long as their
+// list, and gives its room back.
+fn Needs.to_settle(self) -> Int { @kept() + on_disk(@ledger_size) - on_disk(@changes_size) }
+
+fn Needs.longest_ledger(self) -> Int { on_disk(@ledger_size + @changes_size) }
+
 // Keeps room for the urgent changes of the customers whose turn hasn't come.
 pub type LaterRollbacks {
   reserve: Reserve,
@@ -77,7 +171,7 @@ pub fn LaterRollbacks.begin_turn(edit self, customer: Str) {
   @reserve.set_goal(@to_leave[customer])
 }
 
-pub fn LaterRollbacks.hold(edit self) {
+fn LaterRollbacks.hold(edit self) {
   // This user may have no right to write beside the customers' folders.
   @reserve.fill() catch io.Error { reason: :denied, .. } {}
 }
@@ -172,50 +266,15 @@ fn Rollbacks.room_needed(self, later: Int) -> Int {
   max(during_turn, after_turn)
 }
 
-// What a run has to write besides the new files. The sizes are in bytes.
-pub data Needs {
-  ledger_size: Int,
-  changes_size: Int = heading_size,  // in JSON, which is longer than in a statement
-  problems_size: Int = 0,
-  folder_count: Int = 0,
-}
-
-pub fn Needs.new(records: Ledger) -> Needs { Needs { ledger_size: json.encode(records).size } }
-
-pub fn Needs.with_change(self, change: Change, new_folders: [Text]) -> Needs {
-  // The run may list the path again, as with a new inode, and lists each new folder.
-  names_size = change.path.size + new_folders.sum(folder => folder.size + list_item_overhead)
-  Needs {
-    ..self,
-    changes_size: @changes_size + json.encode(change).size + names_size,
-    folder_count: @folder_count + new_folders.size,
-  }
-}
-
-// What the records still take once the run is over. statements/ itself may have to grow.
-pub fn Needs.kept(self) -> Int {
-  statement = on_disk(@changes_size + @problems_size) + 2 * block_size
-  statement + @longest_ledger() - on_disk(@ledger_size)
-}
-
-// The most that's needed at once. A ledger is saved beside the last one.
-pub fn Needs.peak(self) -> Int { @kept() + @longest_ledger() + @folder_count * block_size }
-
-// What's still needed once the ledger lists the changes. The flag in work/ is as long as their
-// list, and gives its room back.
-pub fn Needs.to_settle(self) -> Int { @kept() + on_disk(@ledger_size) - on_disk(@changes_size) }
-
-fn Needs.longest_ledger(self) -> Int { on_disk(@ledger_size + @changes_size) }
-
 // A file that does nothing but take up room until that's needed.
-pub type Reserve { folder: io.Folder, name: Text, file: io.File?, size: Int, goal: Int }
+type Reserve { folder: io.Folder, name: Text, file: io.File?, size: Int, goal: Int }
 
-pub fn Reserve.new(take folder: io.Folder, name: Str) -> Reserve {
+fn Reserve.new(take folder: io.Folder, name: Str) -> Reserve {
   Reserve { folder, name, file: none, size: 0, goal: 0 }
 }
 
 // Gives back any room beyond the goal, but takes none.
-pub fn Reserve.set_goal(edit self, goal: Int) {
+fn Reserve.set_goal(edit self, goal: Int) {
   @goal = goal
   if @size > goal and @file is some(file) {
     file.resize(goal)
@@ -224,7 +283,7 @@ pub fn Reserve.set_goal(edit self, goal: Int) {
 }
 
 // Takes all the room that's missing, or fails and takes none.
-pub fn Reserve.fill(edit self) {
+fn Reserve.fill(edit self) {
   if @size >= @goal { return }
   if @file is none { @file = @folder.create_new(@name, replacing: none) }
   file = @file else panic("it has been created")
@@ -238,13 +297,13 @@ pub fn Reserve.fill(edit self) {
   @size = @goal
 }
 
-pub fn Reserve.hold(edit self, size: Int) {
+fn Reserve.hold(edit self, size: Int) {
   @set_goal(size)
   @fill()
 }
 
 // If the file can't be removed, that holds up no delivery, and the next one tries again.
-pub fn Reserve.discard(edit self) {
+fn Reserve.discard(edit self) {
   @file = none
   @size = 0
   @folder.remove(@name, durable: false) catch _ {}

@@ -21,7 +21,7 @@ pub fn Delivery.settle(edit self, attempt: Attempt) -> Statement? {
   sync_renames(@home, run.changes)
   var outcome = @settle_changes(run, attempt.untouched)
   @remove_empty_folders(outcome.made, run.new_folders, edit outcome.problems)
-  @work.remove(reserve_name, durable: false)
+  room.release_budget(@work)
 
   problems = attempt.problems + outcome.problems
   var result = statement.unchanged(@customer, run.date, [])
