@@ -48,7 +48,7 @@ fn Candidates.paths_of(edit self, tree: io.Folder, document: Str) -> List<Text> 
   ranks.sorted().map(rank => plan.path_for(document, rank))
 }
 
-// Sizes are compared first, so most notes and editions aren't read.
+// Returns those of the files at these paths that are exact copies of the document's editions.
 fn Survey.adoptions_of(
   self,
   tree: io.Folder,
@@ -72,11 +72,13 @@ fn Survey.adoptions_of(
 
   var sizes = Set<Int>()
   for edition in document.editions {
-    if size_of(edition, edit library) is some(size) { sizes.add(size) }
+    if edition_size(edition, edit library) is some(size) { sizes.add(size) }
   }
 
-  texts = @unrecorded_texts(tree, paths, sizes)
-  learn_editions(document, texts, edit library)
+  // A file that's shut off may be a copy, so it fails the whole document.
+  var texts = read_texts(tree, regular_files(tree, paths), sizes, e => ignore_lost(e))
+  texts.retain((path, text) => @ledger.files.get(path)?.contents != text)
+  read_editions(document, texts, edit library)
   numbers = @editions_to_adopt(document, library.known)
   var adoptions = List<Adoption>()
   for path, text in texts {
@@ -87,33 +89,18 @@ fn Survey.adoptions_of(
   adoptions
 }
 
-// Reads the regular files that have one of these sizes. Returns their contents by path, apart from
-// those that the ledger has already.
-fn Survey.unrecorded_texts(
-  self,
-  tree: io.Folder,
-  paths: [Text],
-  sizes: Set<Int>,
-) -> Map<Text, Fingerprint> {
-  claim if succeeds {
-    every path, text in result { was_read(path, text) }
-  }
-
-  var texts = Map<Text, Fingerprint>()
+fn regular_files(tree: io.Folder, paths: [Text]) -> List<RegularFile> {
+  var files = List<RegularFile>()
   for path in paths {
-    text = {
-      size = contents.regular_size(tree.stat(path)) else continue
-      if not sizes.has(size) { continue }
-      contents.read_expecting(tree, path, size)
-    } catch e {
+    stat = tree.stat(path) catch e {
       ignore_lost(e)
       continue
     }
 
-    if @ledger.files.get(path)?.contents != text { texts[path] = text }
+    if contents.regular_size(stat) is some(size) { files.push(RegularFile { path, size }) }
   }
 
-  texts
+  files
 }
 
 // Takes the contents of the catalog's files, as far as they've been read. Returns the edition that

@@ -82,8 +82,8 @@ pub fn Library.size_of(edit self, file: Str) -> Int? {
   @sizes[file]
 }
 
-// Returns the contents of a file that may have to be delivered.
-pub fn Library.fingerprint(edit self, file: Str) -> Fingerprint {
+// Returns a file's contents, and makes it the one that `copy_to` copies them from.
+pub fn Library.read_to_deliver(edit self, file: Str) -> Fingerprint {
   claim @still_knows(old @known)
   claim if succeeds { @known.get(file) == result }
 
@@ -96,14 +96,13 @@ pub fn Library.fingerprint(edit self, file: Str) -> Fingerprint {
     any fingerprint(_, path) returned read { path == file and read == contents }
   }
 
-  contents = @learn(file)
+  contents = @read_to_compare(file)
   @files[contents] = file
   contents
 }
 
-// Returns a file's contents. That alone doesn't make it one to copy from, since it may be
-// withdrawn.
-pub fn Library.learn(edit self, file: Str) -> Fingerprint {
+// Returns a file's contents, but doesn't make it one to copy from, since it may be withdrawn.
+pub fn Library.read_to_compare(edit self, file: Str) -> Fingerprint {
   claim @still_knows(old @known)
   claim if succeeds { @known.get(file) == result }
 
@@ -127,7 +126,7 @@ pub fn Library.copy_to(self, target: io.File, contents: Fingerprint) {
   claim before io.Folder.open(_, file) { @known.get(file) == contents }
   claim if succeeds { fingerprint_with returned contents }
 
-  file = @files.get(contents) else panic("a planned edition has been fingerprinted")
+  file = @files.get(contents) else panic("a planned edition has been read to deliver")
   copied = fingerprint_with(@folder.open(file), contents.size + 1, piece => target.add(piece))
   if copied != contents { fail @folder.error(file, :changed) }
 }

@@ -233,7 +233,7 @@ fn estimate_rollbacks(
     edition = rights.due_edition(licenses, pins, document, today) else continue
 
     // An edition that can't be read won't be sent.
-    text = library.learn(edition.file) catch _ { continue }
+    text = library.read_to_compare(edition.file) catch _ { continue }
     sent = Holding { document: name, edition: edition.number, contents: text }
     why = reasons.why_due(licenses, pins, document, edition, today)
     estimate.count(Change { path: name, step: :add(sent), reasons: [why] })

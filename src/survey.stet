@@ -1,5 +1,5 @@
 // Compares a customer's tree with their rights, and proposes the changes. It only reads.
-part adoptable, survey_terms, unrecorded
+part adoptable, survey_terms, texts, unrecorded
 
 import io
 import system { FsError }
@@ -187,7 +187,11 @@ fn Survey.propose_document(
   }
 
   wanted: Holding? = if edition is some(chosen) {
-    Holding { document: name, edition: chosen.number, contents: library.fingerprint(chosen.file) }
+    Holding {
+      document: name,
+      edition: chosen.number,
+      contents: library.read_to_deliver(chosen.file),
+    }
   } else {
     none
   }

@@ -17,8 +17,7 @@ fn Survey.own_places(self, name: Str) -> List<Place> {
   }
 }
 
-// Returns the edition that each unrecorded copy is of, by its path. Sizes are compared first, so
-// most notes and editions aren't read.
+// Returns the edition that each unrecorded copy is of, by its path.
 fn Survey.unrecorded_copies(
   self,
   name: Str,
@@ -28,54 +27,29 @@ fn Survey.unrecorded_copies(
 ) -> Map<Text, Int> {
   claim library.still_knows(old library.known)
 
+  tree = @tree else return Map()
   own = places[..(places.find_where(place => place.found is not :customers) else places.size)]
   if own.is_empty() { return Map() }
 
   var barred_sizes = Set<Int>()
   for edition in document.editions {
     if rights.is_allowed(@licenses, document, edition, @today) { continue }
-    if size_of(edition, edit library) is some(size) { barred_sizes.add(size) }
+    if edition_size(edition, edit library) is some(size) { barred_sizes.add(size) }
   }
 
+  files = own.filter_map(place => RegularFile { path: place.path, size: try place.size })
+  var suspects = read_texts(tree, files, barred_sizes, e => ignore_lost_or_shut_off(e))
+
   // After a lost ledger, most are copies of the chosen edition, whose file has been read already.
-  var suspects = @read_files(own, barred_sizes)
   if @due_edition(name, document) is some(chosen) {
     suspects.retain((_, text) => library.known.get(chosen.file) != text)
   }
 
   if suspects.is_empty() { return Map() }
 
-  learn_editions(document, suspects, edit library)
+  read_editions(document, suspects, edit library)
   barred = @barred_texts(document, library.known)
   Map.of_pairs(suspects.filter_map((path, text) => (copy path, try barred.get(text))))
-}
-
-// Reads the editions that are as long as one of these texts.
-fn learn_editions(document: Document, texts: Map<Text, Fingerprint>, edit library: Library) {
-  claim library.still_knows(old library.known)
-
-  sizes = Set.of(texts.map((_, text) => text.size))
-  for edition in document.editions {
-    if size_of(edition, edit library) is some(size) and sizes.has(size) {
-      _ = library.learn(edition.file) catch e { ignore_lost_or_shut_off(e) }
-    }
-  }
-}
-
-// Reads the files that have one of these sizes, and returns their contents by path.
-fn Survey.read_files(self, places: [Place], sizes: Set<Int>) -> Map<Text, Fingerprint> {
-  tree = @tree else return Map()
-  var texts = Map<Text, Fingerprint>()
-  for place in places {
-    if place.size is some(size) and sizes.has(size) {
-      texts[place.path] = contents.read_expecting(tree, place.path, size) catch e {
-        ignore_lost_or_shut_off(e)
-        continue
-      }
-    }
-  }
-
-  texts
 }
 
 // Takes the contents of the catalog's files, as far as they've been read. Returns those that only
@@ -115,32 +89,4 @@ fn Survey.barred_texts(
   }
 
   highest
-}
-
-// Returns the highest of these editions that has each text, among those whose files have been read.
-fn highest_by_text(editions: [Edition], known: Map<Text, Fingerprint>) -> Map<Fingerprint, Int> {
-  claim every edition in editions {
-    if known.get(edition.file) is some(text) {
-      result.get(text) is some(number) and number >= edition.number
-    }
-  }
-
-  claim every text, number in result {
-    any edition in editions { edition.number == number and known.get(edition.file) == text }
-  }
-
-  var highest = Map<Fingerprint, Int>()
-  for edition in editions {
-    text = known.get(edition.file) else continue
-    highest[text] = max(edition.number, highest.get(text) else edition.number)
-  }
-
-  highest
-}
-
-fn size_of(edition: Edition, edit library: Library) -> Int? {
-  library.size_of(edition.file) catch e {
-    ignore_lost_or_shut_off(e)
-    none
-  }
 }
