@@ -3,12 +3,12 @@
 import csv
 import time { Date }
 import ./plan { clean_copy_mark }
-import ./rights { Document, Edition, License, Listing, Period, Pin, Pins, Terms }
+import ./rights { Document, Edition, License, Licenses, Listing, Period, Pin, Pins, Terms }
 
 pub data Catalog {
-  documents: Map<Text, Document> = Map(),      // by their path in a delivery tree
-  licenses: Map<Text, List<License>> = Map(),  // by customer
-  pins: Map<Text, Pins> = Map(),               // by customer
+  documents: Map<Text, Document> = Map(),  // by their path in a delivery tree
+  licenses: Map<Text, Licenses> = Map(),   // by customer
+  pins: Map<Text, Pins> = Map(),           // by customer
 }
 
 pub data Invalid { message: Text }
@@ -90,7 +90,9 @@ spec fn Catalog.pins_on(self, customer: Text, path: Text) -> [Pin] {
   }
 }
 
-pub fn Catalog.licenses_of(self, customer: Str) -> List<License> { @licenses.get(customer) else [] }
+pub fn Catalog.licenses_of(self, customer: Str) -> Licenses {
+  @licenses.get(customer) else Licenses()
+}
 
 pub fn Catalog.pins_of(self, customer: Str) -> Pins { @pins.get(customer) else Map() }
 
@@ -158,7 +160,7 @@ fn Catalog.add_license(edit self, row: LicenseRow) {
     refuse("the customer names a folder, so it can't have a slash or begin with a dot")
   }
 
-  @licenses.get_or_insert(row.customer, []).push(License {
+  @licenses.get_or_insert(row.customer, Licenses()).add(License {
     id: row.license,
     package: row.package,
     period: period(row.start, row.end),

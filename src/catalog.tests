@@ -22,8 +22,8 @@ fn refusal(editions: Str = "", packages: Str = "", licenses: Str = "", pins: Str
 
 test "the tables are joined" {
   catalog = parse(edition_rows, package_rows, license_rows)
-  expect catalog.licenses_of("acme") == [license("A", "Tax", "2021-01-01", "", :lasting)]
-  expect catalog.licenses_of("nobody").is_empty()
+  expect catalog.licenses_of("acme").rows == [license("A", "Tax", "2021-01-01", "", :lasting)]
+  expect catalog.licenses_of("nobody").rows.is_empty()
   expect catalog.documents["tax/vat"] == Document {
     editions: [Edition { number: 2, published: day("2022-03-01"), is_withdrawn: true, file: "v2" }],
     listings: [Listing { package: "Tax", period: Period { first: none, last: none } }],

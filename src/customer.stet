@@ -10,6 +10,7 @@ import ./cut_run
 import ./delivery { Delivery }
 import ./ledger { Adopted, Ledger, Run }
 import ./plan { Problem }
+import ./rights { Licenses }
 import ./room { LaterRollbacks }
 import ./statement { Statement }
 import ./survey { Findings, Proposal, Survey }
@@ -124,14 +125,14 @@ pub fn Job.deliver(edit self, customer: Str, edit for_later: LaterRollbacks) {
   // today.
   claim before Delivery.open(_, name, _) { name == customer }
   claim before Delivery.carry_out(_, run, library, _, _, _) {
-    licenses = (old @catalog).licenses.get(customer) else []
+    licenses = (old @catalog).licenses.get(customer) else Licenses()
     pins = (old @catalog).pins.get(customer) else Map()
     survey.sends_what_is_due(run.changes, licenses, pins, old @catalog, old @today, library.known)
   }
 
   // The survey goes by those licenses and pins too, and none of its changes is dropped.
   claim before Survey.propose(basis, catalog, _) {
-    basis.licenses == ((old @catalog).licenses.get(customer) else [])
+    identical(basis.licenses, (old @catalog).licenses.get(customer) else Licenses())
       and identical(basis.pins, (old @catalog).pins.get(customer) else Map())
       and basis.today == old @today
       and identical(catalog, old @catalog)
@@ -200,7 +201,7 @@ pub fn Job.adopt(edit self, customer: Str) {
 
   // The search goes by this customer's licenses, and just what it finds is recorded, all at once.
   claim before Survey.find_adoptions(basis, catalog, _) {
-    basis.licenses == ((old @catalog).licenses.get(customer) else [])
+    identical(basis.licenses, (old @catalog).licenses.get(customer) else Licenses())
       and basis.today == old @today
       and identical(catalog, old @catalog)
   }

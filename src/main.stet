@@ -11,7 +11,7 @@ import ./cut_run { UnlistedSlots }
 import ./delivery { MayBeOpen }
 import ./ledger { Damaged, NoNumberLeft }
 import ./reasons
-import ./rights { Document, License }
+import ./rights { Document }
 import ./room { LaterRollbacks }
 
 // The ledger is the only file that's ever saved over, so a statement never is.
@@ -70,15 +70,13 @@ fn list_rights(catalog_path: Path, scope: Scope) -> u8 {
   tables = read_catalog(io.Folder.open_to_read(catalog_path))
   today = scope.today()
   paths = tables.documents.keys().sorted()
-  for customer in scope.choose(tables.licenses.keys()) {
-    all_licenses = tables.licenses_of(customer)
-    by_package = all_licenses.group_by(license => license.package)
-    own_pins = tables.pins_of(customer)
-    for path in paths {
-      document = tables.documents[path]
-      licenses = licenses_for(document, all_licenses, by_package)
-      if licenses.is_empty() { continue }
+  var documents = List<(Str, read Document)>()
+  for path in paths { documents.push((path, tables.documents[path])) }
 
+  for customer in scope.choose(tables.licenses.keys()) {
+    licenses = tables.licenses_of(customer)
+    own_pins = tables.pins_of(customer)
+    for (path, document) in documents {
       pins = rights.pins_for(own_pins, path)
       edition = rights.due_edition(licenses, pins, document, today) else continue
       why = reasons.why_due(licenses, pins, document, edition, today)
@@ -87,23 +85,6 @@ fn list_rights(catalog_path: Path, scope: Scope) -> u8 {
   }
 
   0
-}
-
-// Returns licenses in their rows' order, leaving out only those whose packages never had the
-// document.
-fn licenses_for(
-  document: Document,
-  all_licenses: [License],
-  by_package: Map<Text, List<License>>,
-) -> [License] {
-  var found: [License] = []
-  for listing in document.listings {
-    own = by_package.get(listing.package) else continue
-    if not found.is_empty() { return all_licenses }
-    found = own
-  }
-
-  found
 }
 
 fn start_job(catalog_path: Path, take deliveries: io.Folder, scope: Scope) -> Job {

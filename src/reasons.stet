@@ -1,10 +1,10 @@
 // Puts the decisions of the rights module into words that a customer can follow.
 import time { Date }
-import ./rights { Document, Edition, License, Pin }
+import ./rights { Document, Edition, License, Licenses, Pin }
 
 // Says why this edition is the one that's due. `pins` are the customer's for the document.
 pub fn why_due(
-  licenses: [License],
+  licenses: Licenses,
   pins: [Pin],
   document: Document,
   edition: Edition,
@@ -28,19 +28,20 @@ fn why_pinned(pin: Pin) -> Text {
 }
 
 // Names the license that allows an edition. A license in force comes before one that has ended.
-fn why_allowed(licenses: [License], document: Document, edition: Edition, today: Date) -> Text {
-  if licenses.first_where(license => license.covers(document, today)) is some(current) {
+fn why_allowed(licenses: Licenses, document: Document, edition: Edition, today: Date) -> Text {
+  own = licenses.for_document(document)
+  if own.first_where(license => license.covers(document, today)) is some(current) {
     return "Edition {edition.number} is the newest that you may hold: {title(current)} is in force."
   }
 
-  keeper = licenses.first_where(license => license.allows(document, edition, today))
+  keeper = own.first_where(license => license.allows(document, edition, today))
     else panic("only an allowed edition is explained")
   "Edition {edition.number} is the newest that you may keep: it was published on "
     + "{edition.published}, under your lasting {title(keeper)}."
 }
 
 // Says why an edition may no longer be held, or returns none if it may.
-pub fn why_not_allowed(licenses: [License], document: Document, number: Int, today: Date) -> Text? {
+pub fn why_not_allowed(licenses: Licenses, document: Document, number: Int, today: Date) -> Text? {
   claim if result is none { rights.allows_number(licenses, document, number, today) }
 
   edition = document.editions.first_where(edition => edition.number == number)
@@ -51,9 +52,7 @@ pub fn why_not_allowed(licenses: [License], document: Document, number: Int, tod
     return "Edition {number} isn't out until {edition.published}."
   }
 
-  lapses = licenses
-    .filter(license => document.is_listed_in(license.package))
-    .map(license => why_lapsed(license, today))
+  lapses = licenses.for_document(document).map(license => why_lapsed(license, today))
   if lapses.is_empty() { return "None of your licenses covers this document." }
   "Edition {number}, of {edition.published}, is no longer allowed: {lapses.join("; ")}."
 }

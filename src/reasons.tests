@@ -1,10 +1,10 @@
 import ./samples { commentary, day, license, period }
 
-fn lapsed() -> List<License> {
-  [
+fn lapsed() -> Licenses {
+  Licenses([
     license("A", "Tax", "2021-01-01", "2022-12-31", :lasting),
     license("B", "Trade", "2023-01-01", "2024-12-31", :temporary),
-  ]
+  ])
 }
 
 test "an allowed edition is put down to the license that allows it" {
@@ -17,7 +17,7 @@ test "an allowed edition is put down to the license that allows it" {
 }
 
 test "a lost edition is explained for each license that might have allowed it" {
-  licenses = lapsed() + [license("C", "Tax", "2026-01-01", "", :lasting)]
+  licenses = Licenses(lapsed().rows + [license("C", "Tax", "2026-01-01", "", :lasting)])
   expect why_not_allowed(licenses, commentary(), 2, day("2025-01-01")) is none
   expect why_not_allowed(licenses, commentary(), 4, day("2025-01-01"))
     == "Edition 4, of 2024-03-01, is no longer allowed: "
@@ -35,8 +35,9 @@ test "an edition can be lost through a change to the catalog" {
     == "Edition 1 was withdrawn by the publisher."
   expect why_not_allowed(lapsed(), document, 4, today) == "Edition 4 isn't out until 2024-03-01."
   expect why_not_allowed(lapsed(), document, 5, today) == "Edition 5 is no longer in the catalog."
-  expect why_not_allowed([], document, 2, today) == "None of your licenses covers this document."
-  expect why_not_allowed(lapsed()[1..], document, 3, today)
+  expect why_not_allowed(Licenses(), document, 2, today)
+    == "None of your licenses covers this document."
+  expect why_not_allowed(Licenses(lapsed().rows[1..]), document, 3, today)
     == "Edition 3, of 2023-03-01, is no longer allowed: "
       + "license B (Trade) doesn't include this document now, and gives no lasting right."
 }

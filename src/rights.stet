@@ -41,9 +41,56 @@ pub data Pin { edition: Int, period: Period }
 // One customer's pins, by document.
 pub type Pins = Map<Text, List<Pin>>
 
-// Whether the package has ever had the document.
-pub fn Document.is_listed_in(self, package: Str) -> Bool {
-  @listings.any(listing => listing.package == package)
+// One customer's licenses.
+pub type Licenses {
+  pub readonly rows: List<License>,  // in the order of licenses.csv
+  positions: Map<Text, List<Int>>,   // in `rows`, by package
+}
+  claim every at, license in @rows { @positions.get(license.package) is some(own) and own.has(at) }
+  claim every _, own in @positions {
+    every at in own { 0 <= at < @rows.size }
+  }
+
+pub fn Licenses.new(rows: [License] = []) -> Licenses {
+  claim result.rows == rows
+
+  var licenses = Licenses { rows: [], positions: Map() }
+  for license in rows { licenses.add(license) }
+  licenses
+}
+
+pub fn Licenses.add(edit self, take license: License) {
+  claim @rows == old @rows + [license]
+
+  @positions.get_or_insert(license.package, []).push(@rows.size)
+  @rows.push(license)
+}
+
+// Returns the licenses whose packages have ever had the document, in their rows' order. No other
+// can give a right to it. That rules out most of a large catalog, in a time that doesn't grow with
+// the customer's renewals.
+pub fn Licenses.for_document(self, document: Document) -> List<read License> {
+  claim every license in result { @rows.has(license) }
+  claim every license in @rows {
+    every listing in document.listings { listing.package != license.package or result.has(license) }
+  }
+
+  var found = List<Int>()
+  for done, listing in document.listings {
+    invariant every at in found { 0 <= at < @rows.size }
+    invariant every at, license in @rows {
+      every seen in document.listings[..done] { seen.package != license.package or found.has(at) }
+    }
+
+    if @positions.get(listing.package) is some(own) { found.extend(own) }
+  }
+
+  if found.is_empty() { return [] }
+
+  // A package may have had the document more than once.
+  found.sort()
+  found.dedup()
+  List<read License>.filled_by(found.size, at => @rows[found[at]])
 }
 
 // Returns whether the license is in force on that day, for a package that then has the document.
@@ -61,10 +108,10 @@ pub fn License.allows(self, document: Document, edition: Edition, today: Date) -
   @covers(document, today) or (@terms is :lasting and @covers(document, edition.published))
 }
 
-pub fn is_allowed(licenses: [License], document: Document, edition: Edition, today: Date) -> Bool {
-  claim result == any license in licenses { gives_right(license, document, edition, today) }
+pub fn is_allowed(licenses: Licenses, document: Document, edition: Edition, today: Date) -> Bool {
+  claim result == any license in licenses.rows { gives_right(license, document, edition, today) }
 
-  licenses.any(license => license.allows(document, edition, today))
+  licenses.rows.any(license => license.allows(document, edition, today))
 }
 
 pub fn pins_for(pins: Pins, document: Str) -> List<Pin> { pins.get(document) else [] }
@@ -78,25 +125,9 @@ pub fn pin_in_force(pins: [Pin], today: Date) -> Pin? {
   pins.first_where(pin => pin.period.has(today))
 }
 
-pub fn packages_of(licenses: [License]) -> Set<Text> {
-  claim has_packages_of(result, licenses)
-
-  Set.of(licenses.map(license => license.package))
-}
-
-pub spec fn has_packages_of(packages: Set<Text>, licenses: [License]) -> Bool {
-  every license in licenses { packages.has(license.package) }
-}
-
-// A customer has no right to a document that was never in one of their packages. That rules out
-// most of a large catalog, in a time that doesn't grow with their renewals.
-pub fn Document.is_listed_in_any(self, packages: Set<Text>) -> Bool {
-  @listings.any(listing => packages.has(listing.package))
-}
-
 // Returns the edition that a customer with these licenses, and these pins for the document, should
 // hold. A pin only picks among the editions that the licenses allow.
-pub fn due_edition(licenses: [License], pins: [Pin], document: Document, today: Date) -> Edition? {
+pub fn due_edition(licenses: Licenses, pins: [Pin], document: Document, today: Date) -> Edition? {
   // A pin that's in force gives its edition, if a license allows that.
   claim if never_overlap(pins) {
     every pin in pins {
@@ -117,12 +148,12 @@ pub fn due_edition(licenses: [License], pins: [Pin], document: Document, today: 
     document.editions.has(chosen)
       and not chosen.is_withdrawn
       and chosen.published <= today
-      and any license in licenses { gives_right(license, document, chosen, today) }
+      and any license in licenses.rows { gives_right(license, document, chosen, today) }
   }
 
   // Nor does a pin ever cost a customer the document.
   claim every edition in document.editions {
-    every license in licenses {
+    every license in licenses.rows {
       if gives_right(license, document, edition, today) { result is not none }
     }
   }
@@ -139,16 +170,16 @@ pub fn due_edition(licenses: [License], pins: [Pin], document: Document, today: 
 }
 
 // Returns the newest edition that a customer with these licenses may hold, if there is one.
-pub fn newest_allowed(licenses: [License], document: Document, today: Date) -> Edition? {
+pub fn newest_allowed(licenses: Licenses, document: Document, today: Date) -> Edition? {
   // It's one of the document's editions, and a license allows it.
   claim if result is some(chosen) {
     document.editions.has(chosen)
-      and any license in licenses { gives_right(license, document, chosen, today) }
+      and any license in licenses.rows { gives_right(license, document, chosen, today) }
   }
 
   // No license allows a newer one, and it's none only if no license allows any.
   claim every edition in document.editions {
-    every license in licenses {
+    every license in licenses.rows {
       if gives_right(license, document, edition, today) {
         result is some(chosen) and chosen.number >= edition.number
       }
@@ -158,11 +189,23 @@ pub fn newest_allowed(licenses: [License], document: Document, today: Date) -> E
   // Whatever the licenses say, nobody gets an edition that's withdrawn or not out yet.
   claim if result is some(chosen) { not chosen.is_withdrawn and chosen.published <= today }
 
+  own = licenses.for_document(document)
+  prove every license in licenses.rows {
+    own.has(license) or every day: Date { not is_paid_for(document, license, day) }
+  }
+
   // Rows are usually in the order of time, and then the first edition that's allowed rules out the
   // rest.
   var newest: Edition? = none
-  for license in reverse licenses {
-    if not document.is_listed_in(license.package) { continue }
+  for at, license in reverse own {
+    invariant every tried in own[at..] {
+      every edition in document.editions {
+        if gives_right(tried, document, edition, today) {
+          newest is some(best) and best.number >= edition.number
+        }
+      }
+    }
+
     for edition in reverse document.editions {
       if newest is some(best) and best.number >= edition.number { continue }
       if license.allows(document, edition, today) { newest = edition }
@@ -200,39 +243,39 @@ spec fn gives_right(license: License, document: Document, edition: Edition, toda
 }
 
 pub spec fn allows_number(
-  licenses: [License],
+  licenses: Licenses,
   document: Document,
   number: Int,
   today: Date,
 ) -> Bool {
   any edition in document.editions {
     edition.number == number
-      and any license in licenses { gives_right(license, document, edition, today) }
+      and any license in licenses.rows { gives_right(license, document, edition, today) }
   }
 }
 
 // Whatever becomes of a customer's other licenses, they hold at least what this one alone gives.
 pub proof fn other_licenses_take_nothing_away(
-  licenses: [License],
+  licenses: Licenses,
   license: License,
   document: Document,
   today: Date,
 ) {
-  require licenses.has(license)
-  claim if newest_allowed([license], document, today) is some(alone) {
+  require licenses.rows.has(license)
+  claim if newest_allowed(Licenses([license]), document, today) is some(alone) {
     newest_allowed(licenses, document, today) is some(held) and held.number >= alone.number
   }
 }
 
 // An edition that came out under a lasting license is never lost, unless it's withdrawn.
 pub proof fn a_lasting_right_never_runs_out(
-  licenses: [License],
+  licenses: Licenses,
   license: License,
   document: Document,
   edition: Edition,
   later: Date,
 ) {
-  require licenses.has(license), license.terms == :lasting
+  require licenses.rows.has(license), license.terms == :lasting
   require document.editions.has(edition), not edition.is_withdrawn
   require is_paid_for(document, license, edition.published), edition.published <= later
   claim newest_allowed(licenses, document, later) is some(held) and held.number >= edition.number
@@ -240,13 +283,13 @@ pub proof fn a_lasting_right_never_runs_out(
 
 // Once every license has ended, nothing is held but what came out during a lasting one.
 pub proof fn a_lapsed_customer_gets_nothing_unpaid(
-  licenses: [License],
+  licenses: Licenses,
   document: Document,
   today: Date,
 ) {
-  require every license in licenses { license.period.last is some(last) and last < today }
+  require every license in licenses.rows { license.period.last is some(last) and last < today }
   claim if newest_allowed(licenses, document, today) is some(held) {
-    any license in licenses {
+    any license in licenses.rows {
       license.terms == :lasting and is_during(held.published, license.period)
     }
   }

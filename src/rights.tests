@@ -1,7 +1,7 @@
 import ./samples { commentary, day, license, period, pin }
 
 fn held(licenses: [License], today: Str, document: Document = commentary()) -> Int? {
-  newest_allowed(licenses, document, day(today))?.number
+  newest_allowed(Licenses(licenses), document, day(today))?.number
 }
 
 test "a license is in force from its first day through its last" {
@@ -49,9 +49,23 @@ test "a document is covered only while it's in the package" {
     is none
 }
 
+test "a document's licenses are those of its packages, once each and in their rows' order" {
+  licenses = Licenses([
+    license("A", "Trade", "2021-01-01", "", :lasting),
+    license("B", "Family", "2021-01-01", "", :lasting),
+    license("C", "Tax", "2021-01-01", "", :lasting),
+    license("D", "Trade", "2022-01-01", "", :lasting),
+  ])
+
+  var document = commentary()
+  document.listings.push(Listing { package: "Tax", period: period("", "2020-12-31") })
+  expect licenses.for_document(document).map(found => found.id).join("") == "ACD"
+  expect licenses.for_document(Document {}).is_empty()
+}
+
 fn due(pins: [Pin], today: Str, document: Document = commentary()) -> Int? {
   licenses = [license("A", "Tax", "2022-01-01", "2023-12-31", :lasting)]
-  due_edition(licenses, pins, document, day(today))?.number
+  due_edition(Licenses(licenses), pins, document, day(today))?.number
 }
 
 test "a pin is in force from its first day through its last, in whatever order pins are listed" {

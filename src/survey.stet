@@ -10,7 +10,7 @@ import ./failures { ignore_lost, ignore_lost_or_shut_off, is_fault }
 import ./ledger { Ledger }
 import ./plan { Adoption, Change, Fingerprint, Found, Holding, Problem, Step }
 import ./reasons
-import ./rights { Document, Edition, License, Pins }
+import ./rights { Document, Edition, Licenses, Pins }
 import ./tree_index { TreeIndex }
 
 pub data Proposal {
@@ -23,7 +23,7 @@ pub data Proposal {
 pub data Survey {
   tree: read io.Folder?,
   ledger: read Ledger,
-  licenses: [License],
+  licenses: read Licenses,
   pins: read Pins,
   today: Date,
 }
@@ -60,7 +60,6 @@ pub fn Survey.propose(self, catalog: Catalog, edit library: Library) -> Proposal
 
   delivered = @paths_by_document(catalog)
   names = delivered.keys().sorted()
-  packages = rights.packages_of(@licenses)
   var proposal = Proposal {}, index = TreeIndex.new()
   for at, name in names {
     invariant sends_what_is_due(proposal.changes, @licenses, @pins, catalog, @today, library.known)
@@ -96,14 +95,7 @@ pub fn Survey.propose(self, catalog: Catalog, edit library: Library) -> Proposal
     document = catalog.documents.get(name) else Document {}
 
     // Trouble with one document mustn't hold up another's withdrawal.
-    part = @propose_document(
-      name,
-      document,
-      delivered[name],
-      packages,
-      edit library,
-      edit index,
-    ) catch e {
+    part = @propose_document(name, document, delivered[name], edit library, edit index) catch e {
       // A fault mustn't cost the customer a document that the next run could have rolled back.
       changes = if is_fault(e) { [] } else { @take_back(name, document, delivered[name]) }
       Proposal { changes, problems: [not_checked(name, e)] }
@@ -145,11 +137,9 @@ fn Survey.propose_document(
   name: Str,
   document: Document,
   delivered_paths: [Text],
-  packages: Set<Text>,
   edit library: Library,
   edit index: TreeIndex,
 ) -> Proposal {
-  proved require rights.has_packages_of(packages, @licenses)
   spec due = @due_edition(name, document)
   claim library.still_knows(old library.known)
   claim if succeeds {
@@ -179,7 +169,7 @@ fn Survey.propose_document(
   // Comparing the customer's files with the editions holds up no change.
   claim if fails { Survey.changes_for never called }
 
-  edition = if document.is_listed_in_any(packages) { @due_edition(name, document) } else { none }
+  edition = @due_edition(name, document)
   if edition is none and delivered_paths.is_empty() {
     tree = @tree else return Proposal {}
     if index.lacks(tree, name) { return Proposal {} }

@@ -12,7 +12,7 @@ spec fn is_chosen(holding: Holding, edition: Edition?, known: Map<Text, Fingerpr
 // file.
 spec fn is_due(
   holding: Holding,
-  licenses: [License],
+  licenses: Licenses,
   pins: Pins,
   catalog: Catalog,
   today: Date,
@@ -24,14 +24,14 @@ spec fn is_due(
 }
 
 // Whether some license allows this edition of its document, be it the newest or not.
-spec fn may_stay(holding: Holding, licenses: [License], catalog: Catalog, today: Date) -> Bool {
+spec fn may_stay(holding: Holding, licenses: Licenses, catalog: Catalog, today: Date) -> Bool {
   catalog.documents.get(holding.document) is some(document)
     and rights.allows_number(licenses, document, holding.edition, today)
 }
 
 pub spec fn sends_what_is_due(
   changes: [Change],
-  licenses: [License],
+  licenses: Licenses,
   pins: Pins,
   catalog: Catalog,
   today: Date,
