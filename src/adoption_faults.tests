@@ -7,10 +7,10 @@ import server/scenarios {
   check_concurrent, main_host, power_loss, read_file, remove_file, run_command, write_file,
 }
 import ./ledger { Ledger }
+import ./pausing { kill_anywhere, kill_at, pause_anywhere }
 import ./publisher { files_in }
 import ./scenes { adopted, deliver_on, lapse, times_stated, tree, with_tool }
 
-const max_operations = 200
 const ledger_path = "out/acme/ledger.json"
 const adopt = "adopt catalog out --on 2023-06-01"
 const copies: List<Text> = ["tax/vat.txt=vat-3", "trade/duty.txt=duty-1"]
@@ -52,19 +52,11 @@ fn expect_stated(times: Int) {
   expect numbers == List.filled_by(numbers.size, at => at + 1)
 }
 
-// Returns false if the run ended first.
-fn kill_adopt(operation: Int) -> Bool {
-  (_, killed) =
-    sim.pause_at_file_operation(operation, 1m, () => run_command(adopt), run => sim.kill(run))
-  if operation == max_operations { expect killed is none }  // So no operation was left out.
-  killed is not none
-}
-
 test "wherever adopt is killed, it adopts all or none, and the next run states them"
     with scenarios {
   set_time_limit(120s)
   with_copies(each(Past.all), () => {
-    if not kill_adopt(each(1..=max_operations)) { return }
+    if not kill_anywhere(adopt) { return }
     (has_vat, has_duty) = are_adopted()
     expect has_vat == has_duty and tree() == copies
 
@@ -87,7 +79,7 @@ test "wherever adopt is killed, restoring its ledger after a delivery states eac
     with scenarios {
   set_time_limit(120s)
   with_copies(:never_served, () => {
-    if not kill_adopt(each(1..=max_operations)) { return }
+    if not kill_anywhere(adopt) { return }
     backup = read_file(ledger_path) else return
     if each(true, false) { remove_file(ledger_path) }
 
@@ -132,7 +124,7 @@ test "whatever fails as an owed statement is saved, it's saved once" with scenar
     var operation = 0
     while read_file(ledger_path) is none {
       operation += 1
-      expect kill_adopt(operation)
+      expect kill_at(operation, adopt)
     }
 
     expect files_in("out/acme/statements").is_empty()
@@ -165,18 +157,11 @@ test "adopt and another run at once act as if one came after the other" with sce
 // Runs `adopt`, and calls `meddle` with the deliveries partway. Returns the tree as that left it,
 // or none if the run ended first.
 fn during_adopt(meddle: concurrent fn(io.Folder) fails io.Error) -> List<Text>? {
-  operation = each(1..=max_operations)
-  (result, left) = sim.pause_at_file_operation(
-    operation,
-    1m,
-    () => run_command(adopt),
-    _ => {
-      main_host().run_function(() => meddle(io.Folder.open_to_edit("out")))
-      tree()
-    },
-  )
+  (result, left) = pause_anywhere(adopt, () => {
+    main_host().run_function(() => meddle(io.Folder.open_to_edit("out")))
+    tree()
+  })
 
-  if operation == max_operations { expect left is none }  // So no operation was left out.
   expect result.exit_code == 0
   left
 }

@@ -6,11 +6,12 @@ import sha256
 import sim
 import server/scenarios { CommandResult, main_host, power_loss, read_file, run_command, write_file }
 import ./ledger { Ledger, Run }
+import ./pausing { kill_anywhere, pause_anywhere }
 import ./plan { Change, Fingerprint, Holding, Step }
 import ./publisher { add_row, files_in, withdraw }
 import ./replay { expect_true_statements }
 import ./samples { day }
-import ./scenes { deliver_on, kill_run, with_tool }
+import ./scenes { deliver_on, with_tool }
 
 const customers: List<Text> = ["acme", "baker"]
 const deliver = "deliver catalog out --on 2023-06-02"
@@ -111,7 +112,7 @@ test "wherever a run is killed on a tight disk, the next rolls everyone back" wi
   set_time_limit(120s)
   crowd.arise(() => {
     set_free_bytes(130_000)
-    if not kill_run(deliver) { return }
+    if not kill_anywhere(deliver) { return }
     crowd.expect_tidy_end(run_command(deliver))
     for customer in customers { expect has(customer, "tax/vat.txt=vat-2") }
   })
@@ -120,10 +121,7 @@ test "wherever a run is killed on a tight disk, the next rolls everyone back" wi
 test "whenever something else fills the disk, the statements stay true" with scenarios {
   set_time_limit(120s)
   crowd.arise(() => {
-    operation = each(1..=600)
-    (_, filled) =
-      sim.pause_at_file_operation(operation, 1m, () => run_command(deliver), _ => set_free_bytes(0))
-    if operation == 600 { expect filled is none }  // So no operation was left out.
+    (_, filled) = pause_anywhere(deliver, () => set_free_bytes(0))
     if filled is none { return }
 
     // If the new documents are in work/, the room that they take is enough to go on.

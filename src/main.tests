@@ -4,6 +4,7 @@ import server/scenarios {
   check_concurrent, power_loss, CommandResult, main_host, move_clock, start_command, wait,
   read_file, remove_file, run_command, write_file,
 }
+import ./pausing { pause_anywhere }
 import ./samples { day }
 import ./publisher { add_row, files_in, withdraw }
 import ./scenes {
@@ -330,21 +331,11 @@ test "a full disk leaves the tree as it was, and no space taken" with scenarios 
   })
 }
 
-const max_operations = 400
-
 test "a note that's saved at any point in a run is kept" with scenarios {
   set_time_limit(120s)
   before_lapse(() => {
     path = each("tax/vat.txt", "trade/duty.txt", "wills/trusts.txt")
-    operation = each(1..=max_operations)
-    (_, saved) = sim.pause_at_file_operation(
-      operation,
-      1m,
-      () => run_command(lapse),
-      _ => write_file("out/acme/tree/{path}", "notes"),
-    )
-
-    if operation == max_operations { expect saved is none }  // So no operation was left out.
+    (_, saved) = pause_anywhere(lapse, () => write_file("out/acme/tree/{path}", "notes"))
     if saved is none { return }
     expect read_file("out/acme/tree/{path}") == "notes"
 

@@ -3,10 +3,10 @@ import file_details
 import io
 import sim
 import server/scenarios { CommandResult, main_host, read_file, run_command, write_file }
+import ./pausing { pause_anywhere }
 import ./publisher { add_row, files_in }
 import ./scenes { before_lapse, inode_of, lapse, times_stated, tree }
 
-const max_operations = 400
 const documents: List<Text> = ["tax/vat.txt", "trade/duty.txt", "wills/trusts.txt"]
 const folders: List<Text> = ["tax", "trade", "wills"]
 
@@ -19,19 +19,12 @@ data Meddled { result: CommandResult, seen: List<Text> }
 
 // Runs `lapse`, and calls `meddle` with the tree partway. Returns none if the run ended first.
 fn during_lapse(meddle: concurrent fn(io.Folder) fails io.Error) -> Meddled? {
-  operation = each(1..=max_operations)
-  (result, seen) = sim.pause_at_file_operation(
-    operation,
-    1m,
-    () => run_command(lapse),
-    _ => {
-      files = tree()
-      in_tree(meddle)
-      files
-    },
-  )
+  (result, seen) = pause_anywhere(lapse, () => {
+    files = tree()
+    in_tree(meddle)
+    files
+  })
 
-  if operation == max_operations { expect seen is none }  // So no operation was left out.
   expect_true_blame(result.stdout)
   Meddled { result, seen: try seen }
 }
@@ -233,6 +226,6 @@ test "a file that's made huge at any point isn't read to its end" with scenarios
   before_lapse(() => {
     start = sim.file_operations()
     _ = during_lapse(top => top.open_to_write("tax/vat.txt").resize(40_000_000)) else return
-    expect sim.file_operations() - start < max_operations
+    expect sim.file_operations() - start < 400
   })
 }

@@ -1,7 +1,8 @@
 // A customer with no row in licenses.csv has probably lost their rows by mistake.
 import server/scenarios { CommandResult, run_command, write_file }
+import ./pausing { kill_anywhere }
 import ./publisher { files_in }
-import ./scenes { before_lapse, kill_lapse, lapse, no_row, times_stated, tree, with_owners_example }
+import ./scenes { before_lapse, lapse, no_row, times_stated, tree, with_owners_example }
 
 test "a customer with no row is skipped until they're named" with scenarios {
   with_owners_example(() => {
@@ -61,7 +62,7 @@ test "a killed run is settled for a customer who has since lost their rows, and 
     with scenarios {
   set_time_limit(120s)
   before_lapse(() => {
-    if not kill_lapse() { return }
+    if not kill_anywhere(lapse) { return }
     before = tree()
     write_file("catalog/licenses.csv", "license,customer,package,start,end,terms\n")
     result = run_command(lapse)

@@ -3,8 +3,9 @@ import file_details
 import io
 import sim
 import server/scenarios { CommandResult, main_host, run_command, write_file }
+import ./pausing { kill_anywhere, pause_anywhere }
 import ./publisher { files_in, withdraw }
-import ./scenes { before_lapse, kill_lapse, lapse, times_stated, tree }
+import ./scenes { before_lapse, lapse, times_stated, tree }
 
 const root = 0
 const publisher_user = 1000
@@ -71,18 +72,11 @@ test "whenever a file gets another owner, it's only deleted if it was last found
   set_time_limit(120s)
   as_publisher(() => {
     (path, text) = each(("tax/vat.txt", "vat-3"), ("trade/duty.txt", "duty-1"))
-    operation = each(1..=400)
-    (result, was_there) = sim.pause_at_file_operation(
-      operation,
-      1m,
-      () => run_command(lapse),
-      _ => {
-        give("acme/tree/{path}", customer_user)
-        tree().has("{path}={text}")
-      },
-    )
+    (result, was_there) = pause_anywhere(lapse, () => {
+      give("acme/tree/{path}", customer_user)
+      tree().has("{path}={text}")
+    })
 
-    if operation == 400 { expect was_there is none }  // So no operation was left out.
     if was_there != true { return }
     for run in [result, run_command(lapse)] {
       expect run.exit_code == 1 and (run.stdout + run.stderr).contains(advice)
@@ -103,7 +97,7 @@ test "wherever root's run is killed, another user's deletes no file that may be 
   as_publisher(() => {
     for path in ["tax/vat.txt", "trade/duty.txt"] { give("acme/tree/{path}", customer_user) }
     become(root)
-    if not kill_lapse() or files_in("out/acme/statements").size > 1 { return }
+    if not kill_anywhere(lapse) or files_in("out/acme/statements").size > 1 { return }
 
     become(publisher_user)
     before = tree()

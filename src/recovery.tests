@@ -3,11 +3,10 @@ import io
 import json
 import server/scenarios { main_host, power_loss, read_file, remove_file, run_command, write_file }
 import ./ledger { Ledger, Run }
+import ./pausing { kill_anywhere }
 import ./publisher { add_row, files_in, withdraw }
 import ./samples { day }
-import ./scenes {
-  before_lapse, cut_short_with_notes_in_slots, kill_lapse, lapse, times_stated, tree,
-}
+import ./scenes { before_lapse, cut_short_with_notes_in_slots, lapse, times_stated, tree }
 
 const ledger_path = "out/acme/ledger.json"
 
@@ -41,7 +40,7 @@ test "notes that were taken out are kept, whatever becomes of the ledger" with s
   set_time_limit(120s)
   before_lapse(() => {
     backup = read_file(ledger_path) else panic("it's saved")
-    if not kill_lapse() or not write_in_taken_file(each("vat-3", "duty-1")) { return }
+    if not kill_anywhere(lapse) or not write_in_taken_file(each("vat-3", "duty-1")) { return }
     fate = each(LedgerFate.all)
     fate.befall(backup)
 
@@ -67,7 +66,7 @@ test "the new name of notes that were put back is stated, wherever that run is k
   before_lapse(() => {
     cut_short_with_notes_in_slots()
     write_file("out/acme/tree/tax/vat.txt", "newer notes")
-    if not kill_lapse() { return }
+    if not kill_anywhere(lapse) { return }
 
     _ = run_command(lapse)
     expect read_file("out/acme/tree/tax/vat.yours-1.txt") == "vat notes"
@@ -104,7 +103,7 @@ fn has_folder(path: Str) -> Bool {
 test "a killed run leaves no folder for a document that never arrives" with scenarios {
   set_time_limit(120s)
   before_lapse(() => {
-    if not kill_lapse() { return }
+    if not kill_anywhere(lapse) { return }
     withdraw("trusts-1")
     expect run_command(lapse).exit_code == 0
     expect not has_folder("wills")

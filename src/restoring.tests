@@ -1,11 +1,9 @@
 // After a kill, a person restores a ledger or empties work/. The statements still have to be true.
 import server/scenarios { CommandResult, read_file, remove_file, run_command, write_file }
+import ./pausing { kill_anywhere }
 import ./publisher { add_row, files_in, withdraw }
 import ./replay { expect_true_statements }
-import ./scenes {
-  before_lapse, deliver_on, inode_of, kill_lapse, kill_run, lapse, times_stated,
-  with_owners_example,
-}
+import ./scenes { before_lapse, deliver_on, inode_of, lapse, times_stated, with_owners_example }
 
 test "a killed run in a restored ledger gets no statement after later ones" with scenarios {
   with_owners_example(() => {
@@ -80,7 +78,7 @@ test "an update to the same bytes isn't stated if the run was killed before it" 
     add_row("editions.csv", "trade/duty.txt,2,2023-07-01,valid,duty-2")
     write_file("catalog/duty-2", "duty-1")
     first_inode = inode_of("trade/duty.txt")
-    if not kill_run("deliver catalog out --on 2023-07-01") { return }
+    if not kill_anywhere("deliver catalog out --on 2023-07-01") { return }
     was_updated = inode_of("trade/duty.txt") != first_inode
 
     has_notes = each(true, false)
@@ -103,7 +101,7 @@ test "wherever a run is killed, restoring its ledger after the next leaves the s
     with scenarios {
   set_time_limit(120s)
   before_lapse(() => {
-    if not kill_lapse() { return }
+    if not kill_anywhere(lapse) { return }
     backup = back_up()
 
     // The next run makes the same changes, or other ones that day, or later ones, or undoes them.
@@ -124,7 +122,7 @@ test "a ledger whose run has been overtaken is planned for like any other" with 
   set_time_limit(120s)
   before_lapse(() => {
     older = back_up()
-    if not kill_lapse() or files_in("out/acme/statements").size > 1 { return }
+    if not kill_anywhere(lapse) or files_in("out/acme/statements").size > 1 { return }
     backup = back_up()
     for date in ["2024-01-02", "2023-06-01"] { expect deliver_on(date).exit_code == 0 }
 
@@ -139,7 +137,7 @@ test "a ledger whose run has been overtaken is planned for like any other" with 
 test "wherever a run is killed, emptying work/ leaves the statements true" with scenarios {
   set_time_limit(120s)
   before_lapse(() => {
-    if not kill_lapse() { return }
+    if not kill_anywhere(lapse) { return }
     empty_work()
     if each(true, false) { withdraw("trusts-1") }
     expect deliver_on("2024-01-02").exit_code == 0
@@ -152,7 +150,7 @@ test "wherever a run is killed, its changes are stated though an older ledger is
   set_time_limit(120s)
   before_lapse(() => {
     older = back_up()
-    if not kill_lapse() { return }
+    if not kill_anywhere(lapse) { return }
     if each(true, false) { write_file(ledger_path, older) } else { remove_file(ledger_path) }
     for _ in 0..2 {
       _ = run_command(lapse)

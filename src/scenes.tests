@@ -88,19 +88,6 @@ pub fn before_lapse(scene: fn()) {
   })
 }
 
-const max_operations = 600
-
-// Kills the command before each of its file operations in turn. Returns false if it ended first.
-pub fn kill_run(command: Str) -> Bool {
-  operation = each(1..=max_operations)
-  (_, killed) =
-    sim.pause_at_file_operation(operation, 1m, () => run_command(command), run => sim.kill(run))
-  if operation == max_operations { expect killed is none }  // So no operation was left out.
-  killed is not none
-}
-
-pub fn kill_lapse() -> Bool { kill_run(lapse) }
-
 // Leaves things as if a run was killed just after it took out files that the customer had saved.
 pub fn cut_short_with_notes_in_slots() {
   var records =

@@ -4,10 +4,9 @@ import sim
 import server/scenarios {
   CommandResult, main_host, read_file, remove_file, run_command, write_file,
 }
+import ./pausing { pause_anywhere }
 import ./publisher { Loss, add_row, withdraw }
 import ./scenes { deliver_on, set_mode, tree, with_tool }
-
-const max_operations = 100
 
 const withdrawn_copy = """
   tax/vat.txt: NEEDS ATTENTION
@@ -209,17 +208,12 @@ test "documents that a customer has no license for and no file of cost no look e
 test "a copy that's made huge at any point isn't read to its end" with scenarios {
   with_unlicensed_copy(() => {
     start = sim.file_operations()
-    operation = each(1..=max_operations)
-    (_, grown) = sim.pause_at_file_operation(
-      operation,
-      1m,
-      () => deliver_on("2022-06-01"),
-      _ => main_host().run_function(() => {
+    _ = pause_anywhere("deliver catalog out --on 2022-06-01", () => {
+      main_host().run_function(() => {
         io.open_to_write("out/acme/tree/wills/trusts.txt").resize(40_000_000)
-      }),
-    )
+      })
+    })
 
-    if operation == max_operations { expect grown is none }  // So no operation was left out.
-    expect sim.file_operations() - start < max_operations
+    expect sim.file_operations() - start < 100
   })
 }
