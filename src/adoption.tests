@@ -1,16 +1,12 @@
 // What `adopt` saves and says, and what deliveries then do with its files.
-import server/scenarios {
-  CommandResult, main_host, read_file, remove_file, run_command, write_file,
-}
+import server/scenarios { CommandResult, remove_file, run_command, write_file }
 import ./publisher { add_row, files_in }
 import ./scenes {
-  adopted, before_lapse, cut_short_with_notes_in_slots, deliver_on, lapse, no_row, set_mode, tree,
-  with_tool,
+  adopted, back_up_ledger, before_lapse, cut_short_with_notes_in_slots, deliver_on, has_folder,
+  lapse, ledger_path, no_row, set_mode, tree, with_tool,
 }
 
 fn adopt_on(date: Str) -> CommandResult { run_command("adopt catalog out --on {date}") }
-
-fn has_folder(path: Str) -> Bool { main_host().edit_disk(disk => disk.is_folder("out/{path}")) }
 
 test "an adopted file is kept, updated, rolled back and removed, and a spare one dropped"
     with scenarios {
@@ -108,14 +104,10 @@ test "after a delivery that was cut short, the customer is skipped until it's se
 
 test "a customer whose work folder may hold notes is skipped" with scenarios {
   before_lapse(() => {
-    backup = read_file("out/acme/ledger.json") else panic("it's saved")
+    backup = back_up_ledger()
     cut_short_with_notes_in_slots()
     write_file("out/acme/work/run-1", "")
-    if each(true, false) {
-      remove_file("out/acme/ledger.json")
-    } else {
-      write_file("out/acme/ledger.json", backup)
-    }
+    if each(true, false) { remove_file(ledger_path) } else { write_file(ledger_path, backup) }
 
     before = files_in("out")
     result = run_command(each("adopt catalog out", "plan catalog out --adopt"))

@@ -9,9 +9,10 @@ import server/scenarios {
 import ./ledger { Ledger }
 import ./pausing { kill_anywhere, kill_at, pause_anywhere }
 import ./publisher { files_in }
-import ./scenes { adopted, deliver_on, lapse, times_stated, tree, with_tool }
+import ./scenes {
+  adopted, back_up_ledger, deliver_on, lapse, ledger_path, times_stated, tree, with_tool,
+}
 
-const ledger_path = "out/acme/ledger.json"
 const adopt = "adopt catalog out --on 2023-06-01"
 const copies: List<Text> = ["tax/vat.txt=vat-3", "trade/duty.txt=duty-1"]
 
@@ -25,7 +26,7 @@ fn with_copies(past: Past, scene: fn()) {
       write_file("out/acme/tree/trade/duty.txt", "duty-1")
     } else {
       expect deliver_on("2022-06-01").exit_code == 0
-      backup = read_file(ledger_path) else panic("it's saved")
+      backup = back_up_ledger()
       expect deliver_on("2023-06-01").exit_code == 0
 
       // Those were long ago, so no power cut brings back the slots that they cleared.
@@ -45,7 +46,7 @@ fn are_adopted() -> (Bool, Bool) {
   (recorded_edition("tax/vat.txt") == 3, recorded_edition("trade/duty.txt") == 1)
 }
 
-fn expect_stated(times: Int) {
+fn expect_adoptions_stated(times: Int) {
   expect times_stated(adopted("tax/vat.txt", 3)) == times
   expect times_stated(adopted("trade/duty.txt", 1)) == times
   numbers = files_in("out/acme/statements").filter_map(file => file.cut('-').0.to_int())
@@ -62,14 +63,14 @@ test "wherever adopt is killed, it adopts all or none, and the next run states t
 
     if each(true, false) {
       expect run_command("adopt catalog out --on 2023-06-02").exit_code == 0
-      expect_stated(1)
+      expect_adoptions_stated(1)
       expect times_stated("for acme, 2023-06-02") == if has_vat { 0 } else { 1 }
     } else {
       before = files_in("out")
       expect run_command("plan catalog out --on 2023-06-02").stdout.is_empty() == has_vat
       expect files_in("out") == before
       expect run_command(lapse).stderr == ""
-      expect_stated(if has_vat { 1 } else { 0 })
+      expect_adoptions_stated(if has_vat { 1 } else { 0 })
       expect (tree() == ["tax/vat.txt=vat-2"]) == has_vat
     }
   })
@@ -94,7 +95,7 @@ test "wherever adopt is killed, restoring its ledger after a delivery states eac
     for _ in 0..2 {
       write_file(ledger_path, backup)
       expect deliver_on(date).exit_code == 0
-      expect_stated(1)
+      expect_adoptions_stated(1)
     }
   })
 }
@@ -105,14 +106,14 @@ test "whatever fails, the tree stays as it is and each adoption is stated once" 
     first = simulate(() => run_command(adopt))
     power_loss()
     expect tree() == copies
-    if first.exit_code == 0 { expect_stated(1) }
+    if first.exit_code == 0 { expect_adoptions_stated(1) }
 
     // Only a document that's reported is left out from the others.
     (has_vat, has_duty) = are_adopted()
     if has_vat != has_duty { expect first.exit_code != 0 }
     expect run_command(adopt).exit_code == 0
     power_loss()
-    expect_stated(1)
+    expect_adoptions_stated(1)
     expect are_adopted() == (true, true) and tree() == copies
   })
 }
@@ -134,7 +135,7 @@ test "whatever fails as an owed statement is saved, it's saved once" with scenar
 
     // On another day, a second statement of the same files would get a name of its own.
     expect run_command("adopt catalog out --on 2023-06-02").exit_code == 0
-    expect_stated(1)
+    expect_adoptions_stated(1)
   })
 }
 

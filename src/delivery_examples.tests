@@ -1,7 +1,7 @@
 // Worked examples of the reasons that are given, and of what a cut run leaves, word for word.
 import server/scenarios { CommandResult, read_file, run_command, write_file }
 import ./publisher { files_in }
-import ./scenes { with_tool }
+import ./scenes { ledger_path, with_tool }
 
 test "rights names the first row's license across packages, and passes over idle pins"
     with scenarios {
@@ -225,7 +225,7 @@ fn after_first_statement(scene: fn()) {
 test "an edition that isn't out yet is rolled back, and a deleted one comes again" with scenarios {
   after_first_statement(() => {
     write_file(
-      "out/acme/ledger.json",
+      ledger_path,
       `{"files":{"tax/vat.txt":{"document":"tax/vat.txt","edition":3,"contents":{"size":10,"sha256":"9abd4ffb2c89ca71eec5c13be3949a3cc64e39cfe0e415972ee751355aeab404"}},"trade/duty.txt":{"document":"trade/duty.txt","edition":1,"contents":{"size":9,"sha256":"1571ab867246fad3258cd260d45ef77ab73de5d63f91ea0dd0d78d0c2bd5b924"}}},"statement_count":1}`,
     )
     write_file("out/acme/tree/tax/vat.txt", "vat three\n")
@@ -264,7 +264,7 @@ test "a cut run holds up a plan, and the next delivery puts back the notes that 
     with scenarios {
   after_cut_run(() => {
     write_file(
-      "out/acme/ledger.json",
+      ledger_path,
       `{"files":{"tax/vat.txt":{"document":"tax/vat.txt","edition":3,"contents":{"size":10,"sha256":"9abd4ffb2c89ca71eec5c13be3949a3cc64e39cfe0e415972ee751355aeab404"}},"trade/duty.txt":{"document":"trade/duty.txt","edition":1,"contents":{"size":9,"sha256":"1571ab867246fad3258cd260d45ef77ab73de5d63f91ea0dd0d78d0c2bd5b924"}}},"statement_count":1,"unsettled":{"date":"2027-01-01","changes":[{"path":"tax/vat.txt","step":{"replace":[{"document":"tax/vat.txt","edition":3,"contents":{"size":10,"sha256":"9abd4ffb2c89ca71eec5c13be3949a3cc64e39cfe0e415972ee751355aeab404"}},{"document":"tax/vat.txt","edition":2,"contents":{"size":8,"sha256":"e3f38806089a33597e5dc584c6d28fcf639d8c8b9d0d8de35a49a076143facbd"}}]},"reasons":["Edition 3, of 2026-03-01, is no longer allowed: license L-1 (Tax) ended on 2025-12-31, and keeps only what was published under it; license L-2 (Trade) ended on 2026-12-31, and gives no lasting right.","Edition 2 is the newest that you may keep: it was published on 2025-03-01, under your lasting license L-1 (Tax)."]},{"path":"trade/duty.txt","step":{"remove":{"document":"trade/duty.txt","edition":1,"contents":{"size":9,"sha256":"1571ab867246fad3258cd260d45ef77ab73de5d63f91ea0dd0d78d0c2bd5b924"}}},"reasons":["Edition 1, of 2024-09-01, is no longer allowed: license L-2 (Trade) ended on 2026-12-31, and gives no lasting right."]}],"id":"249df392591ec6d3","new_names":{},"new_folders":[],"new_inodes":{}}}`,
     )
     write_file(

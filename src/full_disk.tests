@@ -1,17 +1,15 @@
 // An edition that two customers hold is withdrawn as new documents come, and the disk is nearly
 // full.
-import codec
 import json
-import sha256
 import sim
-import server/scenarios { CommandResult, main_host, power_loss, read_file, run_command, write_file }
+import server/scenarios { CommandResult, power_loss, run_command, write_file }
 import ./ledger { Ledger, Run }
 import ./pausing { kill_anywhere, pause_anywhere }
-import ./plan { Change, Fingerprint, Holding, Step }
+import ./plan { Change, Holding, Step }
 import ./publisher { add_row, files_in, withdraw }
 import ./replay { expect_true_statements }
-import ./samples { day }
-import ./scenes { deliver_on, with_tool }
+import ./samples { day, fingerprint_of }
+import ./scenes { deliver_on, ledger_path, saved_ledger, set_free_bytes, with_tool }
 
 const customers: List<Text> = ["acme", "baker"]
 const deliver = "deliver catalog out --on 2023-06-02"
@@ -49,8 +47,6 @@ fn Demand.arise(self, scene: fn()) {
     scene()
   })
 }
-
-fn set_free_bytes(bytes: Int) { main_host().edit_disk(disk => disk.free_bytes = bytes) }
 
 fn has(customer: Str, start: Str) -> Bool {
   files_in("out/{customer}/tree").any(file => file.starts_with(start))
@@ -134,12 +130,12 @@ test "whenever something else fills the disk, the statements stay true" with sce
 
 // Leaves acme with a cut run, whose one addition is still in its slot, and has no reserve.
 fn cut_short_before_adding(text: Str) {
-  records = json.decode<Ledger>(read_file("out/acme/ledger.json") else panic("it's saved"))
-  contents = Fingerprint { size: text.size, sha256: codec.hex(sha256.sha256(text)) }
+  records = saved_ledger()
+  contents = fingerprint_of(text)
   step = Step.add(Holding { document: "new.txt", edition: 1, contents })
   changes: List<Change> = [Change { path: "new.txt", step, reasons: [] }]
   unsettled = Run { date: day("2023-06-02"), changes, id: "1" }
-  write_file("out/acme/ledger.json", json.encode(Ledger { ..records, unsettled }))
+  write_file(ledger_path, json.encode(Ledger { ..records, unsettled }))
   write_file("out/acme/work/0", text)
   write_file("out/acme/work/run-1", "")
 }

@@ -1,15 +1,16 @@
 // These tests run the real main on a simulated machine.
 import sim
 import server/scenarios {
-  check_concurrent, power_loss, CommandResult, main_host, move_clock, start_command, wait,
-  read_file, remove_file, run_command, write_file,
+  CommandResult, check_concurrent, main_host, move_clock, power_loss, read_file, remove_file,
+  run_command, start_command, wait, write_file,
 }
 import ./pausing { pause_anywhere }
-import ./samples { day }
 import ./publisher { add_row, files_in, withdraw }
+import ./samples { day }
 import ./scenes {
-  before_lapse, cut_short_with_notes_in_slots, deliver_on, lapse, set_mode, times_stated, tree,
-  with_owners_example, with_tool,
+  after_lapse, before_lapse, cut_short_with_notes_in_slots, deliver_on, expect_lapse_stated_once,
+  has_folder, lapse, ledger_path, refused, set_free_bytes, set_mode, times_stated, tree, with_tool,
+  with_worked_example,
 }
 
 test "rights lists what each customer may hold, and why" with scenarios {
@@ -33,7 +34,7 @@ test "rights lists what each customer may hold, and why" with scenarios {
 
 test "among renewals, the first license in force is named, or else the first that keeps it"
     with scenarios {
-  with_owners_example(() => {
+  with_worked_example(() => {
     write_file(
       "cat/licenses.csv",
       """
@@ -63,10 +64,6 @@ test "among renewals, the first license in force is named, or else the first tha
         """,
     }
   })
-}
-
-fn refused(message: Str) -> CommandResult {
-  CommandResult { exit_code: 2, stderr: "holdings: {message}\n" }
 }
 
 test "bad input is refused with exit code 2" with scenarios {
@@ -118,7 +115,7 @@ test "plan shows the changes, and makes none" with scenarios {
 test "a missing edition or a damaged ledger holds up nothing else" with scenarios {
   with_tool(() => {
     add_row("licenses.csv", "C,baker,Trade,2023-01-01,,temporary")
-    write_file("out/acme/ledger.json", "[]")
+    write_file(ledger_path, "[]")
     remove_file("catalog/vat-3")
     result = run_command("plan catalog out --on 2023-06-01")
     expect result.exit_code == 1
@@ -157,7 +154,7 @@ test "a tree follows its licenses, and a statement explains each change" with sc
     expect deliver_on("2024-01-01") == CommandResult { stdout: "{expected}\n" }
     expect read_file("out/acme/statements/0003-2024-01-01.txt") == expected
     expect tree() == ["tax/notes.txt=mine", "tax/vat.txt=vat-2"]
-    expect not main_host().edit_disk(disk => disk.is_folder("out/acme/tree/trade"))
+    expect not has_folder("acme/tree/trade")
     expect files_in("out/acme/work").is_empty()
 
     withdraw("vat-2")
@@ -235,7 +232,7 @@ test "a run for one customer leaves the others alone, even if they're due a chan
     expect run_command("{lapse} --customer acme").exit_code == 0
     expect tree() == ["tax/vat.txt=vat-2"]
     expect files_in("out/acme-east") == before
-    expect not main_host().edit_disk(disk => disk.is_folder("out/baker"))
+    expect not has_folder("baker")
 
     expect run_command("{lapse} --customer {each("acm", "../out/acme")}").exit_code == 2
     expect files_in("out/acme-east") == before
@@ -293,17 +290,14 @@ test "whatever fails, files stay whole and each change is stated once" with scen
   before_lapse(() => {
     first = simulate(() => run_command(lapse))
     power_loss()
-    after: List<Text> = ["tax/notes.txt=mine", "tax/vat.txt=vat-2", "wills/trusts.txt=trusts-1"]
-    if first.exit_code == 0 { expect tree() == after }
+    if first.exit_code == 0 { expect tree() == after_lapse }
     expect read_file("out/acme/tree/tax/vat.txt") is some("vat-2" | "vat-3")
     expect read_file("out/acme/tree/wills/trusts.txt") is none | some("trusts-1")
 
     expect run_command(lapse).exit_code == 0
     power_loss()
-    expect tree() == after
-    expect times_stated("tax/vat.txt: rolled back") == 1
-    expect times_stated("trade/duty.txt: removed") == 1
-    expect times_stated("wills/trusts.txt: added") == 1
+    expect tree() == after_lapse
+    expect_lapse_stated_once()
   })
 }
 
@@ -324,7 +318,7 @@ test "an edition that's withdrawn after a run was cut short isn't delivered" wit
 test "a full disk leaves the tree as it was, and no space taken" with scenarios {
   before_lapse(() => {
     before = tree()
-    main_host().edit_disk(disk => disk.free_bytes = 100)
+    set_free_bytes(100)
     expect run_command(lapse).exit_code == 1
     expect tree() == before
     expect files_in("out/acme/work").is_empty()
@@ -453,7 +447,7 @@ test "notes whose name has been taken meanwhile go back beside it" with scenario
 test "notes that were taken out aren't cleared away because the ledger is lost" with scenarios {
   before_lapse(() => {
     cut_short_with_notes_in_slots()
-    remove_file("out/acme/ledger.json")
+    remove_file(ledger_path)
     for _ in 0..2 {
       expect run_command(lapse) == CommandResult {
         exit_code: 1,

@@ -5,14 +5,12 @@ import sim
 import server/scenarios { CommandResult, main_host, read_file, run_command, write_file }
 import ./pausing { pause_anywhere }
 import ./publisher { add_row, files_in }
-import ./scenes { before_lapse, inode_of, lapse, times_stated, tree }
+import ./scenes {
+  after_lapse, before_lapse, expect_lapse_stated_once, inode_of, lapse, times_stated, tree,
+}
 
 const documents: List<Text> = ["tax/vat.txt", "trade/duty.txt", "wills/trusts.txt"]
 const folders: List<Text> = ["tax", "trade", "wills"]
-
-const after_lapse: List<Text> = [
-  "tax/notes.txt=mine", "tax/vat.txt=vat-2", "wills/trusts.txt=trusts-1",
-]
 
 // `seen` has the files that were in the tree just before the customer acted.
 data Meddled { result: CommandResult, seen: List<Text> }
@@ -41,7 +39,7 @@ fn expect_true_blame(output: Str) {
   }
 }
 
-fn expect_stated(line: Str, has_happened: Bool) {
+fn expect_stated_if(line: Str, has_happened: Bool) {
   expect times_stated(line) == if has_happened { 1 } else { 0 }
 }
 
@@ -49,12 +47,6 @@ fn in_tree(act: fn(io.Folder) fails io.Error) {
   main_host().run_function(() => {
     act(io.Folder.open_to_edit("out/acme/tree")) catch e { panic("the customer can do this: {e}") }
   })
-}
-
-fn expect_lapse_stated_once() {
-  expect times_stated("tax/vat.txt: rolled back") == 1
-  expect times_stated("trade/duty.txt: removed") == 1
-  expect times_stated("wills/trusts.txt: added") == 1
 }
 
 // The bait has the delivered bytes, so that a run which followed a link would take it for its own.
@@ -150,8 +142,8 @@ test "a file that the customer deletes during a run isn't stated as the run's ch
     expect run.result.stderr == ""
     expect run_command(lapse).exit_code == 0
     expect tree() == after_lapse
-    expect_stated("trade/duty.txt: removed", not run.seen.has("trade/duty.txt=duty-1"))
-    expect_stated("tax/vat.txt: rolled back", run.seen.has("tax/vat.txt=vat-2"))
+    expect_stated_if("trade/duty.txt: removed", not run.seen.has("trade/duty.txt=duty-1"))
+    expect_stated_if("tax/vat.txt: rolled back", run.seen.has("tax/vat.txt=vat-2"))
     expect times_stated("tax/vat.txt: added edition 2") == 1
     expect times_stated("wills/trusts.txt: added")
       == if run.seen.has("wills/trusts.txt=trusts-1") { 2 } else { 1 }
@@ -167,8 +159,8 @@ test "the customer's own copy of the next edition isn't stated as delivered" wit
       write_file("out/acme/tree/wills/trusts.txt", "trusts-1")
     }) else return
 
-    expect_stated("wills/trusts.txt: added", run.seen.has("wills/trusts.txt=trusts-1"))
-    expect_stated("tax/vat.txt: rolled back", inode_of("tax/vat.txt") != first_inode)
+    expect_stated_if("wills/trusts.txt: added", run.seen.has("wills/trusts.txt=trusts-1"))
+    expect_stated_if("tax/vat.txt: rolled back", inode_of("tax/vat.txt") != first_inode)
   })
 }
 
@@ -205,9 +197,9 @@ test "files and folders that are shut off at any point hold up nothing else" wit
     run = during_lapse(top => denial.set_modes(top, denial.mode)) else return
     expect run.result.stderr == ""
     if run.result.exit_code == 0 { expect tree() == after_lapse }
-    expect_stated("trade/duty.txt: removed", not tree().has("trade/duty.txt=duty-1"))
-    expect_stated("wills/trusts.txt: added", tree().has("wills/trusts.txt=trusts-1"))
-    expect_stated("tax/vat.txt: rolled back", tree().has("tax/vat.txt=vat-2"))
+    expect_stated_if("trade/duty.txt: removed", not tree().has("trade/duty.txt=duty-1"))
+    expect_stated_if("wills/trusts.txt: added", tree().has("wills/trusts.txt=trusts-1"))
+    expect_stated_if("tax/vat.txt: rolled back", tree().has("tax/vat.txt=vat-2"))
 
     add_row("editions.csv", "news.txt,1,2021-03-01,valid,vat-1")
     add_row("packages.csv", "Wills,news.txt,,")

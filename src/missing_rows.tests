@@ -2,10 +2,10 @@
 import server/scenarios { CommandResult, run_command, write_file }
 import ./pausing { kill_anywhere }
 import ./publisher { files_in }
-import ./scenes { before_lapse, lapse, no_row, times_stated, tree, with_owners_example }
+import ./scenes { before_lapse, lapse, no_row, times_stated, tree, with_worked_example }
 
 test "a customer with no row is skipped until they're named" with scenarios {
-  with_owners_example(() => {
+  with_worked_example(() => {
     header = "license,customer,package,start,end,terms\n"
     baker = "L-2,baker,Tax,2024-01-01,,temporary\n"
     write_file("cat/licenses.csv", "{header}L-1,acme,Tax,2024-01-01,2025-12-31,lasting\n{baker}")

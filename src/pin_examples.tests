@@ -1,6 +1,7 @@
-// The owner's examples of pinning, word for word.
-import server/scenarios { CommandResult, run_command, write_file }
+// Worked examples of pinning, word for word.
+import server/scenarios { run_command, write_file }
 import ./main as tool
+import ./scenes { expect_output }
 
 fn with_pins(rows: [Str], scene: fn()) {
   scenarios.run(tool.main, autostart: false, () => {
@@ -45,11 +46,7 @@ fn with_pins(rows: [Str], scene: fn()) {
   })
 }
 
-fn expect_output(command: Str, stdout: Str) {
-  expect run_command(command) == CommandResult { stdout }
-}
-
-fn expect_refusal(command: Str, place: Str) {
+fn expect_refused_at(command: Str, place: Str) {
   result = run_command(command)
   expect result.exit_code == 2 and result.stdout == "" and result.stderr.contains(place)
 }
@@ -152,13 +149,13 @@ test "pins that share a day are refused" with scenarios {
     "acme,tax/vat.txt,2,2025-06-30,2025-12-31",
   ]
   with_pins(pins, () => {
-    expect_refusal("deliver cat out --on 2026-06-01", "pins.csv: line 4")
+    expect_refused_at("deliver cat out --on 2026-06-01", "pins.csv: line 4")
   })
 }
 
 test "a pin of another document's edition is refused" with scenarios {
   pins: [Str] = ["acme,tax/duty.txt,3,,"]
   with_pins(pins, () => {
-    expect_refusal("plan cat out --on 2026-06-01", "pins.csv: line 2")
+    expect_refused_at("plan cat out --on 2026-06-01", "pins.csv: line 2")
   })
 }

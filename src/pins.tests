@@ -6,9 +6,9 @@ import server/scenarios {
   CommandResult, main_host, power_loss, remove_file, run_command, write_file,
 }
 import ./publisher { Loss, files_in, withdraw, write_pins }
-import ./scenes { adopted, before_lapse, deliver_on, times_stated, tree, with_tool }
+import ./scenes { adopted, before_lapse, deliver_on, refused, times_stated, tree, with_tool }
 
-fn expect_refusal(message: Str) {
+fn expect_all_commands_refused(message: Str) {
   before = files_in("out")
   for command in [
     "rights catalog",
@@ -16,8 +16,7 @@ fn expect_refusal(message: Str) {
     "deliver catalog out",
     "adopt catalog out",
   ] {
-    expect run_command("{command} --on 2024-01-01")
-      == CommandResult { exit_code: 2, stderr: "holdings: {message}\n" }
+    expect run_command("{command} --on 2024-01-01") == refused(message)
   }
 
   expect files_in("out") == before
@@ -26,7 +25,9 @@ fn expect_refusal(message: Str) {
 test "a doubtful pin stops every command, and changes no tree" with scenarios {
   before_lapse(() => {
     write_pins(["acme,tax/vat.txt,1,,", "acme,trade/duty.txt,2,,2021-12-31"])
-    expect_refusal("pins.csv: line 3: edition 2 of trade/duty.txt isn't in editions.csv")
+    expect_all_commands_refused(
+      "pins.csv: line 3: edition 2 of trade/duty.txt isn't in editions.csv"
+    )
   })
 }
 
@@ -63,7 +64,7 @@ test "a pins.csv that can't be read isn't taken for a missing one" with scenario
       }
     })
 
-    expect_refusal(io.Error { path: "catalog/pins.csv", reason }.unquoted())
+    expect_all_commands_refused(io.Error { path: "catalog/pins.csv", reason }.unquoted())
   })
 }
 

@@ -6,9 +6,10 @@ import ./ledger { Ledger, Run }
 import ./pausing { kill_anywhere }
 import ./publisher { add_row, files_in, withdraw }
 import ./samples { day }
-import ./scenes { before_lapse, cut_short_with_notes_in_slots, lapse, times_stated, tree }
-
-const ledger_path = "out/acme/ledger.json"
+import ./scenes {
+  back_up_ledger, before_lapse, cut_short_with_notes_in_slots, empty_work, has_folder, lapse,
+  ledger_path, times_stated, tree,
+}
 
 // The customer saves a file that they had open as the killed run took it out of the tree. Returns
 // false if it hadn't been taken out, or the run had gone on to find it closed.
@@ -39,7 +40,7 @@ fn LedgerFate.befall(self, backup: Str) {
 test "notes that were taken out are kept, whatever becomes of the ledger" with scenarios {
   set_time_limit(120s)
   before_lapse(() => {
-    backup = read_file(ledger_path) else panic("it's saved")
+    backup = back_up_ledger()
     if not kill_anywhere(lapse) or not write_in_taken_file(each("vat-3", "duty-1")) { return }
     fate = each(LedgerFate.all)
     fate.befall(backup)
@@ -55,7 +56,7 @@ test "notes that were taken out are kept, whatever becomes of the ledger" with s
     expect result.exit_code == 1 and result.stderr.ends_with("Move them out first.\n")
     expect count_notes(files_in("out/acme/work")) == 1
 
-    for file in files_in("out/acme/work") { remove_file("out/acme/work/{file.cut('=').0}") }
+    empty_work()
     expect run_command(lapse).stderr == ""
   })
 }
@@ -96,17 +97,13 @@ test "whatever fails, notes go back once, and any new name is stated truly" with
   })
 }
 
-fn has_folder(path: Str) -> Bool {
-  main_host().edit_disk(disk => disk.is_folder("out/acme/tree/{path}"))
-}
-
 test "a killed run leaves no folder for a document that never arrives" with scenarios {
   set_time_limit(120s)
   before_lapse(() => {
     if not kill_anywhere(lapse) { return }
     withdraw("trusts-1")
     expect run_command(lapse).exit_code == 0
-    expect not has_folder("wills")
+    expect not has_folder("acme/tree/wills")
   })
 }
 
@@ -124,12 +121,12 @@ test "whatever fails, a tree ends with only its files' folders and the customer'
     had_arrived = tree().has("mine/forms/new/gift.txt=gift-1")
     withdraw("gift-1")
     expect run_command(lapse).exit_code == 0
-    expect has_folder("tax") and has_folder("wills")
-    expect not has_folder("trade")
+    expect has_folder("acme/tree/tax") and has_folder("acme/tree/wills")
+    expect not has_folder("acme/tree/trade")
       or first.stdout.contains("trade: NEEDS ATTENTION\n  It couldn't be tidied")
-    expect not has_folder("mine/forms")
+    expect not has_folder("acme/tree/mine/forms")
 
     // Any folder goes when a document's removal empties it.
-    expect has_folder("mine") == not had_arrived
+    expect has_folder("acme/tree/mine") == not had_arrived
   })
 }

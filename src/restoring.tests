@@ -1,12 +1,15 @@
 // After a kill, a person restores a ledger or empties work/. The statements still have to be true.
-import server/scenarios { CommandResult, read_file, remove_file, run_command, write_file }
+import server/scenarios { CommandResult, remove_file, run_command, write_file }
 import ./pausing { kill_anywhere }
 import ./publisher { add_row, files_in, withdraw }
 import ./replay { expect_true_statements }
-import ./scenes { before_lapse, deliver_on, inode_of, lapse, times_stated, with_owners_example }
+import ./scenes {
+  back_up_ledger, before_lapse, deliver_on, empty_work, inode_of, lapse, ledger_path, times_stated,
+  with_worked_example,
+}
 
 test "a killed run in a restored ledger gets no statement after later ones" with scenarios {
-  with_owners_example(() => {
+  with_worked_example(() => {
     write_file(
       "cat/licenses.csv",
       """
@@ -17,7 +20,7 @@ test "a killed run in a restored ledger gets no statement after later ones" with
         """,
     )
     write_file(
-      "out/acme/ledger.json",
+      ledger_path,
       `{"files":{"tax/vat.txt":{"document":"tax/vat.txt","edition":2,"contents":{"size":8,"sha256":"e3f38806089a33597e5dc584c6d28fcf639d8c8b9d0d8de35a49a076143facbd"}}},"statement_count":1,"unsettled":{"date":"2026-06-01","changes":[{"path":"tax/vat.txt","step":{"replace":[{"document":"tax/vat.txt","edition":2,"contents":{"size":8,"sha256":"e3f38806089a33597e5dc584c6d28fcf639d8c8b9d0d8de35a49a076143facbd"}},{"document":"tax/vat.txt","edition":3,"contents":{"size":10,"sha256":"9abd4ffb2c89ca71eec5c13be3949a3cc64e39cfe0e415972ee751355aeab404"}}]},"reasons":["Edition 3 is the newest that you may hold: license L-2 (Trade) is in force."]},{"path":"trade/duty.txt","step":{"add":{"document":"trade/duty.txt","edition":2,"contents":{"size":9,"sha256":"a32d41f0742d326f868e61f58dba21bf430cbe337a659da098ddaf707e35e9cd"}}},"reasons":["Edition 2 is the newest that you may hold: license L-2 (Trade) is in force."]}],"id":"249df392591ec6d3","new_names":{},"new_folders":["trade"]}}`,
     )
     write_file("out/acme/tree/tax/vat.txt", "vat three\n")
@@ -89,20 +92,12 @@ test "an update to the same bytes isn't stated if the run was killed before it" 
   })
 }
 
-const ledger_path = "out/acme/ledger.json"
-
-fn back_up() -> Text { read_file(ledger_path) else panic("it's saved") }
-
-fn empty_work() {
-  for file in files_in("out/acme/work") { remove_file("out/acme/work/{file.cut('=').0}") }
-}
-
 test "wherever a run is killed, restoring its ledger after the next leaves the statements true"
     with scenarios {
   set_time_limit(120s)
   before_lapse(() => {
     if not kill_anywhere(lapse) { return }
-    backup = back_up()
+    backup = back_up_ledger()
 
     // The next run makes the same changes, or other ones that day, or later ones, or undoes them.
     (date, withdraws) =
@@ -121,9 +116,9 @@ test "wherever a run is killed, restoring its ledger after the next leaves the s
 test "a ledger whose run has been overtaken is planned for like any other" with scenarios {
   set_time_limit(120s)
   before_lapse(() => {
-    older = back_up()
+    older = back_up_ledger()
     if not kill_anywhere(lapse) or files_in("out/acme/statements").size > 1 { return }
-    backup = back_up()
+    backup = back_up_ledger()
     for date in ["2024-01-02", "2023-06-01"] { expect deliver_on(date).exit_code == 0 }
 
     command = "plan catalog out --adopt --on 2024-01-03"
@@ -149,7 +144,7 @@ test "wherever a run is killed, its changes are stated though an older ledger is
     with scenarios {
   set_time_limit(120s)
   before_lapse(() => {
-    older = back_up()
+    older = back_up_ledger()
     if not kill_anywhere(lapse) { return }
     if each(true, false) { write_file(ledger_path, older) } else { remove_file(ledger_path) }
     for _ in 0..2 {

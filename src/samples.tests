@@ -1,5 +1,8 @@
 // Short ways to write the values that tests need.
+import codec
+import sha256
 import time { Date }
+import ./plan { Fingerprint }
 import ./rights { Document, Edition, License, Listing, Period, Pin, Terms }
 
 pub fn day(text: Str) -> Date { Date.parse(text) else panic("a test's date is valid") }
@@ -18,6 +21,10 @@ pub fn license(id: Str, package: Str, first: Str, last: Str, terms: Terms) -> Li
 
 pub fn pin(edition: Int, first: Str, last: Str) -> Pin {
   Pin { edition, period: period(first, last) }
+}
+
+pub fn fingerprint_of(text: Str) -> Fingerprint {
+  Fingerprint { size: text.size, sha256: codec.hex(sha256.sha256(text)) }
 }
 
 // It's in the packages Tax and Trade. Edition N came out on 1 March 202N, for N from 1 to 4.

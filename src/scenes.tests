@@ -1,18 +1,17 @@
-// Starting points for the tests that run the real main on a simulated machine.
-import codec
+// Starting points and helpers for the tests that run the real main on a simulated machine. The
+// deliveries are in out/, and the customer is acme unless another is named.
 import file_details
 import io
 import json
-import sha256
 import sim
 import server/scenarios {
   CommandResult, main_host, read_file, remove_file, run_command, write_file,
 }
 import ./ledger
 import ./main as tool
-import ./plan { Change, Fingerprint, Holding, Step }
+import ./plan { Change, Holding, Step }
 import ./publisher { add_row, files_in, write_catalog }
-import ./samples { day }
+import ./samples { day, fingerprint_of }
 
 pub fn with_tool(scene: fn()) {
   scenarios.run(tool.main, autostart: false, () => {
@@ -22,8 +21,9 @@ pub fn with_tool(scene: fn()) {
   })
 }
 
-// Has the owner's own editions and packages in cat/, and leaves licenses.csv to the scene.
-pub fn with_owners_example(scene: fn()) {
+// Has the editions and packages of several worked examples in cat/, and leaves licenses.csv to the
+// scene.
+pub fn with_worked_example(scene: fn()) {
   with_tool(() => {
     write_file(
       "cat/editions.csv",
@@ -58,7 +58,30 @@ pub fn with_owners_example(scene: fn()) {
 
 pub fn deliver_on(date: Str) -> CommandResult { run_command("deliver catalog out --on {date}") }
 
+pub fn expect_output(command: Str, stdout: Str) {
+  expect run_command(command) == CommandResult { stdout }
+}
+
+pub fn refused(message: Str) -> CommandResult {
+  CommandResult { exit_code: 2, stderr: "holdings: {message}\n" }
+}
+
 pub fn tree() -> List<Text> { files_in("out/acme/tree") }
+
+pub const ledger_path = "out/acme/ledger.json"
+
+pub fn back_up_ledger() -> Text { read_file(ledger_path) else panic("it's saved") }
+
+pub fn saved_ledger() -> ledger.Ledger { json.decode<ledger.Ledger>(back_up_ledger()) }
+
+pub fn empty_work() {
+  for file in files_in("out/acme/work") { remove_file("out/acme/work/{file.cut('=').0}") }
+}
+
+// The path is below the deliveries.
+pub fn has_folder(path: Str) -> Bool { main_host().edit_disk(disk => disk.is_folder("out/{path}")) }
+
+pub fn set_free_bytes(bytes: Int) { main_host().edit_disk(disk => disk.free_bytes = bytes) }
 
 // Saving over a file keeps its inode, and a delivery's rename doesn't.
 pub fn inode_of(path: Str) -> Int? {
@@ -88,20 +111,28 @@ pub fn before_lapse(scene: fn()) {
   })
 }
 
+pub const after_lapse: List<Text> = [
+  "tax/notes.txt=mine", "tax/vat.txt=vat-2", "wills/trusts.txt=trusts-1",
+]
+
+pub fn expect_lapse_stated_once() {
+  expect times_stated("tax/vat.txt: rolled back") == 1
+  expect times_stated("trade/duty.txt: removed") == 1
+  expect times_stated("wills/trusts.txt: added") == 1
+}
+
 // Leaves things as if a run was killed just after it took out files that the customer had saved.
 pub fn cut_short_with_notes_in_slots() {
-  var records =
-    json.decode<ledger.Ledger>(read_file("out/acme/ledger.json") else panic("it's saved"))
+  var records = saved_ledger()
   held = records.files["tax/vat.txt"]
-  fingerprint = Fingerprint { size: 5, sha256: codec.hex(sha256.sha256("vat-2")) }
-  rollback = Step.replace(held, Holding { ..held, edition: 2, contents: fingerprint })
+  rollback = Step.replace(held, Holding { ..held, edition: 2, contents: fingerprint_of("vat-2") })
   removal = Step.remove(records.files["trade/duty.txt"])
   records.unsettled = ledger.Run {
     date: day("2024-01-01"),
     changes: [rollback, removal].map(step => Change { path: step.document(), step, reasons: [] }),
   }
 
-  write_file("out/acme/ledger.json", json.encode(records))
+  write_file(ledger_path, json.encode(records))
   write_file("out/acme/work/0", "vat notes")
   write_file("out/acme/work/1", "duty notes")
   write_file("out/acme/tree/tax/vat.txt", "vat-2")

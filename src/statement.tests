@@ -1,6 +1,8 @@
 import server/scenarios { power_loss, read_file, remove_file, run_command, write_file }
 import ./publisher { add_row, files_in, move_document }
-import ./scenes { before_lapse, deliver_on, lapse, times_stated, tree, with_tool }
+import ./scenes {
+  back_up_ledger, before_lapse, deliver_on, lapse, ledger_path, times_stated, tree, with_tool,
+}
 
 fn statements() -> List<Text> { files_in("out/acme/statements") }
 
@@ -8,7 +10,7 @@ test "a saved statement outlasts a lost ledger" with scenarios {
   with_tool(() => {
     expect deliver_on("2023-06-01").exit_code == 0
     first = statements()[0]
-    remove_file("out/acme/ledger.json")
+    remove_file(ledger_path)
 
     _ = simulate(() => deliver_on("2023-06-01"))
     expect deliver_on("2023-06-01").exit_code == 0
@@ -23,11 +25,11 @@ test "a saved statement outlasts a lost ledger" with scenarios {
 test "a saved statement outlasts a ledger that's restored from a backup" with scenarios {
   with_tool(() => {
     expect deliver_on("2022-06-01").exit_code == 0
-    backup = read_file("out/acme/ledger.json") else panic("it's saved")
+    backup = back_up_ledger()
     expect deliver_on("2023-06-01").exit_code == 0
     before = statements()
 
-    write_file("out/acme/ledger.json", backup)
+    write_file(ledger_path, backup)
     expect deliver_on("2023-06-01").stdout.starts_with("Statement 3 for acme")
     expect statements().size == 3 and statements()[..2] == before
   })

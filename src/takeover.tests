@@ -1,11 +1,7 @@
-// The owner's examples of adopting, word for word.
+// Worked examples of adopting, word for word.
 import server/scenarios { CommandResult, run_command, write_file }
 import ./main as tool
-import ./scenes { no_row }
-
-fn expect_output(command: Str, stdout: Str) {
-  expect run_command("{command} --on 2026-06-01") == CommandResult { stdout }
-}
+import ./scenes { expect_output, ledger_path, no_row }
 
 test "existing trees are planned for, adopted and then delivered to" with scenarios {
   scenarios.run(tool.main, autostart: false, () => {
@@ -61,7 +57,7 @@ test "existing trees are planned for, adopted and then delivered to" with scenar
     write_file("out/gone/tree/tax/stamp.txt", "vat one\n")
 
     expect_output(
-      "plan cat out --adopt",
+      "plan cat out --adopt --on 2026-06-01",
       """
         Plan for acme, 2026-06-01
         tax/vat.txt: adopted edition 2
@@ -81,7 +77,7 @@ test "existing trees are planned for, adopted and then delivered to" with scenar
     )
 
     expect_output(
-      "adopt cat out",
+      "adopt cat out --on 2026-06-01",
       """
         Statement 1 for acme, 2026-06-01
         tax/vat.txt: adopted edition 2
@@ -93,10 +89,10 @@ test "existing trees are planned for, adopted and then delivered to" with scenar
         """,
     )
 
-    expect_output("adopt cat out", "")
+    expect_output("adopt cat out --on 2026-06-01", "")
 
     expect_output(
-      "adopt cat out --customer gone",
+      "adopt cat out --customer gone --on 2026-06-01",
       """
         Statement 1 for gone, 2026-06-01
         tax/vat.txt: adopted edition 1
@@ -124,7 +120,7 @@ test "existing trees are planned for, adopted and then delivered to" with scenar
     }
 
     expect_output(
-      "deliver cat out --customer gone",
+      "deliver cat out --customer gone --on 2026-06-01",
       """
         Statement 2 for gone, 2026-06-01
         tax/vat.txt: removed edition 1
@@ -177,7 +173,7 @@ test "copies are adopted in order, each as the best edition that has its bytes" 
     write_file("out/acme/tree/tax/vat.clean-copy-01.txt", "same\n")
 
     expect_output(
-      "adopt cat out",
+      "adopt cat out --on 2026-06-01",
       """
         Statement 1 for acme, 2026-06-01
         tax/vat.txt: adopted edition 2
@@ -227,13 +223,13 @@ test "after an old ledger is restored, the file that has changed since is adopte
     write_file("out/acme/tree/tax/vat.txt", "vat three\n")
     write_file("out/acme/tree/tax/vat.clean-copy-1.txt", "vat two\n")
     write_file(
-      "out/acme/ledger.json",
+      ledger_path,
       `{"files":{"tax/vat.txt":{"document":"tax/vat.txt","edition":1,"contents":{"size":8,"sha256":"54e5e74c98fed634c1cfebe85d47d80ed87732e04818bfbc0154f4eac4214076"}},"tax/vat.clean-copy-1.txt":{"document":"tax/vat.txt","edition":2,"contents":{"size":8,"sha256":"e3f38806089a33597e5dc584c6d28fcf639d8c8b9d0d8de35a49a076143facbd"}}},"statement_count":2}`,
     )
     write_file("out/acme/statements/0003-2026-03-01.txt", "An earlier statement.\n")
 
     expect_output(
-      "adopt cat out",
+      "adopt cat out --on 2026-06-01",
       """
         Statement 4 for acme, 2026-06-01
         tax/vat.txt: adopted edition 3
@@ -244,7 +240,7 @@ test "after an old ledger is restored, the file that has changed since is adopte
     )
 
     expect_output(
-      "deliver cat out",
+      "deliver cat out --on 2026-06-01",
       """
         Statement 5 for acme, 2026-06-01
         tax/vat.txt: rolled back from edition 3 to edition 2

@@ -1,15 +1,17 @@
 // Trouble with one document, customer or stream holds up nothing else.
 import io
 import json
-import server/scenarios { main_host, read_file, remove_file, run_command, write_file }
+import server/scenarios { remove_file, run_command, write_file }
 import ./ledger { Ledger }
 import ./publisher { Loss, add_row, files_in, withdraw }
-import ./scenes { before_lapse, deliver_on, lapse, times_stated, tree }
+import ./scenes {
+  before_lapse, deliver_on, lapse, ledger_path, saved_ledger, set_free_bytes, times_stated, tree,
+}
 
 test "an edition that's too big for the disk doesn't hold up a lapse" with scenarios {
   before_lapse(() => {
     write_file("catalog/trusts-1", "x".repeat(200_000))
-    main_host().edit_disk(disk => disk.free_bytes = 100_000)
+    set_free_bytes(100_000)
     expect run_command(lapse).exit_code == 1
     expect tree() == ["tax/notes.txt=mine", "tax/vat.txt=vat-2"]
     expect times_stated("Should have added edition 1, but couldn't") == 1
@@ -26,7 +28,7 @@ test "whatever the new editions' sizes, a lapse is carried out and stated" with 
     add_row("editions.csv", "{path},1,2021-03-01,valid,large")
     add_row("packages.csv", "Wills,{path},,")
     write_file("catalog/large", "x".repeat(size))
-    main_host().edit_disk(disk => disk.free_bytes = 100_000)
+    set_free_bytes(100_000)
 
     result = run_command(lapse)
     has_arrived = tree().any(file => file.starts_with(path))
@@ -82,8 +84,8 @@ test "whatever the last statement's number, no change goes unstated and no other
     if each(false, true) {
       write_file("out/acme/statements/{number}-2023-06-01.txt", "")
     } else {
-      saved = json.decode<Ledger>(read_file("out/acme/ledger.json") else panic("it's saved"))
-      write_file("out/acme/ledger.json", json.encode(Ledger { ..saved, statement_count: number }))
+      saved = saved_ledger()
+      write_file(ledger_path, json.encode(Ledger { ..saved, statement_count: number }))
     }
 
     has_next = number < Int.max_value()

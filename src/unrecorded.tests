@@ -6,7 +6,7 @@ import server/scenarios {
 }
 import ./pausing { pause_anywhere }
 import ./publisher { Loss, add_row, withdraw }
-import ./scenes { deliver_on, set_mode, tree, with_tool }
+import ./scenes { back_up_ledger, deliver_on, ledger_path, set_mode, tree, with_tool }
 
 const withdrawn_copy = """
   tax/vat.txt: NEEDS ATTENTION
@@ -18,13 +18,9 @@ test "a withdrawn edition is reported at every run, after its ledger is lost or 
     with scenarios {
   with_tool(() => {
     expect deliver_on("2021-06-01").exit_code == 0
-    backup = read_file("out/acme/ledger.json") else panic("it's saved")
+    backup = back_up_ledger()
     expect deliver_on("2022-06-01").exit_code == 0
-    if each(true, false) {
-      remove_file("out/acme/ledger.json")
-    } else {
-      write_file("out/acme/ledger.json", backup)
-    }
+    if each(true, false) { remove_file(ledger_path) } else { write_file(ledger_path, backup) }
 
     withdraw("vat-2")
     changes = """

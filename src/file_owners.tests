@@ -5,7 +5,7 @@ import sim
 import server/scenarios { CommandResult, main_host, run_command, write_file }
 import ./pausing { kill_anywhere, pause_anywhere }
 import ./publisher { files_in, withdraw }
-import ./scenes { before_lapse, lapse, times_stated, tree }
+import ./scenes { after_lapse, before_lapse, lapse, times_stated, tree }
 
 const root = 0
 const publisher_user = 1000
@@ -60,10 +60,6 @@ test "a file that may be open stays, and is reported until root or its owner del
     expect times_stated("tax/vat.txt: rolled back") == 1
   })
 }
-
-const after_lapse: List<Text> = [
-  "tax/notes.txt=mine", "tax/vat.txt=vat-2", "wills/trusts.txt=trusts-1",
-]
 
 fn has_file(text: Str) -> Bool { files_in("out/acme").any(file => file.ends_with("={text}")) }
 
