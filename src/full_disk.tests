@@ -1,5 +1,4 @@
-// An edition that two customers hold is withdrawn as new documents come, and the disk is nearly
-// full.
+// Deliveries on a disk that's full, or nearly so.
 import json
 import sim
 import server/scenarios { CommandResult, power_loss, run_command, write_file }
@@ -9,7 +8,10 @@ import ./plan { Change, Holding, Step }
 import ./publisher { add_row, files_in, withdraw }
 import ./replay { expect_true_statements }
 import ./samples { day, fingerprint_of }
-import ./scenes { deliver_on, ledger_path, saved_ledger, set_free_bytes, with_tool }
+import ./scenes {
+  before_lapse, deliver_on, lapse, ledger_path, saved_ledger, set_free_bytes, times_stated, tree,
+  with_tool,
+}
 
 const customers: List<Text> = ["acme", "baker"]
 const deliver = "deliver catalog out --on 2023-06-02"
@@ -17,6 +19,7 @@ const deliver = "deliver catalog out --on 2023-06-02"
 type Count = Int where 0 <= it <= 40
 type Kilobytes = Int where 0 <= it <= 200
 
+// An edition that two customers hold is withdrawn as new documents come.
 data Demand {
   new_count: Count,
   new_size: Kilobytes,
@@ -152,5 +155,48 @@ test "an unmade addition gives up its room, and isn't stated, whatever fails" wi
     expect run_command(deliver).exit_code == 0
     expect has("acme", "tax/vat.txt=vat-2")
     expect_true_statements("acme")
+  })
+}
+
+test "a full disk leaves the tree as it was, and no space taken" with scenarios {
+  before_lapse(() => {
+    before = tree()
+    set_free_bytes(100)
+    expect run_command(lapse).exit_code == 1
+    expect tree() == before
+    expect files_in("out/acme/work").is_empty()
+  })
+}
+
+test "an edition that's too big for the disk doesn't hold up a lapse" with scenarios {
+  before_lapse(() => {
+    write_file("catalog/trusts-1", "x".repeat(200_000))
+    set_free_bytes(100_000)
+    expect run_command(lapse).exit_code == 1
+    expect tree() == ["tax/notes.txt=mine", "tax/vat.txt=vat-2"]
+    expect times_stated("Should have added edition 1, but couldn't") == 1
+    expect files_in("out/acme/work").is_empty()
+  })
+}
+
+test "whatever the new editions' sizes, a lapse is carried out and stated" with scenarios {
+  set_time_limit(120s)
+  before_lapse(() => {
+    // It may be copied first or last, and may fit easily, with too little to spare, or not at all.
+    path = each("annex.txt", "yearbook.txt")
+    size = each(1000, 50_000, 97_000, 98_000, 99_000, 99_900, 100_000, 200_000)
+    add_row("editions.csv", "{path},1,2021-03-01,valid,large")
+    add_row("packages.csv", "Wills,{path},,")
+    write_file("catalog/large", "x".repeat(size))
+    set_free_bytes(100_000)
+
+    result = run_command(lapse)
+    has_arrived = tree().any(file => file.starts_with(path))
+    if size <= 50_000 { expect has_arrived }
+    expect result.stderr == "" and result.exit_code == if has_arrived { 0 } else { 1 }
+    expect times_stated("{path}: added") == if has_arrived { 1 } else { 0 }
+    expect times_stated("tax/vat.txt: rolled back") == 1
+    expect times_stated("trade/duty.txt: removed") == 1
+    expect files_in("out/acme/work").is_empty()
   })
 }

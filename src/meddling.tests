@@ -221,3 +221,18 @@ test "a file that's made huge at any point isn't read to its end" with scenarios
     expect sim.file_operations() - start < 400
   })
 }
+
+test "a note that's saved at any point in a run is kept" with scenarios {
+  set_time_limit(120s)
+  before_lapse(() => {
+    path = each("tax/vat.txt", "trade/duty.txt", "wills/trusts.txt")
+    (_, saved) = pause_anywhere(lapse, () => write_file("out/acme/tree/{path}", "notes"))
+    if saved is none { return }
+    expect read_file("out/acme/tree/{path}") == "notes"
+
+    _ = run_command(lapse)
+    expect read_file("out/acme/tree/{path}") == "notes"
+    expect tree().map(file => file.cut('=').1 else "").sorted()
+      == ["mine", "notes", "trusts-1", "vat-2"]
+  })
+}

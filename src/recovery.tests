@@ -1,100 +1,11 @@
-// A run is killed before each of its file operations in turn, and the next one has to recover.
+// A delivery is killed, loses power or meets a failing disk, and the next one has to recover.
 import io
-import json
-import server/scenarios { main_host, power_loss, read_file, remove_file, run_command, write_file }
-import ./ledger { Ledger, Run }
+import server/scenarios { main_host, power_loss, read_file, run_command, write_file }
 import ./pausing { kill_anywhere }
-import ./publisher { add_row, files_in, withdraw }
-import ./samples { day }
+import ./publisher { add_row, withdraw }
 import ./scenes {
-  back_up_ledger, before_lapse, cut_short_with_notes_in_slots, empty_work, has_folder, lapse,
-  ledger_path, times_stated, tree,
-}
-
-// The customer saves a file that they had open as the killed run took it out of the tree. Returns
-// false if it hadn't been taken out, or the run had gone on to find it closed.
-fn write_in_taken_file(edition: Str) -> Bool {
-  if files_in("out/acme/statements").size > 1 { return false }
-  file =
-    files_in("out/acme/work").first_where(file => file.ends_with("={edition}")) else return false
-  write_file("out/acme/work/{file.cut('=').0}", "notes")
-  true
-}
-
-fn count_notes(files: [Text]) -> Int { files.count(file => file.ends_with("=notes")) }
-
-type LedgerFate = kept | lost | restored | restored_from_mid_run
-
-fn LedgerFate.befall(self, backup: Str) {
-  match self {
-    :kept => {}
-    :lost => remove_file(ledger_path)
-    :restored => write_file(ledger_path, backup)
-    :restored_from_mid_run => {
-      unsettled = Run { date: day("2023-06-01"), changes: [] }
-      write_file(ledger_path, json.encode(Ledger { ..json.decode<Ledger>(backup), unsettled }))
-    }
-  }
-}
-
-test "notes that were taken out are kept, whatever becomes of the ledger" with scenarios {
-  set_time_limit(120s)
-  before_lapse(() => {
-    backup = back_up_ledger()
-    if not kill_anywhere(lapse) or not write_in_taken_file(each("vat-3", "duty-1")) { return }
-    fate = each(LedgerFate.all)
-    fate.befall(backup)
-
-    planned = run_command("plan catalog out --on 2024-01-01")
-    result = run_command(lapse)
-    expect planned.stderr == result.stderr
-    if fate is :kept {
-      expect result.stderr == "" and count_notes(tree()) == 1
-      return
-    }
-
-    expect result.exit_code == 1 and result.stderr.ends_with("Move them out first.\n")
-    expect count_notes(files_in("out/acme/work")) == 1
-
-    empty_work()
-    expect run_command(lapse).stderr == ""
-  })
-}
-
-test "the new name of notes that were put back is stated, wherever that run is killed"
-    with scenarios {
-  set_time_limit(120s)
-  before_lapse(() => {
-    cut_short_with_notes_in_slots()
-    write_file("out/acme/tree/tax/vat.txt", "newer notes")
-    if not kill_anywhere(lapse) { return }
-
-    _ = run_command(lapse)
-    expect read_file("out/acme/tree/tax/vat.yours-1.txt") == "vat notes"
-    expect times_stated("Your version is at tax/vat.yours-1.txt.") == 1
-  })
-}
-
-test "whatever fails, notes go back once, and any new name is stated truly" with scenarios {
-  set_time_limit(120s)
-  before_lapse(() => {
-    cut_short_with_notes_in_slots()
-    (stem, notes) = each(("tax/vat", "vat notes"), ("trade/duty", "duty notes"))
-    write_file("out/acme/tree/{stem}.txt", "newer notes")
-    write_file("out/acme/tree/{stem}.yours-1.txt", "older notes")
-    _ = simulate(() => run_command(lapse))
-    power_loss()
-
-    // The notes' own name may be free again by the next run.
-    if each(false, true) { remove_file("out/acme/tree/{stem}.txt") }
-    expect run_command(lapse).stderr == ""
-
-    paths = tree().filter_map(file => file.strip_suffix("={notes}").map(path => "{path}"))
-    expect paths == ["{stem}.txt"] or paths == ["{stem}.yours-2.txt"]
-    renamings = if paths == ["{stem}.txt"] { 0 } else { 1 }
-    expect times_stated("Your version is at {stem}.yours-") == renamings
-    expect times_stated("Your version is at {stem}.yours-2.txt.") == renamings
-  })
+  after_lapse, before_lapse, deliver_on, expect_lapse_stated_once, has_folder, lapse, set_mode,
+  times_stated, tree, with_tool,
 }
 
 test "a killed run leaves no folder for a document that never arrives" with scenarios {
@@ -128,5 +39,63 @@ test "whatever fails, a tree ends with only its files' folders and the customer'
 
     // Any folder goes when a document's removal empties it.
     expect has_folder("acme/tree/mine") == not had_arrived
+  })
+}
+
+test "whatever fails, files stay whole and each change is stated once" with scenarios {
+  before_lapse(() => {
+    first = simulate(() => run_command(lapse))
+    power_loss()
+    if first.exit_code == 0 { expect tree() == after_lapse }
+    expect read_file("out/acme/tree/tax/vat.txt") is some("vat-2" | "vat-3")
+    expect read_file("out/acme/tree/wills/trusts.txt") is none | some("trusts-1")
+
+    expect run_command(lapse).exit_code == 0
+    power_loss()
+    expect tree() == after_lapse
+    expect_lapse_stated_once()
+  })
+}
+
+test "whatever fails in a first delivery, the next one finishes it" with scenarios {
+  with_tool(() => {
+    _ = simulate(() => deliver_on("2023-06-01"))
+    expect deliver_on("2023-06-01").exit_code == 0
+    power_loss()
+    expect tree() == ["tax/vat.txt=vat-3", "trade/duty.txt=duty-1"]
+    expect times_stated("tax/vat.txt: added") == 1
+    expect times_stated("trade/duty.txt: added") == 1
+  })
+}
+
+test "an edition that's withdrawn after a run was cut short isn't delivered" with scenarios {
+  before_lapse(() => {
+    _ = simulate(() => run_command(lapse))
+    had_arrived = read_file("out/acme/tree/wills/trusts.txt") is not none
+    withdraw("trusts-1")
+    withdraw("vat-2")
+    expect run_command(lapse).exit_code == 0
+    power_loss()
+    expect tree() == ["tax/notes.txt=mine", "tax/vat.txt=vat-1"]
+    expect times_stated("wills/trusts.txt: added") == if had_arrived { 1 } else { 0 }
+    expect times_stated("wills/trusts.txt: removed") == if had_arrived { 1 } else { 0 }
+  })
+}
+
+test "a run that was cut short is settled, though the customer has shut its folders since"
+    with scenarios {
+  before_lapse(() => {
+    _ = simulate(only: [:crash], () => run_command(lapse))
+    had_rolled_back = read_file("out/acme/tree/tax/vat.txt") == "vat-2"
+    set_mode("acme/tree/tax", 0)
+    result = run_command(lapse)
+    expect result.exit_code == 1 and result.stderr == ""
+    expect result.stdout.contains("tax/vat.txt: NEEDS ATTENTION\n  It couldn't be checked")
+    expect times_stated("tax/vat.txt: rolled back") == if had_rolled_back { 1 } else { 0 }
+    expect times_stated("trade/duty.txt: removed") == 1
+
+    set_mode("acme/tree/tax", 0o755)
+    expect run_command(lapse).exit_code == 0
+    expect times_stated("tax/vat.txt: rolled back") == 1
   })
 }

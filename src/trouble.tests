@@ -5,40 +5,8 @@ import server/scenarios { remove_file, run_command, write_file }
 import ./ledger { Ledger }
 import ./publisher { Loss, add_row, files_in, withdraw }
 import ./scenes {
-  before_lapse, deliver_on, lapse, ledger_path, saved_ledger, set_free_bytes, times_stated, tree,
-}
-
-test "an edition that's too big for the disk doesn't hold up a lapse" with scenarios {
-  before_lapse(() => {
-    write_file("catalog/trusts-1", "x".repeat(200_000))
-    set_free_bytes(100_000)
-    expect run_command(lapse).exit_code == 1
-    expect tree() == ["tax/notes.txt=mine", "tax/vat.txt=vat-2"]
-    expect times_stated("Should have added edition 1, but couldn't") == 1
-    expect files_in("out/acme/work").is_empty()
-  })
-}
-
-test "whatever the new editions' sizes, a lapse is carried out and stated" with scenarios {
-  set_time_limit(120s)
-  before_lapse(() => {
-    // It may be copied first or last, and may fit easily, with too little to spare, or not at all.
-    path = each("annex.txt", "yearbook.txt")
-    size = each(1000, 50_000, 97_000, 98_000, 99_000, 99_900, 100_000, 200_000)
-    add_row("editions.csv", "{path},1,2021-03-01,valid,large")
-    add_row("packages.csv", "Wills,{path},,")
-    write_file("catalog/large", "x".repeat(size))
-    set_free_bytes(100_000)
-
-    result = run_command(lapse)
-    has_arrived = tree().any(file => file.starts_with(path))
-    if size <= 50_000 { expect has_arrived }
-    expect result.stderr == "" and result.exit_code == if has_arrived { 0 } else { 1 }
-    expect times_stated("{path}: added") == if has_arrived { 1 } else { 0 }
-    expect times_stated("tax/vat.txt: rolled back") == 1
-    expect times_stated("trade/duty.txt: removed") == 1
-    expect files_in("out/acme/work").is_empty()
-  })
+  before_lapse, deliver_on, lapse, ledger_path, saved_ledger, set_mode, times_stated, tree,
+  with_tool,
 }
 
 test "an edition that's no longer allowed goes, even if the right one's file is lost"
@@ -93,5 +61,33 @@ test "whatever the last statement's number, no change goes unstated and no other
     expect tree().has("tax/vat.txt=vat-2") == has_next
     expect times_stated("tax/vat.txt: rolled back") == if has_next { 1 } else { 0 }
     expect files_in("out/baker/tree") == ["wills/trusts.txt=trusts-1"]
+  })
+}
+
+test "a missing edition or a damaged ledger holds up nothing else" with scenarios {
+  with_tool(() => {
+    add_row("licenses.csv", "C,baker,Trade,2023-01-01,,temporary")
+    write_file(ledger_path, "[]")
+    remove_file("catalog/vat-3")
+    result = run_command("plan catalog out --on 2023-06-01")
+    expect result.exit_code == 1
+    expect result.stderr.starts_with("holdings: acme: out/acme/ledger.json is damaged")
+    expect result.stdout == """
+      Plan for baker, 2023-06-01
+      trade/duty.txt: added edition 1
+        Edition 1 is the newest that you may hold: license C (Trade) is in force.
+      tax/vat.txt: NEEDS ATTENTION
+        It couldn't be checked: catalog/vat-3: no such file or folder
+
+
+      """
+  })
+}
+
+test "a closed folder among the deliveries is passed over" with scenarios {
+  with_tool(() => {
+    write_file("out/lost+found/12", "")
+    set_mode("lost+found", 0)
+    expect deliver_on("2022-06-01").exit_code == 0
   })
 }
