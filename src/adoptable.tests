@@ -40,7 +40,8 @@ test "a plan shows the adoptions, then the changes, then what needs attention" w
   })
 }
 
-test "only a document's own paths count, in order, even past a free one" with scenarios {
+test "only files at a document's own paths are adopted, in order, even past a free one"
+    with scenarios {
   with_tool(() => {
     for mark in ["-10", "-2", "-01", "-0", "--1", "-"] {
       put("tax/vat.clean-copy{mark}.txt", "vat-1")
@@ -60,7 +61,8 @@ test "only a document's own paths count, in order, even past a free one" with sc
   })
 }
 
-test "the highest edition that may be held is taken, or else the highest" with scenarios {
+test "a file is adopted as the highest edition with its text that may be held, or else the highest"
+    with scenarios {
   with_tool(() => {
     for number in 1..=3 { write_file("catalog/vat-{number}", "alike") }
     put("tax/vat.txt", "alike")
@@ -83,7 +85,7 @@ test "a recorded file is adopted only if it has another edition's bytes" with sc
   })
 }
 
-test "no link is followed, and a pipe or a folder isn't a copy" with scenarios {
+test "adopting follows no link, and takes no pipe or folder for a copy" with scenarios {
   with_tool(() => {
     put("mine/duty.txt", "duty-1")
     put("tax/mine", "vat-1")

@@ -74,7 +74,7 @@ test "a document that couldn't be checked is reported, in the statement if there
   })
 }
 
-test "after a delivery that was cut short, the customer is skipped until it's settled"
+test "after a delivery that was cut short, adopting skips the customer until it's settled"
     with scenarios {
   before_lapse(() => {
     cut_short_with_notes_in_slots()
@@ -102,7 +102,7 @@ test "after a delivery that was cut short, the customer is skipped until it's se
   })
 }
 
-test "a customer whose work folder may hold notes is skipped" with scenarios {
+test "adopting skips a customer whose work folder may hold notes" with scenarios {
   before_lapse(() => {
     backup = back_up_ledger()
     cut_short_with_notes_in_slots()

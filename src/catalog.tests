@@ -20,7 +20,7 @@ fn refusal(editions: Str = "", packages: Str = "", licenses: Str = "", pins: Str
   "accepted"
 }
 
-test "the tables are joined" {
+test "the tables give each document its editions and packages, and each customer their licenses" {
   catalog = parse(edition_rows, package_rows, license_rows)
   expect catalog.licenses_of("acme").rows == [license("A", "Tax", "2021-01-01", "", :lasting)]
   expect catalog.licenses_of("nobody").rows.is_empty()

@@ -250,7 +250,7 @@ test "any history leaves the trees and statements that a simple model gives" (
   )
 }
 
-test "and any in which customers' rows go missing and come back" (
+test "any history in which customers' rows go missing and come back matches the model" (
   licenses: [License; 6],
   spans: [Span?; 3],
   extra: Listing,
@@ -271,7 +271,7 @@ test "and any in which customers' rows go missing and come back" (
 // A file that's put in a tree ahead of an adoption, so that most have something to find.
 data Leftover { customer: Customer, rank: Rank, edition: u8 }
 
-test "so does any history in which files are adopted between the deliveries" (
+test "any history in which files are adopted between the deliveries matches the model" (
   licenses: [License; 6],
   spans: [Span?; 3],
   extra: Listing,
@@ -296,7 +296,7 @@ test "so does any history in which files are adopted between the deliveries" (
   )
 }
 
-test "and any in which pins come and go" (
+test "any history in which pins come and go matches the model" (
   licenses: [License; 6],
   spans: [Span?; 3],
   extra: Listing,

@@ -29,7 +29,7 @@ test "rights lists what each customer may hold, and why" with scenarios {
   })
 }
 
-test "among renewals, the first license in force is named, or else the first that keeps it"
+test "among renewals, rights names the first license in force, or else the first that keeps the edition"
     with scenarios {
   with_worked_example(() => {
     write_file(

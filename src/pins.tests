@@ -119,7 +119,7 @@ test "a pin keeps no edition once its license has lapsed" with scenarios {
   })
 }
 
-test "a rollback to a pinned edition says so if the one that it replaces is lost too"
+test "a rollback to a pinned edition also says if the one that it replaces was withdrawn"
     with scenarios {
   before_lapse(() => {
     write_pins(["acme,tax/vat.txt,1,2023-06-02,2023-06-02"])

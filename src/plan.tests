@@ -28,7 +28,7 @@ test "each path that a document can be given leads back to it" (rank: Size) {
   expect document_at(path_for(document, rank)) == (document, rank)
 }
 
-test "no other name is a clean copy's" {
+test "a name with an odd number, or its mark in the wrong place, isn't a clean copy's" {
   number = each("", "0", "01", "-1", "+1", "1 ", "1a", "1.en", "99999999999999999999")
   expect document_at("vat.clean-copy-{number}.pdf") is none
   expect document_at("vat.pdf.clean-copy-1") is none

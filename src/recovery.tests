@@ -42,7 +42,8 @@ test "whatever fails, a tree ends with only its files' folders and the customer'
   })
 }
 
-test "whatever fails, files stay whole and each change is stated once" with scenarios {
+test "whatever fails in a delivery, files stay whole and each change is stated once"
+    with scenarios {
   before_lapse(() => {
     first = simulate(() => run_command(lapse))
     power_loss()

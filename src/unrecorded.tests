@@ -43,7 +43,8 @@ fn needs_attention(report: Str) -> CommandResult {
   CommandResult { exit_code: 1, stdout: "{report}\n" }
 }
 
-test "the highest edition is named, and the search stops at the first free path" with scenarios {
+test "an unrecorded copy is named by its highest edition, and none is sought past a free path"
+    with scenarios {
   with_tool(() => {
     write_file("catalog/licenses.csv", "license,customer,package,start,end,terms\n")
     add_row("licenses.csv", "L-1,acme,Tax,2025-01-01,2026-12-31,temporary")
@@ -62,7 +63,8 @@ test "the highest edition is named, and the search stops at the first free path"
   })
 }
 
-test "the report replaces that of a changed file, but not past the first free path" with scenarios {
+test "an unrecorded copy's report replaces a changed file's, but not past the first free path"
+    with scenarios {
   with_tool(() => {
     write_file("out/acme/tree/tax/vat.txt", "notes")
     expect deliver_on("2023-06-01").exit_code == 0
@@ -80,7 +82,7 @@ test "the report replaces that of a changed file, but not past the first free pa
   })
 }
 
-test "a text that any allowed edition has isn't reported" with scenarios {
+test "a text that any allowed edition has isn't reported as an unrecorded copy" with scenarios {
   with_tool(() => {
     for path in ["catalog/vat-{each(1, 2)}", "catalog/vat-3", "out/acme/tree/tax/vat.txt"] {
       write_file(path, "alike")
@@ -108,14 +110,15 @@ const unlicensed_copy = """
 
   """
 
-test "a document that was never licensed is reported too" with scenarios {
+test "an unrecorded copy of a document that was never licensed is reported" with scenarios {
   with_unlicensed_copy(() => {
     set_mode("acme/tree/wills", each(0o755, 0o111))
     expect deliver_on("2022-06-01") == needs_attention(unlicensed_copy)
   })
 }
 
-test "a file that's lost or shut off matches nothing" with scenarios {
+test "no unrecorded copy is reported if it, or its edition's file, is lost or shut off"
+    with scenarios {
   with_unlicensed_copy(() => {
     if each(true, false) {
       each(Loss.all).befall("trusts-1")
