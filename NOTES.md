@@ -1,7 +1,11 @@
 # Notes
 
 ## Open questions about the spec
-None.
+- Should a rollback in the middle of a run get more room on a tight disk? The room for the customers after it
+  stays reserved during its turn, but is counted as if it were free. With 1 MB free, a's new documents were
+  added, b's 400 KB rollback failed and was reported, and c's 200 KB one was made. The next run made b's. This
+  falls short of the second rule under "A tight disk", and was left as it is by a ticket that could change no
+  behavior. The sum is in `Rollbacks.room_needed`, in src/room.stet.
 
 ## Rules that must always hold
 1. I hold the newest edition that any of my licenses allows, unless one that they allow is pinned for me

@@ -69,6 +69,8 @@ fn read_if_there(folder: io.Folder, name: Str) -> Text? {
 fn list_rights(catalog_path: Path, scope: Scope) -> u8 {
   tables = read_catalog(io.Folder.open_to_read(catalog_path))
   today = scope.today()
+
+  // Every customer goes through all the documents, so each is looked up just once.
   paths = tables.documents.keys().sorted()
   var documents = List<(Str, read Document)>()
   for path in paths { documents.push((path, tables.documents[path])) }

@@ -254,14 +254,13 @@ fn Rollbacks.count(edit self, change: Change) {
 }
 
 // Returns the room that has to be left before this customer's turn, if `later` has to be left after
-// it. The two needs come one after the other, so the larger is taken and not their sum.
+// it. The two needs come one after the other, so the larger is taken and not their sum. That can
+// fall short, since the reserve goes on holding `later` during the turn. NOTES.md asks about it.
 fn Rollbacks.room_needed(self, later: Int) -> Int {
-  // Until the run is settled, the old files are in their slots, so the new ones need all their
-  // room.
+  // The old files stay on the disk until the run is settled, so they free nothing yet.
   during_turn = @sent_size + @needs.peak()
 
-  // Then the old files are gone. Their room makes up for the new ones, but isn't promised to
-  // others.
+  // Once they're gone, their room makes up for the new files, but isn't promised to anyone else.
   after_turn = max(@sent_size - @taken_size, 0) + @needs.kept() + later
   max(during_turn, after_turn)
 }
