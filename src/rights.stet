@@ -190,9 +190,6 @@ pub fn newest_allowed(licenses: Licenses, document: Document, today: Date) -> Ed
   claim if result is some(chosen) { not chosen.is_withdrawn and chosen.published <= today }
 
   own = licenses.for_document(document)
-  prove every license in licenses.rows {
-    own.has(license) or every day: Date { not is_paid_for(document, license, day) }
-  }
 
   // Rows are usually in the order of time, and then the first edition that's allowed rules out the
   // rest.

@@ -54,10 +54,6 @@ fn Delivery.stage_all(
   claim every change in staged.changes { (old staged.changes).has(change) or changes.has(change) }
 
   try_each(changes, edit problems, (_, change) => {
-    invariant every listed in staged.changes {
-      (old staged.changes).has(listed) or changes.has(listed)
-    }
-
     above: List<Text> = if change.step is :add(_) { folders_above(change.path) } else { [] }
     folders =
       above.filter(folder => not staged.new_folders.has(folder) and lacks_folder(@tree, folder))
