@@ -149,8 +149,8 @@ These things are proved of the catalog:
 - `deliver` and `adopt` serve no customer unless it was accepted.
 - If it's accepted, no valid edition names the same file as another edition of its document, and no two pins
   for one customer and document share a day.
-- A pin is given to its own customer and document, and to no other. That every row of pins.csv is read is only
-  tested.
+- A pin is given to its own customer and document, and to no other. That every row of pins.csv is read and
+  added is only tested.
 
 These are proved of the edition that's chosen for a customer:
 - It's the pinned one, if a pin is in force that day and a license allows its edition. Otherwise it's the
@@ -185,7 +185,7 @@ These are proved of making the changes:
   and any file that it takes out has been compared again.
 - No change takes out a file unless Linux has just said that nobody has it open for writing. The same goes for
   an edition that makes way for notes that are put back.
-- Making the changes, and recovering from a run that was cut short, deletes files only from work/.
+- Making the changes, and settling them after a run was cut short, deletes files only from work/.
 - Comparing a file reads at most one byte more than was delivered.
 
 These are proved of adopting, and of the [unrecorded copies](#unrecorded-copies) that a lost ledger leaves.
@@ -226,8 +226,9 @@ room is shared out, and what `rights` prints.
 
 ## When something goes wrong
 ### A run is cut short
-A delivery can be killed at any point. The next one states what it had done, even for a customer who has since
-lost their rows, and then plans afresh. Until then, `plan` and `adopt` report that customer and skip them.
+A delivery can be killed at any point. The next one first settles it: it states what had been done, and puts
+back any notes that were taken out, even for a customer who has since lost their rows. It then plans afresh.
+Until then, `plan` and `adopt` report that customer and skip them.
 
 If `adopt` is cut short, a customer's files are adopted either all or not at all. If they were, the next
 `adopt` or `deliver` saves their statement.
