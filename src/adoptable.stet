@@ -76,7 +76,13 @@ fn Survey.adoptions_of(
   }
 
   // A file that's shut off may be a copy, so it fails the whole document.
-  var texts = read_texts(tree, regular_files(tree, paths), sizes, e => ignore_lost(e))
+  var texts = read_texts(
+    tree,
+    paths.map(path => path[..]),
+    sizes,
+    at => contents.regular_size(tree.stat(paths[at])),
+    e => ignore_lost(e),
+  )
   texts.retain((path, text) => @ledger.files.get(path)?.contents != text)
   read_editions(document, texts, edit library)
   numbers = @editions_to_adopt(document, library.known)
@@ -87,20 +93,6 @@ fn Survey.adoptions_of(
   }
 
   adoptions
-}
-
-fn regular_files(tree: io.Folder, paths: [Text]) -> List<RegularFile> {
-  var files = List<RegularFile>()
-  for path in paths {
-    stat = tree.stat(path) catch e {
-      ignore_lost(e)
-      continue
-    }
-
-    if contents.regular_size(stat) is some(size) { files.push(RegularFile { path, size }) }
-  }
-
-  files
 }
 
 // Takes the contents of the catalog's files, as far as they've been read. Returns the edition that

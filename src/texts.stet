@@ -3,8 +3,6 @@
 // matches nothing.
 part of survey
 
-data RegularFile { path: Str, size: Int }
-
 fn edition_size(edition: Edition, edit library: Library) -> Int? {
   library.size_of(edition.file) catch e {
     ignore_lost_or_shut_off(e)
@@ -12,12 +10,14 @@ fn edition_size(edition: Edition, edit library: Library) -> Int? {
   }
 }
 
-// Reads the files that have one of these sizes, and returns their contents by path. If one can't be
-// read, `on_failure` either fails or lets it be left out.
+// Reads the files that have one of these sizes, and returns their contents by path. `size_at` gives
+// the size of the nth, if it's a regular file. If one can't be looked at or read, `on_failure`
+// either fails or lets it be left out.
 fn read_texts(
   tree: io.Folder,
-  files: [RegularFile],
+  paths: [Str],
   sizes: Set<Int>,
+  size_at: fn(Int) -> Int? fails io.Error,
   on_failure: fn(io.Error) fails io.Error,
 ) -> Map<Text, Fingerprint> {
   claim if succeeds {
@@ -25,9 +25,12 @@ fn read_texts(
   }
 
   var texts = Map<Text, Fingerprint>()
-  for file in files {
-    if not sizes.has(file.size) { continue }
-    texts[file.path] = contents.read_expecting(tree, file.path, file.size) catch e {
+  for at, path in paths {
+    texts[path] = {
+      size = size_at(at) else continue
+      if not sizes.has(size) { continue }
+      contents.read_expecting(tree, path, size)
+    } catch e {
       on_failure(e)
       continue
     }

@@ -37,8 +37,9 @@ fn Survey.unrecorded_copies(
     if edition_size(edition, edit library) is some(size) { barred_sizes.add(size) }
   }
 
-  files = own.filter_map(place => RegularFile { path: place.path, size: try place.size })
-  var suspects = read_texts(tree, files, barred_sizes, e => ignore_lost_or_shut_off(e))
+  paths = own.map(place => place.path[..])
+  var suspects =
+    read_texts(tree, paths, barred_sizes, at => own[at].size, e => ignore_lost_or_shut_off(e))
 
   // After a lost ledger, most are copies of the chosen edition, whose file has been read already.
   if @due_edition(name, document) is some(chosen) {
